@@ -97,6 +97,15 @@ pub fn Plait.after(self, passing: Passing) -> Plait {
     result.crossings.has(crossing) or crossing == passing.reversed().laid_in(crossing.row)
   }
 
+  // A new crossing ties both of its ribbons lower down, and no others.
+  claim every ribbon: Ribbon {
+    if ribbon != passing.outer and ribbon != passing.inner {
+      result.depth(ribbon) == @depth(ribbon)
+    } else if result.crossings.size > @crossings.size {
+      result.depth(ribbon) > @depth(ribbon)
+    }
+  }
+
   row = max(@depth(passing.outer), @depth(passing.inner))
   var crossings = copy @crossings
   if crossings.find(passing.reversed().laid_in(row)) is some(at) {
@@ -112,18 +121,4 @@ pub fn Plait.after(self, passing: Passing) -> Plait {
 
 pub proof fn passing_back_restores(plait: Plait, passing: Passing) {
   claim plait.after(passing).after(passing.reversed()) == plait
-}
-
-pub proof fn a_crossing_takes_from_just_its_two_ribbons(
-  plait: Plait,
-  passing: Passing,
-  ribbon: Ribbon,
-) {
-  require plait.after(passing).crossings.size > plait.crossings.size
-
-  claim if ribbon == passing.outer or ribbon == passing.inner {
-    plait.after(passing).depth(ribbon) > plait.depth(ribbon)
-  } else {
-    plait.after(passing).depth(ribbon) == plait.depth(ribbon)
-  }
 }

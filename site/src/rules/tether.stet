@@ -1,0 +1,37 @@
+// How much of a ribbon is left, and how far from the pole that lets its dancer go. Lengths are in
+// centimeters, and a ribbon's depth is the row of its lowest crossing.
+
+pub const pole_height = 520
+pub const hand_height = 115
+pub const ribbon_length = 610
+pub const row_height = 8
+
+// A ribbon slants round the pole, so a row uses more of it than the row is high.
+const ribbon_per_row = 11
+
+pub fn ribbon_left(depth: Int) -> Int { ribbon_length - depth * ribbon_per_row }
+
+// How far it is down to a dancer's hand, from where the ribbon leaves the sleeve.
+pub fn fall(depth: Int) -> Int { pole_height - depth * row_height - hand_height }
+
+// The straight line from the sleeve to the hand is no longer than what's left of the ribbon.
+pub spec fn ribbon_allows(radius: Int, depth: Int) -> Bool {
+  opaque
+
+  (left, down) = (ribbon_left(depth), fall(depth))
+  left >= 0 and radius * radius + down * down <= left * left
+}
+
+// The farthest that a dancer can be from the pole, with the ribbon pulled straight.
+pub fn reach(depth: Int) -> Int {
+  claim every radius: Int {
+    if radius > 0 { (radius <= result) == ribbon_allows(radius, depth) }
+  }
+
+  (left, down) = (ribbon_left(depth), fall(depth))
+  if left <= down.abs() { 0 } else { (left * left - down * down).isqrt() }
+}
+
+expect reach(0) == 456
+expect reach(10) == 379
+expect reach(1000) == 0
