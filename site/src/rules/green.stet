@@ -34,7 +34,8 @@ pub fn Step.reversed(self) -> Step {
   }
 }
 
-pub type Green { pub readonly spots: List<Spot>, pub readonly plait: Plait }
+// Most steps leave the plait alone, so it's shared from one green to the next.
+pub type Green { pub readonly spots: List<Spot>, pub readonly plait: Frozen<Plait> }
   // Nobody is farther out than their remaining ribbon allows.
   claim every dancer in 0..@spots.size {
     ribbon_allows(@spots[dancer].radius, @plait.depth(dancer))
@@ -51,7 +52,7 @@ pub fn Green.new(troupe: Troupe) -> Green {
   gap = ticks_per_turn / troupe.size
   spots =
     List.filled_by(troupe.size, dancer => Spot { bearing: dancer * gap, radius: starting_radius })
-  Green { spots, plait: Plait() }
+  Green { spots, plait: Frozen.of(Plait()) }
 }
 
 pub fn Green.ribbon_left(self, dancer: Dancer) -> Int { tether.ribbon_left(@plait.depth(dancer)) }
@@ -99,7 +100,7 @@ fn Green.after_passing(self, dancer: Dancer, other: Dancer, way: Way) -> Green? 
   if hers.radius > tether.reach(plait.depth(dancer)) { return none }
   if theirs.radius > tether.reach(plait.depth(other)) { return none }
 
-  Green { spots: traded(@spots, dancer, other), plait }
+  Green { spots: traded(@spots, dancer, other), plait: Frozen.of(plait) }
 }
 
 fn traded(spots: [Spot], a: Dancer, b: Dancer) -> List<Spot> {
@@ -135,12 +136,12 @@ proof fn passing_back_restores(green: Green, dancer: Dancer, other: Dancer, way:
   claim next.after_passing(dancer, other, way.opposite()) == green
 
   passing = green.passing_of(dancer, other, way)
-  prove next.plait == green.plait.after(passing)
+  prove next.plait == Frozen.of(green.plait.after(passing))
   prove next.passing_of(dancer, other, way.opposite()) == passing.reversed()
   prove next.spots == traded(green.spots, dancer, other)
   prove traded(next.spots, dancer, other) == green.spots
   plait.passing_back_restores(green.plait, passing)
-  prove next.plait.after(passing.reversed()) == green.plait
+  prove Frozen.of(next.plait.after(passing.reversed())) == green.plait
   prove next.spots[dancer].radius <= green.reach(dancer)
   prove next.spots[other].radius <= green.reach(other)
 }
