@@ -29,6 +29,11 @@ pub data Crossing { row: Int, over: Ribbon, under: Ribbon, way: Way }
 
 pub fn Crossing.holds(self, ribbon: Ribbon) -> Bool { @over == ribbon or @under == ribbon }
 
+// A crossing carries each of its ribbons one place round the pole. Counterclockwise is positive.
+pub fn Crossing.shift(self, ribbon: Ribbon) -> Int {
+  if ribbon == @over { @way.sign() } else if ribbon == @under { -@way.sign() } else { 0 }
+}
+
 fn Crossing.shares_a_ribbon(self, other: Crossing) -> Bool {
   @holds(other.over) or @holds(other.under)
 }
@@ -85,10 +90,20 @@ pub fn Plait.depth(self, ribbon: Ribbon) -> Int {
   @crossings.last_where(crossing => crossing.holds(ribbon))?.row else 0
 }
 
+// How many places counterclockwise a ribbon has been carried from where it began.
+pub fn Plait.shift(self, ribbon: Ribbon) -> Int {
+  @crossings.sum(crossing => crossing.shift(ribbon))
+}
+
+pub fn Plait.is_undone_by(self, passing: Passing) -> Bool {
+  row = max(@depth(passing.outer), @depth(passing.inner))
+  @crossings.has(passing.reversed().laid_in(row))
+}
+
 // A passing lays a new crossing, unless it's the exact reverse of the lowest crossing of both its
 // ribbons. Then it takes that one out.
 pub fn Plait.after(self, passing: Passing) -> Plait {
-  claim (result.crossings.size - @crossings.size).abs() == 1
+  claim result.crossings.size == @crossings.size + (if @is_undone_by(passing) { -1 } else { 1 })
   claim every crossing in result.crossings {
     @crossings.has(crossing) or crossing == passing.laid_in(crossing.row)
   }

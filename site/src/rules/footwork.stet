@@ -1,0 +1,49 @@
+// Small moves that the rings and the soloists share. They only propose steps, and the green refuses
+// any that would break a rule.
+import ./green { Bearing, Dancer, Green, bed_radius, elbow_room, ticks_per_turn }
+import ./plait { Passing, Way }
+import ./tether
+import ./trail { Trail }
+
+// How many ticks a dancer goes in one beat.
+pub const stride = 3
+
+pub fn ticks_between(from: Bearing, to: Bearing, way: Way) -> Int {
+  ((to - from) * way.sign()).floor_mod(ticks_per_turn)
+}
+
+pub fn passing_for(dancer: Dancer, other: Dancer, way: Way, is_outside: Bool) -> Passing {
+  if is_outside {
+    Passing { outer: dancer, inner: other, way }
+  } else {
+    Passing { outer: other, inner: dancer, way: way.opposite() }
+  }
+}
+
+// How far out two dancers can be, both before and after they pass.
+pub fn reach_for(green: Green, passing: Passing) -> Int {
+  row = max(green.plait.depth(passing.outer), green.plait.depth(passing.inner))
+  tether.reach(if green.plait.is_undone_by(passing) { row } else { row + 1 })
+}
+
+// Moves a dancer as near to this radius as the flower bed and her ribbon allow.
+pub fn move_to_radius(edit trail: Trail, dancer: Dancer, radius: Int) {
+  allowed = radius.clamp(bed_radius, trail.green.reach(dancer))
+  distance = allowed - trail.green.spots[dancer].radius
+  if distance != 0 { trail.attempt(:out(dancer, distance)) }
+}
+
+// Takes a dancer past the one who's just ahead. She steps aside if she has to, and the other only
+// moves if that isn't enough. Returns false if their ribbons are too short for another crossing.
+pub fn pass(edit trail: Trail, dancer: Dancer, other: Dancer, way: Way, is_outside: Bool) -> Bool {
+  passing = passing_for(dancer, other, way, is_outside)
+  limit = reach_for(trail.green, passing)
+  if limit < bed_radius + elbow_room { return false }
+
+  inner = trail.green.spots[passing.inner].radius
+  least = (if is_outside { inner } else { bed_radius }) + elbow_room
+  outer = min(max(trail.green.spots[passing.outer].radius, least), limit)
+  move_to_radius(edit trail, passing.outer, outer)
+  move_to_radius(edit trail, passing.inner, min(inner, outer - elbow_room))
+  trail.attempt(:round(dancer, way))
+}

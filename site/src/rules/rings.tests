@@ -1,0 +1,57 @@
+import ./figure { Classic }
+import ./green { Troupe }
+
+fn danced(figure: Figure, beats: Int, way: Way = :counterclockwise) -> Trail {
+  var trail = Trail(:twelve)
+  for _ in 0..beats { expect dance_beat(edit trail, figure, way) }
+  trail
+}
+
+// A ribbon's crossings from the top down, with "o" for over and "u" for under.
+fn course(trail: Trail, dancer: Dancer) -> Text {
+  hers = trail.green.plait.crossings.filter(it => it.holds(dancer))
+  hers.map(it => if it.over == dancer { "o" } else { "u" }).join("")
+}
+
+// Twelve dancers first meet after 10 beats, and then about every 20, so 120 beats make six rows.
+test "the grand chain goes over one and under one" {
+  trail = danced(Classic.grand_chain.figure, 120)
+  expect trail.green.plait.crossings.size == 36
+  for dancer in 0..12 {
+    expect course(trail, dancer) == (if dancer % 2 == 0 { "ououou" } else { "uououo" })
+  }
+}
+
+test "the basket takes pairs over two and under two" {
+  trail = danced(Classic.basket.figure, 120)
+  expect [0, 2, 4, 6].map(it => course(trail, it)) == ["oouuoo", "ouuoou", "oouuoo", "ouuoou"]
+  expect [1, 3].map(it => course(trail, it)) == ["uoouuo", "uuoouu"]
+}
+
+test "other figures follow their counts" {
+  expect course(danced(Classic.hoops.figure, 120), 4) == "ooouuu"
+  expect course(danced(Classic.barbers_pole.figure, 120), 4) == "oooooo"
+  expect course(danced(Figure { outs: 2, ins: 1 }, 120), 4) == "oouoou"
+  expect course(danced(Figure { outs: 2, ins: 1 }, 120, way: :clockwise), 4) == "uoouoo"
+}
+
+test "rings that turn back unpick the plait, even with another figure in mind" {
+  var trail = danced(Classic.basket.figure, 120)
+  for _ in 0..120 {
+    expect dance_beat(edit trail, Classic.hoops.figure, :clockwise)
+  }
+
+  expect trail.green.plait.crossings.is_empty()
+}
+
+// In row 39 a ribbon reaches 155 cm, and in row 40 only 147, where two dancers need 150.
+test "the dance ends with 39 full rows" {
+  troupe = each(Troupe.eight, Troupe.twelve, Troupe.sixteen)
+  var trail = Trail(troupe)
+  while dance_beat(edit trail, Classic.grand_chain.figure, :counterclockwise) {}
+  expect trail.green.plait.crossings.size == 39 * troupe.size / 2
+
+  finished = copy trail
+  expect not dance_beat(edit trail, Classic.grand_chain.figure, :counterclockwise)
+  expect trail == finished
+}
