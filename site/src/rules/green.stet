@@ -1,7 +1,7 @@
 // The village green: where the dancers stand, and what their steps do to the plait. Positions are
 // whole numbers, so that a step can be reversed exactly.
 import ./plait { Passing, Plait, Way }
-import ./tether { ribbon_allows }
+import ./tether
 
 pub const ticks_per_turn = 720
 
@@ -36,9 +36,8 @@ pub fn Step.reversed(self) -> Step {
 
 // Most steps leave the plait alone, so it's shared from one green to the next.
 pub type Green { pub readonly spots: List<Spot>, pub readonly plait: Frozen<Plait> }
-  // Nobody is farther out than their remaining ribbon allows.
   claim every dancer in 0..@spots.size {
-    ribbon_allows(@spots[dancer].radius, @plait.depth(dancer))
+    @spots[dancer].radius <= tether.reach(@plait.depth(dancer))
   }
   claim every spot in @spots { spot.radius >= bed_radius }
   // No two dancers are ever level, so there's no doubt about whether they've passed.
@@ -82,8 +81,7 @@ pub fn Green.after(self, step: Step) -> Green? {
 }
 
 fn Green.with_radius(self, dancer: Dancer, radius: Int) -> Green? {
-  claim (result is not none)
-    == (radius >= bed_radius and ribbon_allows(radius, @plait.depth(dancer)))
+  claim (result is not none) == (bed_radius <= radius <= @reach(dancer))
 
   if radius < bed_radius or radius > @reach(dancer) { return none }
   var spots = copy @spots
@@ -118,6 +116,14 @@ fn Green.passing_of(self, dancer: Dancer, other: Dancer, way: Way) -> Passing {
   }
 }
 
+pub proof fn nobody_is_beyond_their_ribbon(green: Green, dancer: Dancer) {
+  require dancer < green.spots.size
+
+  claim tether.ribbon_allows(green.spots[dancer].radius, green.plait.depth(dancer))
+
+  tether.reach_is_exact(green.spots[dancer].radius, green.plait.depth(dancer))
+}
+
 // Any step can be taken back, and that leaves everything exactly as it was.
 pub proof fn stepping_back_restores(green: Green, step: Step, next: Green) {
   require green.after(step) == next
@@ -131,6 +137,7 @@ pub proof fn stepping_back_restores(green: Green, step: Step, next: Green) {
 }
 
 proof fn passing_back_restores(green: Green, dancer: Dancer, other: Dancer, way: Way, next: Green) {
+  require dancer < green.spots.size and other < green.spots.size
   require green.after_passing(dancer, other, way) == next
 
   claim next.after_passing(dancer, other, way.opposite()) == green

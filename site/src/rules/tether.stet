@@ -14,22 +14,25 @@ pub fn ribbon_left(depth: Int) -> Int { ribbon_length - depth * ribbon_per_row }
 // How far it is down to a dancer's hand, from where the ribbon leaves the sleeve.
 pub fn fall(depth: Int) -> Int { pole_height - depth * row_height - hand_height }
 
+// The farthest that a dancer can be from the pole, with the ribbon pulled straight.
+pub fn reach(depth: Int) -> Int {
+  claim never panics
+
+  if not 0 <= depth <= ribbon_length / ribbon_per_row { return 0 }
+  (left, down) = (ribbon_left(depth), fall(depth))
+  max(0, left * left - down * down).isqrt()
+}
+
 // The straight line from the sleeve to the hand is no longer than what's left of the ribbon.
 pub spec fn ribbon_allows(radius: Int, depth: Int) -> Bool {
-  opaque
-
   (left, down) = (ribbon_left(depth), fall(depth))
   left >= 0 and radius * radius + down * down <= left * left
 }
 
-// The farthest that a dancer can be from the pole, with the ribbon pulled straight.
-pub fn reach(depth: Int) -> Int {
-  claim every radius: Int {
-    if radius > 0 { (radius <= result) == ribbon_allows(radius, depth) }
-  }
+pub proof fn reach_is_exact(radius: Int, depth: Int) {
+  require radius > 0 and depth >= 0
 
-  (left, down) = (ribbon_left(depth), fall(depth))
-  if left <= down.abs() { 0 } else { (left * left - down * down).isqrt() }
+  claim (radius <= reach(depth)) == ribbon_allows(radius, depth)
 }
 
 expect reach(0) == 456
