@@ -1,0 +1,82 @@
+// A score is the dance as the teacher led it, a beat at a time, with a place in it that can be
+// moved back and forth.
+import ./figure { Figure }
+import ./green { Dancer, Green, Spot, Troupe }
+import ./plait { Way }
+import ./rings
+import ./solo
+import ./trail { Trail }
+
+// What happens in one beat. The way is the warm ring's.
+pub type Cue = rings(Figure, Way) | solo(Dancer, Spot)
+
+pub type Outcome = danced | stood_still | out_of_ribbon
+
+pub type Score {
+  pub readonly troupe: Troupe,
+  pub readonly cues: List<Cue> = [],
+  // For each cue that has been danced, how many steps came before it.
+  marks: List<Size> = [],
+  trail: Trail,
+}
+  claim @marks.size <= @cues.size
+  claim (@marks.first() else @trail.steps.size) == 0
+
+pub fn Score.new(troupe: Troupe) -> Score { Score { troupe, trail: Trail(troupe) } }
+
+pub fn Score.green(self) -> read Green { @trail.green }
+
+// How many of the cues have been danced.
+pub fn Score.beat(self) -> Size { @marks.size }
+
+pub proof fn the_plait_is_empty_at_the_beginning(score: Score) {
+  require score.beat() == 0
+
+  claim score.green().plait.crossings.is_empty()
+}
+
+// Dances a cue from here. Any later cues are dropped, unless this one was next anyway.
+pub fn Score.perform(edit self, cue: Cue) -> ignorable Outcome {
+  mark = @trail.steps.size
+  if not follow(edit @trail, cue) {
+    @trail.retrace_to(mark)
+    return :out_of_ribbon
+  }
+
+  if @trail.steps.size == mark { return :stood_still }
+  if @cues.get(@marks.size) != cue {
+    @cues.truncate(@marks.size)
+    @cues.push(cue)
+  }
+
+  @marks.push(mark)
+  :danced
+}
+
+fn follow(edit trail: Trail, cue: Cue) -> Bool {
+  match cue {
+    :rings(figure, way) => rings.dance_beat(edit trail, figure, way)
+    :solo(dancer, goal) => solo.walk_beat(edit trail, dancer, goal)
+  }
+}
+
+// Rings that turn back retrace their last beat, and don't add a new one.
+pub fn Score.turn_rings(edit self, figure: Figure, way: Way) -> ignorable Outcome {
+  if @cues[..@beat()].last() is some(:rings(_, last_way)) and last_way != way {
+    @seek(@beat() - 1)
+    return :danced
+  }
+
+  @perform(:rings(figure, way))
+}
+
+// Dances backward or forward to a beat, or to the end that's nearest to it.
+pub fn Score.seek(edit self, beat: Int) {
+  goal = beat.clamp(0, @cues.size)
+  if goal < @beat() {
+    @trail.retrace_to(@marks[goal])
+    @marks.truncate(goal)
+  } else {
+    for cue in copy @cues[@beat()..goal] { @perform(cue) }
+  }
+}

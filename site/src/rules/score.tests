@@ -1,0 +1,88 @@
+import ./figure { Classic }
+import ./green { Bearing }
+
+const chain = Classic.grand_chain.figure
+
+fn Score.walk(edit self, dancer: Dancer, bearing: Bearing, radius: Int) -> ignorable Outcome {
+  for _ in 0..200 {
+    outcome = @perform(:solo(dancer, Spot { bearing, radius }))
+    if outcome != :danced { return outcome }
+  }
+
+  panic("the walker never came to rest")
+}
+
+fn Score.turn(edit self, beats: Int, way: Way, figure: Figure = chain) {
+  for _ in 0..beats { @turn_rings(figure, way) }
+}
+
+fn Score.listed(self) -> Text {
+  @green().plait.crossings.map(it => "{it.over}/{it.under}").join(" ")
+}
+
+test "a soloist weaves in and out by the path that she's given" {
+  var score = Score(:twelve)
+  score.walk(0, 90, 250)
+  score.walk(0, 90, 430)
+  expect score.walk(0, 150, 430) == :stood_still
+  expect score.listed() == "1/0 0/2"
+  expect score.green().spots[0] == Spot { bearing: 150, radius: 430 }
+}
+
+test "a soloist takes the shorter way, and steps inside someone who's right in her path" {
+  var score = Score(:twelve)
+  score.walk(0, 630, 370)
+  expect score.listed() == "11/0"
+}
+
+test "a soloist stops at the end of her ribbon, and when she has none left to weave" {
+  var score = Score(:twelve)
+  score.walk(0, 0, 2000)
+  expect score.green().spots[0].radius == 456
+
+  // A lap passes eleven dancers, so she runs out in the fourth.
+  var outcome = Outcome.danced
+  for leg in 1..=14 { outcome = score.walk(0, leg * 200 % 720, 100) }
+  expect outcome == :out_of_ribbon and score.green().plait.crossings.size == 39
+}
+
+test "turning the rings back retraces them, and the dance can be replayed until it's changed" {
+  var score = Score(:twelve)
+  score.turn(60, :counterclockwise)
+  score.turn(60, :clockwise)
+  expect score.green() == Green(:twelve) and score.beat() == 0
+
+  score.turn(5, :counterclockwise)
+  expect score.cues.size == 60
+  score.turn(5, :counterclockwise, figure: Classic.hoops.figure)
+  expect score.cues.size == 10
+}
+
+type Lead = turn(u8, Way, Figure) | walk(u8, Bearing, u8)
+
+fn Score.lead(edit self, leads: [Lead]) {
+  for lead in leads {
+    match lead {
+      :turn(beats, way, figure) => @turn(beats, way, figure: figure)
+      :walk(dancer, bearing, radius) => @walk(dancer % @troupe.size, bearing, Int(radius) * 2)
+    }
+  }
+}
+
+test "any dance unwinds to nothing and replays the same" (troupe: Troupe, leads: [Lead; 8]) {
+  var score = Score(troupe)
+  score.lead(leads)
+  danced = copy score
+
+  score.seek(0)
+  expect score.green() == Green(troupe)
+  score.seek(danced.beat())
+  expect score == danced
+}
+
+test "after any muddle, the rings can weave to the last row" (troupe: Troupe, leads: [Lead; 4]) {
+  var score = Score(troupe)
+  score.lead(leads)
+  while score.perform(:rings(chain, :counterclockwise)) == :danced {}
+  expect score.green().plait.rows() == 39
+}
