@@ -1,0 +1,20 @@
+// Where things on the green appear in the picture. Its units are centimeters, and its origin is the
+// foot of the pole. Angles are in radians, counterclockwise from the side that faces the viewer.
+import math { tau }
+import ../rules/green { ticks_per_turn }
+import ./point { Point }
+
+const left = -520.0
+const top = -620.0
+const width = 1040.0
+const height = 850.0
+pub const view_box = "{left} {top} {width} {height}"
+
+// The viewer looks down a little, so a circle on the ground is this much as high as it's wide.
+pub const tilt = 0.4
+
+pub fn angle_of(ticks: Int) -> F64 { F64(ticks) * tau / F64(ticks_per_turn) }
+
+pub fn on_ground(angle: F64, radius: F64) -> Point {
+  Point { x: radius * angle.sin(), y: radius * angle.cos() * tilt }
+}

@@ -1,0 +1,4 @@
+.stage { position: relative; grid-area: stage; min-height: 0; overflow: hidden }
+
+/* It has a layer of its own, so that the scenery isn't painted again for each frame. */
+#green { position: absolute; inset: 0; width: 100%; height: 100%; will-change: transform }
