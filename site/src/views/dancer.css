@@ -8,3 +8,4 @@
 .face { fill: none; stroke: #2c1a14; stroke-width: 1.8 }
 .wreath { fill: none; stroke: #4f9150; stroke-width: 5 }
 .petals { fill: none; stroke: #fff6e6; stroke-width: 5; stroke-dasharray: 0 7.8 }
+.tail { fill: none; stroke-width: 5; stroke-linecap: butt }

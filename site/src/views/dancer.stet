@@ -21,6 +21,11 @@ pub view Dancer(number: Size, pose: Pose) {
       />
       <Dress member={@member} sway={-@heading * 9.0}/>
       <Head member={@member} heading={@heading}/>
+      <path
+        class="tail"
+        stroke={@member.color}
+        d="M{@hand.svg()}q{@hand.x * 0.3 + @kick * 0.3} 10 {@hand.x * 0.2 - @heading * 9.0} 19t{-@heading * 12.0} 16"
+      />
     </g>
   </g>
 }

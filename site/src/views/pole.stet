@@ -5,7 +5,7 @@ import ../picture/cast
 import ../rules/tether { pole_height }
 import ../state/motion
 
-const radius = 19.0
+const radius = camera.pole_radius
 const crown_radius = 36.0
 const crown_flowers = 14
 

@@ -4,6 +4,7 @@ import ../state/motion
 import ./dancer { Dancer }
 import ./ground { Ground }
 import ./pole { Crown, Pole, Roundness }
+import ./ribbon { Ribbon }
 import ./scenery { Scenery }
 
 pub view Stage() {
@@ -20,9 +21,12 @@ pub view Stage() {
   </div>
 }
 
+// A ribbon runs toward the pole, so it's behind a near dancer and in front of a far one.
 view Dancers(is_near: Bool) {
   for number in motion.back_to_front(is_near) {
     pose = motion.poses.get(number) else continue
+    if is_near { <Ribbon number={number}/> }
     <Dancer number={number} pose={pose}/>
+    if not is_near { <Ribbon number={number}/> }
   }
 }

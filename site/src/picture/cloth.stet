@@ -1,0 +1,77 @@
+// The loose length of a ribbon. It's a string that carries waves, and settles toward the curve that
+// gravity, the breeze and its dancer's speed would give it.
+import ./point { Point }
+
+pub const segments = 24
+
+// Waves would blow up if they could cross a whole segment in one step.
+const longest_step = 0.003
+
+pub type Cloth {
+  pub readonly top: Point,
+  pub readonly hand: Point,
+  // How far each joint is from the straight line between the two ends.
+  offsets: List<Point>,
+  velocities: List<Point>,
+  // How far its middle can hang from that line. It's 0 when the ribbon is taut.
+  sag: F64,
+  // How far its ripples have run, in radians.
+  pub readonly phase: F64,
+}
+
+pub fn Cloth.new(top: Point, hand: Point, sag: F64, phase: F64) -> Cloth {
+  offsets = List.filled_by(segments + 1, joint => Point { y: sag * arch(joint) })
+  Cloth { top, hand, offsets, velocities: List.filled(segments + 1, Point {}), sag, phase }
+}
+
+// A parabola of this length would sag farther, but the air holds a light ribbon up.
+pub fn sag_of(length: F64, span: F64) -> F64 {
+  0.6 * (3.0 / 8.0 * span * max(0.0, length - span)).sqrt()
+}
+
+pub fn along(joint: Int) -> F64 { F64(joint) / F64(segments) }
+
+// This is 0 at each end and 1 in the middle.
+fn arch(joint: Int) -> F64 { 4.0 * along(joint) * (1.0 - along(joint)) }
+
+fn Cloth.on_line(self, joint: Int) -> Point { @top + (@hand - @top) * along(joint) }
+
+pub fn Cloth.points(self) -> List<Point> {
+  List.filled_by(segments + 1, joint => @on_line(joint) + @offsets[joint])
+}
+
+// Moves the two ends, and lets some time pass. `breeze` goes from 0 to 1.
+pub fn Cloth.advance(edit self, top: Point, hand: Point, sag: F64, breeze: F64, seconds: F64) {
+  if seconds <= 0.0 { return }
+  velocity = ((hand - @hand) / seconds).limited_to(400.0)
+  (@top, @hand, @sag) = (top, hand, sag)
+  @phase += seconds * (2.2 * breeze + velocity.length() / 40.0)
+
+  rest = List.filled_by(segments + 1, joint => @resting_offset(joint, velocity, breeze))
+  steps = (seconds / longest_step).ceil()
+  for _ in 0..steps.to_int_clamped() { @vibrate(rest, seconds / steps) }
+}
+
+fn Cloth.resting_offset(self, joint: Int, velocity: Point, breeze: F64) -> Point {
+  gust = Point { x: breeze * 0.3 * (@phase * 0.35).sin(), y: 1.0 }
+  trailing = velocity * (-0.009 * along(joint))
+  flutter = (0.07 * breeze + velocity.length() / 1500.0) * (along(joint) * 11.0 - @phase).sin()
+  billow = (gust + trailing).limited_to(1.5) + (@hand - @top).normal() * flutter
+  billow * (@sag * arch(joint))
+}
+
+fn Cloth.vibrate(edit self, rest: [Point], seconds: F64) {
+  // Waves run faster in a tighter ribbon. This is in segments a second.
+  wave_speed = F64(segments) * (2.2 + 5.0 * max(0.0, 1.0 - @sag / 30.0))
+  drag = 6.0
+  for joint in 1..segments {
+    pull = (bend(@offsets, joint) - bend(rest, joint)) * (wave_speed * wave_speed)
+    @velocities[joint] += (pull - @velocities[joint] * drag) * seconds
+  }
+
+  for joint in 1..segments { @offsets[joint] += @velocities[joint] * seconds }
+}
+
+fn bend(curve: [Point], joint: Int) -> Point {
+  curve[joint - 1] + curve[joint + 1] - curve[joint] * 2.0
+}
