@@ -30,6 +30,9 @@ main > header {
   pointer-events: none;
 }
 
+main > header > :not(h1) { pointer-events: auto }
+main > header > button { color: inherit }
+
 h1 { margin-right: auto; font-size: clamp(1.25rem, 2.4vw, 1.9rem); font-style: italic }
 
 @media (max-width: 56rem) {

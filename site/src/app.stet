@@ -1,4 +1,7 @@
 // A maypole to dance round, whose ribbons weave a plait.
+import ./views/controls { Controls }
+import ./views/inspector { Inspector }
+import ./views/new_dance { NewDance }
 import ./views/stage { Stage }
 
 view Page() {
@@ -6,6 +9,9 @@ view Page() {
     <Stage/>
     <header>
       <h1>"Maypole Ribbons"</h1>
+      <NewDance/>
     </header>
+    <Controls/>
+    <Inspector/>
   </main>
 }

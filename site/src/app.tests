@@ -1,8 +1,95 @@
-import test_tabs { css, open_tab }
+import test_tabs { becomes_true, css, open_tab, wait }
+import ./helpers { bare_pole, begin_with, crossings, dance_for, tally }
 
 with test_tabs
 
 test "twelve dancers stand round the pole, each with a ribbon" {
   tab = open_tab("/")
-  expect tab.count(css(".dancer")) == 12 and tab.count(css(".ribbon")) == 12
+  expect tab.count(css(".dancer")) == 12 and tab.count(css("#green .ribbon")) == 12
+}
+
+test "the grand chain is listed crossing by crossing" {
+  tab = bare_pole()
+  dance_for(tab, 1400ms)
+  expect tally(tab) == "12 crossings in 2 rows"
+  expect crossings(tab) == [
+    "Row 1 Poppy over Iris", "Row 1 Primrose over Brook", "Row 1 Rose over Violet",
+    "Row 1 Amber over Sky", "Row 1 Daisy over Ivy", "Row 1 Ruby over Sloe",
+    "Row 2 Iris over Ruby", "Row 2 Brook over Poppy", "Row 2 Violet over Primrose",
+    "Row 2 Sky over Rose", "Row 2 Ivy over Amber", "Row 2 Sloe over Daisy",
+  ]
+}
+
+test "Unwind empties the plait, and Replay weaves the same one again" {
+  tab = bare_pole()
+  expect tab.is_disabled("Unwind") and tab.is_disabled("Replay")
+  dance_for(tab, 1400ms)
+  tab.click("Basket")
+  dance_for(tab, 1400ms)
+  woven = crossings(tab)
+  expect woven.size == 24
+
+  tab.click("Unwind")
+  wait(2s)
+  expect tally(tab) == "0 crossings in 0 rows" and tab.is_disabled("Unwind")
+  expect tab.has_text(css(".crossings"), "Nothing is woven yet.")
+
+  tab.click("Replay")
+  wait(3s)
+  expect crossings(tab) == woven and tab.is_disabled("Replay")
+}
+
+test "the slider stops the dance, and goes to any beat of it" {
+  tab = bare_pole()
+  tab.click("Dance")
+  wait(3s)
+  tab.type("Place in the dance", "20")
+  wait(1s)
+  expect tally(tab) == "6 crossings in 1 row"
+  tab.type("Place in the dance", "60")
+  expect tally(tab) == "18 crossings in 3 rows"
+}
+
+test "a figure of one's own is danced as its sentence says" {
+  tab = bare_pole()
+  tab.type("Warm colors go over", "2")
+  expect tab.attribute("Grand chain", "aria-pressed") == "false"
+  dance_for(tab, 2700ms)
+  expect crossings(tab).filter(it => it.contains("Poppy")) == [
+    "Row 1 Poppy over Iris",
+    "Row 2 Poppy over Brook",
+    "Row 3 Violet over Poppy",
+    "Row 4 Poppy over Sky",
+  ]
+
+  tab.type("Warm colors go over", "1")
+  tab.type("and under", "0")
+  expect tab.attribute("Barber's pole", "aria-pressed") == "true"
+  tab.type("and under", "1")
+  tab.click("in pairs")
+  expect tab.attribute("Basket", "aria-pressed") == "true"
+}
+
+test "a new dance can be canceled, or begun in the middle of another with a troupe of any size" {
+  tab = bare_pole()
+  dance_for(tab, 700ms)
+  tab.click("New dance")
+  tab.click("Cancel")
+  expect tally(tab) == "6 crossings in 1 row"
+
+  for size in [16, 8] {
+    tab.click("Dance")
+    wait(1s)
+    begin_with(tab, size)
+    expect tab.count(css(".dancer")) == size and tally(tab) == "0 crossings in 0 rows"
+  }
+}
+
+test "the dance stops by itself when the ribbons run out" {
+  set_time_limit(120s)
+  tab = bare_pole()
+  tab.set_frame_rate(4)
+  tab.click("Dance")
+  expect becomes_true(40s, () => tab.is_visible("Dance"))
+  expect tally(tab) == "234 crossings in 39 rows"
 }

@@ -1,6 +1,77 @@
-// The dance that's on the page.
-import ../rules/score { Score }
+// The dance that's on the page, and playing it in either direction.
+import ../rules/figure { Classic, Figure }
+import ../rules/green { Troupe }
+import ../rules/score { Outcome, Score }
+
+pub table Playback | beats_per_second: F64 {
+  dancing          | 30.0
+  replaying        | 45.0
+  unwinding        | 60.0
+}
 
 pub var score = Score(:twelve)
+pub var figure = Classic.grand_chain.figure
+pub var playback: Playback? = none
+
+// Whether the latest move was refused because a ribbon was too short.
+pub var is_out_of_ribbon = false
 
 pub live green = @score.green()
+pub live can_unwind = @score.beat() > 0
+pub live can_replay = @score.beat() < @score.cues.size
+
+pub fn choose(figure: Figure) { @figure = figure }
+
+pub fn toggle(playback: Playback) {
+  @playback = if @playback == playback { none } else { playback }
+}
+
+pub fn pause() { @playback = none }
+
+pub fn start_afresh(troupe: Troupe) {
+  pause()
+  @score = Score(troupe)
+  @is_out_of_ribbon = false
+}
+
+pub fn seek(beat: Int) {
+  @score.seek(beat)
+  @is_out_of_ribbon = false
+}
+
+// Returns whether anyone moved.
+fn note(outcome: Outcome) -> Bool {
+  @is_out_of_ribbon = outcome == :out_of_ribbon
+  outcome == :danced
+}
+
+task play {
+  restart on @playback
+
+  playing = @playback else return
+  var last_frame = await Window.next_frame(), beats_due = 0.0
+  loop {
+    now = await Window.next_frame()
+    beats_due += min(now - last_frame, 250.0) / 1000.0 * playing.beats_per_second
+    last_frame = now
+    while beats_due >= 1.0 {
+      beats_due -= 1.0
+      if not play_beat(playing) { return pause() }
+    }
+  }
+}
+
+// Returns whether there may be more to play.
+fn play_beat(playing: Playback) -> Bool {
+  match playing {
+    :dancing => note(@score.perform(:rings(@figure, :counterclockwise)))
+    :replaying => {
+      seek(@score.beat() + 1)
+      @can_replay
+    }
+    :unwinding => {
+      seek(@score.beat() - 1)
+      @can_unwind
+    }
+  }
+}
