@@ -93,3 +93,17 @@ test "the dance stops by itself when the ribbons run out" {
   expect becomes_true(40s, () => tab.is_visible("Dance"))
   expect tally(tab) == "234 crossings in 39 rows"
 }
+
+test "each picture of the sleeve has the outer dancer's ribbon on top" {
+  tab = bare_pole()
+  tab.click("Laid flat")
+  expect tab.count(css(".weave .cloth")) == 0
+  dance_for(tab, 700ms)
+  for picture in ["#green", "#flat"] {
+    expect tab.count(css("{picture} .upper [data-name=Poppy], {picture} .lower [data-name=Iris]"))
+      == 2
+    expect tab.count(css("{picture} .lower [data-name=Poppy], {picture} .upper [data-name=Iris]"))
+      == 0
+    expect tab.count(css("{picture} .lower ~ .upper")) == 1
+  }
+}

@@ -23,4 +23,7 @@ pub fn dance_for(tab: BrowserTab, time: Duration) {
 
 pub fn tally(tab: BrowserTab) -> Text { tab.texts(css(".tally")).join("") }
 
-pub fn crossings(tab: BrowserTab) -> List<Text> { tab.texts(css(".crossings li")) }
+pub fn crossings(tab: BrowserTab) -> List<Text> {
+  tab.click("In order")
+  tab.texts(css(".crossings li"))
+}

@@ -2,16 +2,24 @@
 import ./cloth { Cloth, along, segments }
 import ./point { Point, strip_between }
 
+const width = 10.0
+
 // These are SVG paths: all of the ribbon, and the parts where its bright face shows.
 pub data Band { whole: Text, face: Text }
 
-pub fn band_of(cloth: Cloth, width: F64) -> Band {
+// `root` is half of the edge by which it joins the sleeve.
+pub fn band_of(cloth: Cloth, root: Point) -> Band {
   points = cloth.points()
   var left = List<Point>(), right = List<Point>(), bright = List<Point>()
   for joint, point in points {
     direction = points[min(joint + 1, segments)] - points[max(joint - 1, 0)]
     showing = twist(along(joint), cloth.phase).cos()
-    across = direction.normal() * (width / 2.0 * (0.22 + 0.78 * showing.abs()))
+    gathered = min(1.0, 0.6 + along(joint) * 2.5)
+    var across = direction.normal() * (width / 2.0 * gathered * (0.25 + 0.75 * showing.abs()))
+    if joint == 0 {
+      across = if root.x < 0.0 { root * -1.0 } else { root }
+    }
+
     left.push(point - across)
     right.push(point + across)
 

@@ -55,7 +55,7 @@ pub fn Cloth.advance(edit self, top: Point, hand: Point, sag: F64, breeze: F64, 
 fn Cloth.resting_offset(self, joint: Int, velocity: Point, breeze: F64) -> Point {
   gust = Point { x: breeze * 0.3 * (@phase * 0.35).sin(), y: 1.0 }
   trailing = velocity * (-0.009 * along(joint))
-  flutter = (0.07 * breeze + velocity.length() / 1500.0) * (along(joint) * 11.0 - @phase).sin()
+  flutter = (0.07 * breeze + velocity.length() / 2400.0) * (along(joint) * 11.0 - @phase).sin()
   billow = (gust + trailing).limited_to(1.5) + (@hand - @top).normal() * flutter
   billow * (@sag * arch(joint))
 }

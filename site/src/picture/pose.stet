@@ -33,7 +33,7 @@ pub fn Pose.glide(edit self, spot: Spot, seconds: F64) {
 }
 
 // The share of a gap to close in this time, so that things glide alike at any frame rate.
-pub fn easing(rate: F64, seconds: F64) -> F64 { 1.0 - (-rate * seconds).exp() }
+fn easing(rate: F64, seconds: F64) -> F64 { 1.0 - (-rate * seconds).exp() }
 
 // From 0 when she's standing to 1 when she's skipping.
 pub fn Pose.vigor(self) -> F64 { min(@speed.abs() / 110.0, 1.0) }

@@ -1,29 +1,28 @@
 // What moves in the picture. None of it affects the plait.
-import math { tau }
-import ../picture/camera
+import ../picture/band { Band }
 import ../picture/cloth { Cloth }
-import ../picture/point { Point }
-import ../picture/pose { Pose, easing }
+import ../picture/pose { Pose }
+import ../picture/sleeve
 import ../rules/tether
 import ./dance
 
 // How far the pole has been turned for inspection, in radians.
 pub var turn = 0.26
 
-// Where each ribbon leaves the sleeve, in places round the pole and rows down it.
-live woven_ends = List.filled_by(dance.green.spots.size, ribbon => Point {
-  x: F64(ribbon + dance.green.plait.shift(ribbon)),
-  y: F64(dance.green.plait.depth(ribbon)),
-})
+// The green changes with each beat, but these only change with the plait.
+pub live ribbons = dance.green.spots.size
+live plait = dance.green.plait
+pub live pieces = sleeve.pieces_of(@plait, @ribbons)
+pub live woven_ends = sleeve.ends_of(@pieces, @ribbons)
+
+live tops = @woven_ends.map(end => end.wrapped(@ribbons, @turn))
 
 pub var poses = List<Pose>()
-pub var cloths = List<Cloth>()
-
-// These glide after the woven ends.
-var ties = List<Point>()
+var cloths = List<Cloth>()
+pub var bands = List<Band>()
 
 task animate {
-  restart on dance.green.spots.size
+  restart on @ribbons
 
   breeze = if Window.matches_media("(prefers-reduced-motion: reduce)") { 0.0 } else { 1.0 }
   take_places()
@@ -39,27 +38,30 @@ task animate {
 
 fn take_places() {
   @poses = dance.green.spots.map(Pose.at)
-  @ties = @woven_ends
   @cloths = List.filled_by(
-    @poses.size,
-    dancer => Cloth(top_of(dancer), @poses[dancer].hand(@turn), sag_of(dancer), F64(dancer) * 2.4),
+    @ribbons,
+    dancer => Cloth(
+      @tops[dancer].middle,
+      @poses[dancer].hand(@turn),
+      sag_of(dancer),
+      F64(dancer) * 2.4,
+    ),
   )
+  outline_ribbons()
 }
 
 fn advance(breeze: F64, seconds: F64) {
   for dancer, spot in dance.green.spots {
     @poses[dancer].glide(spot, seconds)
-    @ties[dancer] += (@woven_ends[dancer] - @ties[dancer]) * easing(30.0, seconds)
-    (top, hand, sag) = (top_of(dancer), @poses[dancer].hand(@turn), sag_of(dancer))
+    (top, hand, sag) = (@tops[dancer].middle, @poses[dancer].hand(@turn), sag_of(dancer))
     @cloths[dancer].advance(top, hand, sag, breeze, seconds)
   }
+
+  outline_ribbons()
 }
 
-// This is drawn in a little, so that a ribbon at the side of the pole doesn't jut out from it.
-fn top_of(ribbon: Size) -> Point {
-  tie = @ties[ribbon]
-  top = camera.on_pole(tie.x * tau / F64(@ties.size) + @turn, tie.y)
-  Point { x: top.x * 0.86, y: top.y - 2.0 }
+fn outline_ribbons() {
+  @bands = List.filled_by(@ribbons, ribbon => band.band_of(@cloths[ribbon], @tops[ribbon].across))
 }
 
 fn sag_of(dancer: Size) -> F64 {

@@ -12,6 +12,8 @@ header { display: flex; align-items: baseline; justify-content: space-between }
 h2 { font-size: 1.35rem; font-style: italic }
 .tally { color: var(--muted-foreground); font-size: 0.875rem; font-variant-numeric: tabular-nums }
 
+.look { display: flex; flex: 1; flex-direction: column; gap: 0.5rem; min-height: 0; margin: 0; padding: 0 }
+
 @media (max-width: 56rem) {
   aside { height: 44rem; border-top: 1px solid var(--border); border-left: 0 }
 }

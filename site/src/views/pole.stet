@@ -1,23 +1,25 @@
-// The pole and its crown.
+// The pole, with its sleeve and its crown.
 import math { tau }
 import ../picture/camera
 import ../picture/cast
+import ../picture/sleeve
 import ../rules/tether { pole_height }
 import ../state/motion
+import ./weave { Weave }
 
 const radius = camera.pole_radius
 const crown_radius = 36.0
 const crown_flowers = 14
 
+const shaft =
+  "M{-radius} {-pole_height - 10}V0a{radius} 7 0 0 0 {2.0 * radius} 0V{-pole_height - 10}z"
+
+live showing = sleeve.wrapped(motion.pieces, motion.ribbons, motion.turn)
+
 pub view Pole() {
-  <path
-    class="wood"
-    d="M{-radius} {-pole_height - 20}V0a{radius} 7 0 0 0 {2.0 * radius} 0V{-pole_height - 20}z"
-  />
-  <path
-    fill="url(#roundness)"
-    d="M{-radius} {-pole_height - 20}V0a{radius} 7 0 0 0 {2.0 * radius} 0V{-pole_height - 20}z"
-  />
+  <path class="wood" d={shaft}/>
+  <Weave pieces={@showing}/>
+  <path fill="url(#roundness)" d={shaft}/>
 }
 
 // Light and shade, to lay over the pole.
@@ -32,10 +34,10 @@ pub view Roundness() {
 }
 
 pub view Crown() {
-  <g transform="translate(0 {-pole_height - 22})">
+  <g transform="translate(0 {-pole_height - 15})">
     <ellipse class="garland" rx={crown_radius} ry={crown_radius * camera.tilt}/>
     <Blooms is_near={false}/>
-    <path class="gilt" d="M-19 4Q-16-14-4-24a12 12 0 1 1 8 0Q16-14 19 4Q0 14-19 4z"/>
+    <path class="gilt" d="M-22 4Q-20-12-4-17V-22a9 9 0 1 1 8 0V-17Q20-12 22 4Q0 16-22 4z"/>
     <Blooms is_near={true}/>
   </g>
 }

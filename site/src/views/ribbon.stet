@@ -1,11 +1,9 @@
 // The loose lengths of ribbon, between the pole and the dancers' hands.
-import ../picture/band
 import ../picture/cast
 import ../state/motion
 
 pub view Ribbon(number: Size) {
-  cloth = motion.cloths.get(number) else return
-  outline = band.band_of(cloth, 11.0)
+  outline = motion.bands.get(number) else return
   member = cast.member(number)
 
   <g class="ribbon" data-name={member.title}>

@@ -1,0 +1,13 @@
+.frame {
+  flex: 1;
+  min-height: 0;
+  overflow: hidden auto;
+  border-radius: var(--radius);
+  scrollbar-width: thin;
+}
+
+.sky { background: linear-gradient(light-dark(#b9def2, #252b58), light-dark(#eef2dc, #6e5470)) }
+.linen { background: light-dark(#efe5cd, #2e3144) }
+
+/* While the plait is short, the picture runs on to the bottom of its frame. */
+svg { display: block; width: 100%; min-height: 100% }
