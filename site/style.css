@@ -37,7 +37,7 @@ h1 { margin-right: auto; font-size: clamp(1.25rem, 2.4vw, 1.9rem); font-style: i
 
 @media (max-width: 56rem) {
   main {
-    grid-template: "stage" min(100vw, 80dvh) "controls" auto "inspector" auto / minmax(0, 1fr);
+    grid-template: "stage" min(100vw, 80dvh) "leading" auto "controls" auto "inspector" auto / minmax(0, 1fr);
     height: auto;
   }
 

@@ -92,6 +92,9 @@ test "the dance stops by itself when the ribbons run out" {
   tab.click("Dance")
   expect becomes_true(40s, () => tab.is_visible("Dance"))
   expect tally(tab) == "234 crossings in 39 rows"
+  expect tab.has_text(css(".advice"), "too little ribbon")
+  tab.type("Place in the dance", "700")
+  expect not tab.has_text(css(".advice"), "too little ribbon")
 }
 
 test "each picture of the sleeve has the outer dancer's ribbon on top" {

@@ -1,5 +1,12 @@
 import test_tabs { BrowserTab, css, open_tab, wait }
 
+import ./picture/point { Point }
+
+pub const green = css("#green")
+
+// The page opens with the green turned this many degrees.
+const first_turn = 15.0
+
 // A page with twelve dancers and a bare pole. Ten frames a second are enough for a test.
 pub fn bare_pole() -> BrowserTab {
   tab = open_tab("/")
@@ -26,4 +33,40 @@ pub fn tally(tab: BrowserTab) -> Text { tab.texts(css(".tally")).join("") }
 pub fn crossings(tab: BrowserTab) -> List<Text> {
   tab.click("In order")
   tab.texts(css(".crossings li"))
+}
+
+// Where a dancer's waist is drawn, if she's this many degrees round from where Poppy begins.
+pub fn waist(degrees: F64, radius: F64) -> Point {
+  angle = (degrees + first_turn).to_radians()
+  Point { x: radius * angle.sin(), y: 0.4 * radius * angle.cos() - 60.0 }
+}
+
+// Presses on the dancer who begins at this bearing.
+pub fn take_hold(tab: BrowserTab, degrees: F64) {
+  drag_through(tab, [(degrees, 370.0)])
+  tab.pointer_down()
+}
+
+pub fn drag_through(tab: BrowserTab, path: [(F64, F64)]) {
+  for (degrees, radius) in path {
+    point = waist(degrees, radius)
+    tab.point_at(green, point.x, point.y)
+  }
+}
+
+// The degrees and the radius at which a dancer is drawn.
+pub fn feet_of(tab: BrowserTab, name: Str) -> (F64, F64) {
+  transform = tab.attribute(css(".dancer[data-name={name}]"), "transform") else ""
+  feet = parse_point(transform.replace("translate(", "").replace(")", ""))
+  (feet.x.atan2(feet.y / 0.4).to_degrees() - first_turn, feet.x.hypot(feet.y / 0.4))
+}
+
+// The rings move in beats of a degree and a half.
+pub fn is_at(tab: BrowserTab, name: Str, degrees: F64) -> Bool {
+  feet_of(tab, name).0.is_near(degrees, 1.6)
+}
+
+pub fn parse_point(text: Str) -> Point {
+  [x, y] = text.words().list().filter_map(word => word.to_float()) else panic("not a point")
+  Point { x, y }
 }

@@ -1,11 +1,15 @@
 // A score is the dance as the teacher led it, a beat at a time, with a place in it that can be
 // moved back and forth.
 import ./figure { Figure }
-import ./green { Dancer, Green, Spot, Troupe }
+import ./footwork { stride }
+import ./green { Dancer, Green, Spot, Troupe, ticks_per_turn }
 import ./plait { Way }
 import ./rings
 import ./solo
 import ./trail { Trail }
+
+// No goal is more than half a turn away, and a dancer who can move goes at least a tick in a beat.
+const most_beats_to_a_goal = ticks_per_turn / 2
 
 // What happens in one beat. The way is the warm ring's.
 pub type Cue = rings(Figure, Way) | solo(Dancer, Spot)
@@ -60,8 +64,36 @@ fn follow(edit trail: Trail, cue: Cue) -> Bool {
   }
 }
 
+// Walks one dancer as near to a spot as she can get.
+pub fn Score.lead_one(edit self, dancer: Dancer, goal: Spot) -> ignorable Outcome {
+  for _ in 0..most_beats_to_a_goal {
+    outcome = @perform(:solo(dancer, goal))
+    if outcome != :danced { return outcome }
+  }
+
+  :danced
+}
+
+// Turns both rings until one of their dancers is level with a spot.
+pub fn Score.lead_rings(
+  edit self,
+  dancer: Dancer,
+  goal: Spot,
+  figure: Figure,
+) -> ignorable Outcome {
+  (way, _) = solo.shorter_way(@green().spots[dancer], goal)
+  for _ in 0..most_beats_to_a_goal {
+    (way_left, ticks_left) = solo.shorter_way(@green().spots[dancer], goal)
+    if way_left != way or ticks_left < stride { return :stood_still }
+    outcome = @turn_rings(figure, rings.way_of(dancer, way))
+    if outcome != :danced { return outcome }
+  }
+
+  :danced
+}
+
 // Rings that turn back retrace their last beat, and don't add a new one.
-pub fn Score.turn_rings(edit self, figure: Figure, way: Way) -> ignorable Outcome {
+fn Score.turn_rings(edit self, figure: Figure, way: Way) -> ignorable Outcome {
   if @cues[..@beat()].last() is some(:rings(_, last_way)) and last_way != way {
     @seek(@beat() - 1)
     return :danced

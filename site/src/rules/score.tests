@@ -4,12 +4,11 @@ import ./green { Bearing }
 const chain = Classic.grand_chain.figure
 
 fn Score.walk(edit self, dancer: Dancer, bearing: Bearing, radius: Int) -> ignorable Outcome {
-  for _ in 0..200 {
-    outcome = @perform(:solo(dancer, Spot { bearing, radius }))
-    if outcome != :danced { return outcome }
-  }
+  outcome = @lead_one(dancer, Spot { bearing, radius })
 
-  panic("the walker never came to rest")
+  // She has to come to rest, and not dither until the beats run out.
+  expect outcome != :danced
+  outcome
 }
 
 fn Score.turn(edit self, beats: Int, way: Way, figure: Figure = chain) {

@@ -23,7 +23,7 @@ pub fn walk_beat(edit trail: Trail, dancer: Dancer, goal: Spot) -> Bool {
   true
 }
 
-fn shorter_way(from: Spot, to: Spot) -> (Way, Int) {
+pub fn shorter_way(from: Spot, to: Spot) -> (Way, Int) {
   ticks = ticks_between(from.bearing, to.bearing, :counterclockwise)
   if ticks <= ticks_per_turn / 2 {
     (:counterclockwise, ticks)

@@ -1,6 +1,6 @@
 // The dance that's on the page, and playing it in either direction.
 import ../rules/figure { Classic, Figure }
-import ../rules/green { Troupe }
+import ../rules/green { Dancer, Spot, Troupe }
 import ../rules/score { Outcome, Score }
 
 pub table Playback | beats_per_second: F64 {
@@ -9,9 +9,19 @@ pub table Playback | beats_per_second: F64 {
   unwinding        | 60.0
 }
 
+pub table Leading | title: Str {
+  rings           | "Two rings"
+  one             | "One dancer"
+}
+
 pub var score = Score(:twelve)
 pub var figure = Classic.grand_chain.figure
 pub var playback: Playback? = none
+
+pub var leading = Leading.rings
+
+// The dancer who was last taken by the hand.
+pub var picked: Dancer? = none
 
 // Whether the latest move was refused because a ribbon was too short.
 pub var is_out_of_ribbon = false
@@ -22,6 +32,17 @@ pub live can_replay = @score.beat() < @score.cues.size
 
 pub fn choose(figure: Figure) { @figure = figure }
 
+pub fn set_leading(leading: Leading) { @leading = leading }
+pub fn pick(dancer: Dancer) { @picked = dancer }
+
+pub fn lead(dancer: Dancer, goal: Spot) {
+  pause()
+  note(match @leading {
+    :rings => @score.lead_rings(dancer, goal, @figure)
+    :one => @score.lead_one(dancer, goal)
+  })
+}
+
 pub fn toggle(playback: Playback) {
   @playback = if @playback == playback { none } else { playback }
 }
@@ -31,6 +52,7 @@ pub fn pause() { @playback = none }
 pub fn start_afresh(troupe: Troupe) {
   pause()
   @score = Score(troupe)
+  @picked = none
   @is_out_of_ribbon = false
 }
 
@@ -40,7 +62,7 @@ pub fn seek(beat: Int) {
 }
 
 // Returns whether anyone moved.
-fn note(outcome: Outcome) -> Bool {
+fn note(outcome: Outcome) -> ignorable Bool {
   @is_out_of_ribbon = outcome == :out_of_ribbon
   outcome == :danced
 }

@@ -1,4 +1,6 @@
-.dancer { stroke-linecap: round }
+.dancer { stroke-linecap: round; cursor: grab }
+.target { fill: transparent }
+.is-picked, .dancer:hover .shadow { stroke: #fffdf0; stroke-width: 3 }
 .shadow { fill: #1e3d1e33 }
 .limb { fill: none; stroke-width: 6.5 }
 .shoes { stroke: #43302a; stroke-width: 8 }

@@ -1,30 +1,38 @@
 // One dancer, drawn with her feet at the origin.
 import ../picture/cast { Member }
 import ../picture/pose { Pose }
+import ../state/dance
+import ../state/hand
 import ../state/motion
 
 pub view Dancer(number: Size, pose: Pose) {
   live member = cast.member(number)
   live heading = pose.heading(motion.turn)
-  live hand = pose.arm(motion.turn)
+  live arm = pose.arm(motion.turn)
   live kick = pose.gait.sin() * pose.vigor() * 16.0
 
-  <g class="dancer" data-name={@member.title} transform="translate({pose.feet(motion.turn).svg()})">
-    <ellipse class="shadow" rx="27" ry="9"/>
+  <g
+    class="dancer"
+    data-name={@member.title}
+    transform="translate({pose.feet(motion.turn).svg()})"
+    on.pointerdown={hand.grab_dancer(number, event)}
+  >
+    <ellipse class="target" cy="-66" rx="36" ry="80"/>
+    <ellipse class="shadow" class.is-picked={dance.picked == number} rx="27" ry="9"/>
     <g transform="translate(0 {-pose.hop()})">
       <path class="limb" stroke={@member.skin} d="M-6-44L{-7.0 + @kick}-4M6-44L{7.0 - @kick}-4"/>
       <path class="shoes" d="M{-9.0 + @kick}-3h4M{5.0 - @kick}-3h4"/>
       <path
         class="limb"
         stroke={@member.skin}
-        d="M0-101Q{@hand.x * 0.9}-94 {@hand.svg()}M0-102Q{-@hand.x * 0.7}-98 {-@hand.x * 0.95} {-74.0 - @kick.abs()}"
+        d="M0-101Q{@arm.x * 0.9}-94 {@arm.svg()}M0-102Q{-@arm.x * 0.7}-98 {-@arm.x * 0.95} {-74.0 - @kick.abs()}"
       />
       <Dress member={@member} sway={-@heading * 9.0}/>
       <Head member={@member} heading={@heading}/>
       <path
         class="tail"
         stroke={@member.color}
-        d="M{@hand.svg()}q{@hand.x * 0.3 + @kick * 0.3} 10 {@hand.x * 0.2 - @heading * 9.0} 19t{-@heading * 12.0} 16"
+        d="M{@arm.svg()}q{@arm.x * 0.3 + @kick * 0.3} 10 {@arm.x * 0.2 - @heading * 9.0} 19t{-@heading * 12.0} 16"
       />
     </g>
   </g>

@@ -3,3 +3,4 @@
 .bed { fill: light-dark(#4f9150, #28493a) }
 .daisies { stroke: light-dark(#fffdf0, #a9bda6); stroke-width: 4.5; stroke-linecap: round }
 .flowers { stroke-width: 8; stroke-linecap: round }
+.reach { fill: none; stroke-width: 2px; stroke-dasharray: 7 6; vector-effect: non-scaling-stroke }

@@ -2,6 +2,7 @@
 import ../picture/camera
 import ../picture/cast
 import ../rules/green { bed_radius }
+import ../state/dance
 import ../state/motion
 
 const lawn_radius = 485.0
@@ -14,6 +15,9 @@ pub view Ground() {
     <circle class="lawn" r={lawn_radius}/>
     for radius in [190, 320, 450] { <circle class="stripe" r={radius}/> }
     <circle class="bed" r={bed_radius - 25}/>
+    if dance.picked is some(dancer) {
+      <circle class="reach" r={dance.green.reach(dancer)} stroke={cast.member(dancer).color}/>
+    }
   </g>
   <path class="daisies" d={scattered(70, lawn_radius + 150.0, motion.turn)}/>
   for kind in 0..5 {

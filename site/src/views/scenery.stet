@@ -4,7 +4,7 @@ import ../picture/camera
 
 // Each is an x, a y and a scale.
 const clouds = [
-  (-640, -520, 1.1), (-270, -425, 0.7), (300, -490, 0.9), (720, -450, 1.2), (-60, -800, 1.0),
+  (-820, -400, 1.0), (-190, -470, 0.6), (300, -425, 0.8), (720, -450, 1.2), (-60, -800, 1.0),
 ]
 
 const trees = [
@@ -16,8 +16,8 @@ const cottages = [(-710, -248, 0.9), (-410, -250, 0.9), (-300, -254, 0.7), (700,
 
 pub view Scenery() {
   <svg class="scenery" viewBox={camera.view_box} aria-hidden="true">
-    <circle class="halo" cx="-330" cy="-470" r="66"/>
-    <circle class="sun" cx="-330" cy="-470" r="40"/>
+    <circle class="halo" cx="370" cy="-470" r="66"/>
+    <circle class="sun" cx="370" cy="-470" r="40"/>
     for i, place in clouds key i {
       <path
         class="cloud"

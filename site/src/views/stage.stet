@@ -1,5 +1,6 @@
 // The green, with everything on it drawn from the back to the front.
 import ../picture/camera
+import ../state/hand
 import ../state/motion
 import ./dancer { Dancer }
 import ./ground { Ground }
@@ -10,7 +11,17 @@ import ./scenery { Scenery }
 pub view Stage() {
   <div class="stage">
     <Scenery/>
-    <svg id="green" viewBox={camera.view_box} role="img" aria-label="Dancers round a maypole">
+    <svg
+      id="green"
+      viewBox={camera.view_box}
+      role="img"
+      aria-label="Dancers round a maypole"
+      class.is-held={hand.hold is not none}
+      on.pointerdown={}
+      on.pointermove={hand.move(event)}
+      on.pointerup={hand.release(event)}
+      on.pointercancel={hand.release(event)}
+    >
       <defs><Roundness/></defs>
       <Ground/>
       <Dancers is_near={false}/>

@@ -1,0 +1,93 @@
+import test_tabs { css, wait }
+import ./helpers {
+  bare_pole, crossings, dance_for, drag_through, feet_of, green, is_at, take_hold, tally, waist,
+}
+
+with test_tabs
+
+test "dragging a dancer turns the two rings opposite ways, and dragging her back unweaves them" {
+  tab = bare_pole()
+  take_hold(tab, 0.0)
+  drag_through(tab, [(30.0, 370.0), (60.0, 370.0)])
+  expect tally(tab) == "12 crossings in 2 rows"
+  wait(1s)
+  expect is_at(tab, "Poppy", 60.0) and is_at(tab, "Iris", -30.0)
+
+  drag_through(tab, [(0.0, 370.0)])
+  tab.pointer_up()
+  expect tally(tab) == "0 crossings in 0 rows" and tab.is_disabled("Unwind")
+}
+
+test "a dancer of the cool ring follows the pointer too" {
+  tab = bare_pole()
+  take_hold(tab, 30.0)
+  drag_through(tab, [(60.0, 370.0)])
+  tab.pointer_up()
+  wait(1s)
+  expect is_at(tab, "Iris", 60.0) and is_at(tab, "Poppy", -30.0)
+}
+
+test "a soloist goes under on the inside and over on the outside, and her path back undoes both" {
+  tab = bare_pole()
+  tab.click("One dancer")
+  tab.click("In order")
+  path = [(0.0, 370.0), (15.0, 280.0), (45.0, 280.0), (45.0, 430.0), (75.0, 430.0)]
+  take_hold(tab, 0.0)
+  drag_through(tab, path)
+  expect tab.texts(css(".crossings li")) == ["Row 1 Iris over Poppy", "Row 2 Poppy over Primrose"]
+  drag_through(tab, path.reversed())
+  expect tally(tab) == "0 crossings in 0 rows"
+}
+
+test "coming back on the wrong side twists two ribbons, which Unwind takes apart" {
+  tab = bare_pole()
+  tab.click("One dancer")
+  take_hold(tab, 0.0)
+  drag_through(tab, [(15.0, 280.0), (45.0, 280.0), (45.0, 430.0), (0.0, 430.0)])
+  tab.pointer_up()
+  expect crossings(tab) == ["Row 1 Iris over Poppy", "Row 2 Poppy over Iris"]
+  tab.click("Unwind")
+  wait(2s)
+  expect tally(tab) == "0 crossings in 0 rows"
+}
+
+test "a dancer can't be dragged past the end of her ribbon, which is marked on the grass" {
+  tab = bare_pole()
+  tab.click("One dancer")
+  take_hold(tab, 0.0)
+  drag_through(tab, [(0.0, 600.0)])
+  wait(1s)
+  expect feet_of(tab, "Poppy").1.is_near(456.0, 1.0)
+  expect tab.attribute(css(".reach"), "r") == "456"
+}
+
+test "a click on a dancer keeps the rest of the dance, and she stays put once she's let go" {
+  tab = bare_pole()
+  dance_for(tab, 700ms)
+  tab.type("Place in the dance", "0")
+  tab.click("One dancer")
+  wait(1s)
+  take_hold(tab, 0.0)
+  drag_through(tab, [(0.3, 371.0)])
+  tab.pointer_up()
+  drag_through(tab, [(60.0, 250.0)])
+  expect tab.is_disabled("Unwind") and tab.is_enabled("Replay")
+}
+
+test "a second finger is ignored, and a touch that's interrupted lets go" {
+  tab = bare_pole()
+  tab.click("One dancer")
+  (poppy, sloe, goal) = (waist(0.0, 370.0), waist(-30.0, 370.0), waist(45.0, 250.0))
+  tab.finger_down(green, poppy.x, poppy.y)
+  tab.finger_down(green, sloe.x, sloe.y, finger: 2)
+  tab.finger_move(green, -400.0, 0.0, finger: 2)
+  tab.finger_up(finger: 2)
+  tab.finger_move(green, goal.x, goal.y)
+  tab.cancel_touch()
+  expect crossings(tab) == ["Row 1 Iris over Poppy"]
+
+  tab.finger_down(green, sloe.x, sloe.y)
+  tab.finger_move(green, poppy.x, poppy.y)
+  wait(1s)
+  expect is_at(tab, "Sloe", 0.0) and is_at(tab, "Poppy", 45.0)
+}

@@ -1,0 +1,71 @@
+// What the teacher's pointer is holding, and what moving it does.
+import page
+import ../picture/camera
+import ../picture/point { Point }
+import ../rules/green { Dancer }
+import ./dance
+import ./motion
+
+// A press has to move this many pixels to become a drag, so that a click changes nothing.
+const slop = 4.0
+
+// A dancer is held at some offset from her feet.
+pub type Hold = dancer(Dancer, offset: Point)
+
+data Grip { hold: Hold, pointer: Int, start: Point, is_dragging: Bool = false }
+
+var grip: Grip? = none
+
+pub live hold: Hold? = @grip?.hold
+
+// A second finger and the other mouse buttons are ignored.
+fn grab(hold: Hold, event: PointerEvent) -> ignorable Bool {
+  if @grip is not none or event.button != 0 { return false }
+  @grip = Grip { hold, pointer: event.id, start: on_screen(event) }
+  true
+}
+
+pub fn grab_dancer(dancer: Dancer, event: PointerEvent) {
+  spot = dance.green.spots[dancer]
+  feet = camera.on_ground(camera.angle_of(spot.bearing) + motion.turn, F64(spot.radius))
+  if not grab(:dancer(dancer, in_picture(event) - feet), event) { return }
+  dance.pause()
+  dance.pick(dancer)
+}
+
+pub fn move(event: PointerEvent) {
+  held = copy @grip else return
+  if held.pointer != event.id { return }
+  if not held.is_dragging and (on_screen(event) - held.start).length() < slop { return }
+  @grip = Grip { ..held, is_dragging: true }
+
+  match held.hold {
+    :dancer(dancer, offset) => {
+      goal = camera.spot_at(in_picture(event) - offset, motion.turn) else return
+      dance.lead(dancer, goal)
+    }
+  }
+}
+
+pub fn release(event: PointerEvent) {
+  if @grip?.pointer == event.id { let_go() }
+}
+
+fn let_go() { @grip = none }
+
+// A release in another window is never reported, and a new troupe may not have whoever was held.
+task let_go_when_interrupted {
+  restart on motion.ribbons
+
+  loop {
+    let_go()
+    await Window.wait_for(["blur"])
+  }
+}
+
+fn on_screen(event: PointerEvent) -> Point { Point { x: event.client_x, y: event.client_y } }
+
+fn in_picture(event: PointerEvent) -> Point {
+  frame = page.rect("#green") else panic("the green isn't drawn")
+  camera.from_pixels(on_screen(event) - Point { x: frame.x, y: frame.y }, frame.width, frame.height)
+}
