@@ -91,3 +91,35 @@ test "a second finger is ignored, and a touch that's interrupted lets go" {
   wait(1s)
   expect is_at(tab, "Sloe", 0.0) and is_at(tab, "Poppy", 45.0)
 }
+
+test "turning the pole shows its other side, and leaves the plait alone" {
+  tab = bare_pole()
+  dance_for(tab, 700ms)
+  (poppy, amber) =
+    (css("#close-up .upper [data-name=Poppy]"), css("#close-up .upper [data-name=Amber]"))
+  expect tab.count(poppy) == 1 and tab.count(amber) == 0
+
+  tab.point_at(green, -480.0, 210.0)
+  tab.pointer_down()
+  tab.point_at(green, 420.0, 210.0)
+  tab.pointer_up()
+  expect tab.count(poppy) == 0 and tab.count(amber) == 1
+
+  tab.point_at(css("#close-up"), 45.0, -500.0)
+  tab.pointer_down()
+  tab.point_at(css("#close-up"), -45.0, -500.0)
+  tab.pointer_up()
+  expect tab.count(poppy) == 1 and tab.count(amber) == 0
+  expect tally(tab) == "6 crossings in 1 row"
+}
+
+test "a dancer still follows the pointer once the pole has been turned" {
+  tab = bare_pole()
+  tab.click("One dancer")
+  for _ in 0..3 { tab.click("Turn the pole right") }
+  tab.click("Turn the pole left")
+  take_hold(tab, 30.0)
+  drag_through(tab, [(75.0, 250.0)])
+  wait(1s)
+  expect is_at(tab, "Poppy", 75.0) and tally(tab) == "1 crossing in 1 row"
+}

@@ -9,10 +9,11 @@ import ./motion
 // A press has to move this many pixels to become a drag, so that a click changes nothing.
 const slop = 4.0
 
-// A dancer is held at some offset from her feet.
-pub type Hold = dancer(Dancer, offset: Point)
+// A dancer is held at some offset from her feet, and the pole by something this many pixels from
+// its axis.
+pub type Hold = dancer(Dancer, offset: Point) | pole(lever: F64)
 
-data Grip { hold: Hold, pointer: Int, start: Point, is_dragging: Bool = false }
+data Grip { hold: Hold, pointer: Int, last: Point, is_dragging: Bool = false }
 
 var grip: Grip? = none
 
@@ -21,7 +22,7 @@ pub live hold: Hold? = @grip?.hold
 // A second finger and the other mouse buttons are ignored.
 fn grab(hold: Hold, event: PointerEvent) -> ignorable Bool {
   if @grip is not none or event.button != 0 { return false }
-  @grip = Grip { hold, pointer: event.id, start: on_screen(event) }
+  @grip = Grip { hold, pointer: event.id, last: on_screen(event) }
   true
 }
 
@@ -33,13 +34,16 @@ pub fn grab_dancer(dancer: Dancer, event: PointerEvent) {
   dance.pick(dancer)
 }
 
+pub fn grab_pole(event: PointerEvent) { grab(:pole(event.width / 4.0), event) }
+
 pub fn move(event: PointerEvent) {
   held = copy @grip else return
   if held.pointer != event.id { return }
-  if not held.is_dragging and (on_screen(event) - held.start).length() < slop { return }
-  @grip = Grip { ..held, is_dragging: true }
+  if not held.is_dragging and (on_screen(event) - held.last).length() < slop { return }
+  @grip = Grip { ..held, last: on_screen(event), is_dragging: true }
 
   match held.hold {
+    :pole(lever) => motion.turn_by((event.client_x - held.last.x) / lever)
     :dancer(dancer, offset) => {
       goal = camera.spot_at(in_picture(event) - offset, motion.turn) else return
       dance.lead(dancer, goal)

@@ -1,4 +1,5 @@
 // What moves in the picture. None of it affects the plait.
+import math { tau }
 import ../picture/band { Band }
 import ../picture/cloth { Cloth }
 import ../picture/pose { Pose }
@@ -6,8 +7,11 @@ import ../picture/sleeve
 import ../rules/tether
 import ./dance
 
+// How far a button or a key turns the pole.
+pub const nudge = tau / 24.0
+
 // How far the pole has been turned for inspection, in radians.
-pub var turn = 0.26
+pub var turn: F64 = nudge
 
 // The green changes with each beat, but these only change with the plait.
 pub live ribbons = dance.green.spots.size
@@ -20,6 +24,8 @@ live tops = @woven_ends.map(end => end.wrapped(@ribbons, @turn))
 pub var poses = List<Pose>()
 var cloths = List<Cloth>()
 pub var bands = List<Band>()
+
+pub fn turn_by(angle: F64) { @turn += angle }
 
 task animate {
   restart on @ribbons

@@ -11,3 +11,6 @@
 
 /* While the plait is short, the picture runs on to the bottom of its frame. */
 svg { display: block; width: 100%; min-height: 100% }
+
+#close-up { cursor: ew-resize; touch-action: pan-y; user-select: none }
+.turner { display: flex; align-items: center; justify-content: space-between; margin-block: -0.25rem }

@@ -1,9 +1,11 @@
 // Two large pictures of the sleeve. Each grows with the plait, and keeps its newest row in view.
+import icons { Icon }
 import ../picture/cast
 import ../picture/point { Point }
 import ../picture/sleeve
 import ../rules/tether { pole_height, row_height }
 import ../state/dance
+import ../state/hand
 import ../state/motion
 import ./pole { Crown, Pole }
 import ./ribbon { Ribbon }
@@ -19,12 +21,34 @@ pub view CloseUp() {
     <svg
       preserveAspectRatio="xMidYMin"
       viewBox="-58 {-pole_height - 64} 116 {130 + @rows * row_height}"
+      id="close-up"
+      on.pointerdown={hand.grab_pole(event)}
+      on.pointermove={hand.move(event)}
+      on.pointerup={hand.release(event)}
+      on.pointercancel={hand.release(event)}
     >
       for number in motion.back_to_front(false) { <Ribbon number={number}/> }
       <Pole/>
       for number in motion.back_to_front(true) { <Ribbon number={number}/> }
       <Crown/>
     </svg>
+  </div>
+  <div class="turner">
+    <button
+      class="ghost icon small"
+      aria-label="Turn the pole left"
+      on.click={motion.turn_by(-motion.nudge)}
+    >
+      <Icon name={icons.chevron_left}/>
+    </button>
+    <small class="muted">"Drag the pole to turn it"</small>
+    <button
+      class="ghost icon small"
+      aria-label="Turn the pole right"
+      on.click={motion.turn_by(motion.nudge)}
+    >
+      <Icon name={icons.chevron_right}/>
+    </button>
   </div>
 }
 

@@ -8,6 +8,7 @@ import ./pole { Crown, Pole, Roundness }
 import ./ribbon { Ribbon }
 import ./scenery { Scenery }
 
+// A press reaches whatever it lands on first, so it only takes the pole if nothing else is held.
 pub view Stage() {
   <div class="stage">
     <Scenery/>
@@ -17,7 +18,7 @@ pub view Stage() {
       role="img"
       aria-label="Dancers round a maypole"
       class.is-held={hand.hold is not none}
-      on.pointerdown={}
+      on.pointerdown={hand.grab_pole(event)}
       on.pointermove={hand.move(event)}
       on.pointerup={hand.release(event)}
       on.pointercancel={hand.release(event)}
