@@ -123,3 +123,18 @@ test "a dancer still follows the pointer once the pole has been turned" {
   wait(1s)
   expect is_at(tab, "Poppy", 75.0) and tally(tab) == "1 crossing in 1 row"
 }
+
+// Each row takes 11 cm of 610. Primrose is tied down in the second row, by her only crossing.
+test "a crossing shortens its own two ribbons" {
+  tab = bare_pole()
+  tab.click("One dancer")
+  take_hold(tab, 0.0)
+  drag_through(tab, [(75.0, 250.0)])
+  tab.pointer_up()
+  lengths = tab.texts(css(".roster button"))
+  expect lengths[..4] == ["Poppy 5.88 m", "Iris 5.99 m", "Primrose 5.88 m", "Brook 6.10 m"]
+  expect lengths.count(it => it.ends_with("6.10 m")) == 9
+
+  tab.click("Iris 5.99 m")
+  expect tab.attribute(css(".reach"), "r") == "448"
+}

@@ -3,6 +3,7 @@ import widgets/tabs
 import ../state/dance
 import ./close_up { CloseUp, LaidFlat }
 import ./crossing_list { CrossingList }
+import ./roster { Roster }
 
 table Look | title: Str {
   pole     | "On the pole"
@@ -37,5 +38,6 @@ pub view Inspector() {
         :list => <CrossingList/>
       }
     </tabs.Panel>
+    <Roster/>
   </aside>
 }
