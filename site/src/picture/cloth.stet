@@ -17,6 +17,10 @@ pub type Cloth {
   sag: F64,
   // How far its ripples have run, in radians.
   pub readonly phase: F64,
+  // The joint that's being plucked, and where it's being pulled to.
+  pinch: (Int, Point)? = none,
+  // This is 1 just after a pluck, and fades to 0.
+  ringing: F64 = 0.0,
 }
 
 pub fn Cloth.new(top: Point, hand: Point, sag: F64, phase: F64) -> Cloth {
@@ -40,11 +44,39 @@ pub fn Cloth.points(self) -> List<Point> {
   List.filled_by(segments + 1, joint => @on_line(joint) + @offsets[joint])
 }
 
+pub fn Cloth.nearest_joint(self, point: Point) -> Int {
+  points = @points()
+  var nearest = 1
+  for joint in 2..segments {
+    if (points[joint] - point).length() < (points[nearest] - point).length() { nearest = joint }
+  }
+
+  nearest
+}
+
+pub fn Cloth.distance_to(self, point: Point) -> F64 {
+  (@points()[@nearest_joint(point)] - point).length()
+}
+
+pub fn Cloth.pull(edit self, joint: Int, to: Point) { @pinch = (joint, to) }
+
+// A ribbon that was only touched gets a flick, so that it rings too.
+pub fn Cloth.pluck(edit self) {
+  if @pinch is none {
+    for joint in 1..segments {
+      @velocities[joint] = (@hand - @top).normal() * (900.0 * arch(joint))
+    }
+  }
+
+  (@pinch, @ringing) = (none, 1.0)
+}
+
 // Moves the two ends, and lets some time pass. `breeze` goes from 0 to 1.
 pub fn Cloth.advance(edit self, top: Point, hand: Point, sag: F64, breeze: F64, seconds: F64) {
   if seconds <= 0.0 { return }
   velocity = ((hand - @hand) / seconds).limited_to(400.0)
   (@top, @hand, @sag) = (top, hand, sag)
+  @ringing = max(0.0, @ringing - seconds / 1.5)
   @phase += seconds * (2.2 * breeze + velocity.length() / 40.0)
 
   rest = List.filled_by(segments + 1, joint => @resting_offset(joint, velocity, breeze))
@@ -62,14 +94,22 @@ fn Cloth.resting_offset(self, joint: Int, velocity: Point, breeze: F64) -> Point
 
 fn Cloth.vibrate(edit self, rest: [Point], seconds: F64) {
   // Waves run faster in a tighter ribbon. This is in segments a second.
-  wave_speed = F64(segments) * (2.2 + 5.0 * max(0.0, 1.0 - @sag / 30.0))
-  drag = 6.0
+  wave_speed = F64(segments) * (2.2 + 3.0 * max(0.0, 1.0 - @sag / 30.0) + 7.0 * @ringing)
+  drag = if @pinch is none { 6.0 - 2.5 * @ringing } else { 16.0 }
   for joint in 1..segments {
     pull = (bend(@offsets, joint) - bend(rest, joint)) * (wave_speed * wave_speed)
-    @velocities[joint] += (pull - @velocities[joint] * drag) * seconds
+
+    // Friction within the cloth smooths out the sharp kink that a pluck leaves.
+    friction = bend(@velocities, joint) * 40.0 - @velocities[joint] * drag
+    @velocities[joint] += (pull + friction) * seconds
   }
 
   for joint in 1..segments { @offsets[joint] += @velocities[joint] * seconds }
+  if @pinch is some((joint, point)) {
+    // It only comes as far as its slack allows.
+    @offsets[joint] = (point - @on_line(joint)).limited_to((20.0 + 2.0 * @sag) * arch(joint).sqrt())
+    @velocities[joint] = Point {}
+  }
 }
 
 fn bend(curve: [Point], joint: Int) -> Point {

@@ -11,7 +11,7 @@ const slop = 4.0
 
 // A dancer is held at some offset from her feet, and the pole by something this many pixels from
 // its axis.
-pub type Hold = dancer(Dancer, offset: Point) | pole(lever: F64)
+pub type Hold = dancer(Dancer, offset: Point) | ribbon(Dancer, joint: Int) | pole(lever: F64)
 
 data Grip { hold: Hold, pointer: Int, last: Point, is_dragging: Bool = false }
 
@@ -34,6 +34,11 @@ pub fn grab_dancer(dancer: Dancer, event: PointerEvent) {
   dance.pick(dancer)
 }
 
+pub fn grab_ribbon(event: PointerEvent) {
+  (ribbon, joint) = motion.ribbon_at(in_picture(event))
+  grab(:ribbon(ribbon, joint), event)
+}
+
 pub fn grab_pole(event: PointerEvent) { grab(:pole(event.width / 4.0), event) }
 
 pub fn move(event: PointerEvent) {
@@ -43,6 +48,7 @@ pub fn move(event: PointerEvent) {
   @grip = Grip { ..held, last: on_screen(event), is_dragging: true }
 
   match held.hold {
+    :ribbon(ribbon, joint) => motion.pull(ribbon, joint, in_picture(event))
     :pole(lever) => motion.turn_by((event.client_x - held.last.x) / lever)
     :dancer(dancer, offset) => {
       goal = camera.spot_at(in_picture(event) - offset, motion.turn) else return
@@ -55,7 +61,10 @@ pub fn release(event: PointerEvent) {
   if @grip?.pointer == event.id { let_go() }
 }
 
-fn let_go() { @grip = none }
+fn let_go() {
+  if @hold is some(:ribbon(ribbon, _)) { motion.pluck(ribbon) }
+  @grip = none
+}
 
 // A release in another window is never reported, and a new troupe may not have whoever was held.
 task let_go_when_interrupted {

@@ -6,6 +6,7 @@ import ../picture/pose { Pose }
 import ../picture/sleeve
 import ../rules/tether
 import ./dance
+import ../picture/point { Point }
 
 // How far a button or a key turns the pole.
 pub const nudge = tau / 24.0
@@ -26,6 +27,24 @@ var cloths = List<Cloth>()
 pub var bands = List<Band>()
 
 pub fn turn_by(angle: F64) { @turn += angle }
+
+// The ribbon that comes nearest to a point, and which of its joints does.
+pub fn ribbon_at(point: Point) -> (Size, Int) {
+  var nearest: Size = 0
+  for ribbon, other in @cloths {
+    if other.distance_to(point) < @cloths[nearest].distance_to(point) { nearest = ribbon }
+  }
+
+  (nearest, @cloths[nearest].nearest_joint(point))
+}
+
+pub fn pull(ribbon: Size, joint: Int, to: Point) { @cloths[ribbon].pull(joint, to) }
+
+// The ribbon may have gone, if the troupe was changed while it was held.
+pub fn pluck(ribbon: Size) {
+  if ribbon >= @cloths.size { return }
+  @cloths[ribbon].pluck()
+}
 
 task animate {
   restart on @ribbons

@@ -5,7 +5,7 @@ import ../state/motion
 import ./dancer { Dancer }
 import ./ground { Ground }
 import ./pole { Crown, Pole, Roundness }
-import ./ribbon { Ribbon }
+import ./ribbon { Ribbon, RibbonTargets }
 import ./scenery { Scenery }
 
 // A press reaches whatever it lands on first, so it only takes the pole if nothing else is held.
@@ -25,8 +25,9 @@ pub view Stage() {
     >
       <defs><Roundness/></defs>
       <Ground/>
+      <RibbonTargets/>
       <Dancers is_near={false}/>
-      <Pole/>
+      <g pointer-events="none"><Pole/></g>
       <Crown/>
       <Dancers is_near={true}/>
     </svg>

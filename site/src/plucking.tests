@@ -1,0 +1,31 @@
+import test_tabs { BrowserTab, css, wait }
+import ./helpers { bare_pole, green, parse_point }
+import ./picture/point { Point }
+
+with test_tabs
+
+// A point halfway down the left edge of Primrose's ribbon, which is at the right of the picture.
+fn ribbon_middle(tab: BrowserTab) -> Point {
+  path = tab.attribute(css("#green .ribbon[data-name=Primrose] path:first-child"), "d") else ""
+  parse_point(path.split('L').list()[12])
+}
+
+test "a ribbon can be pulled aside, and springs back without moving its dancer" {
+  tab = bare_pole()
+
+  // This stills the breeze, which would otherwise move the ribbon too.
+  tab.set_reduced_motion(true)
+  tab.reload()
+  rest = ribbon_middle(tab)
+  tab.point_at(green, rest.x + 4.0, rest.y)
+  tab.pointer_down()
+  pulled = rest + Point { x: 70.0, y: -70.0 }
+  tab.point_at(green, pulled.x, pulled.y)
+  wait(500ms)
+  expect (ribbon_middle(tab) - pulled).length() < 8.0
+
+  tab.pointer_up()
+  wait(3s)
+  expect (ribbon_middle(tab) - rest).length() < 1.0
+  expect tab.is_disabled("Unwind")
+}
