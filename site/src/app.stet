@@ -1,9 +1,14 @@
 // A maypole to dance round, whose ribbons weave a plait.
+import icons { Icon }
+import ./sound/speaker { Speaker, WebAudio }
+import ./state/music
 import ./views/controls { Controls }
 import ./views/inspector { Inspector }
 import ./views/leading { LeadingChoice }
 import ./views/new_dance { NewDance }
 import ./views/stage { Stage }
+
+with Speaker = WebAudio {}
 
 view Page() {
   <main>
@@ -11,6 +16,14 @@ view Page() {
     <header>
       <h1>"Maypole Ribbons"</h1>
       <NewDance/>
+      <button
+        class="ghost icon"
+        aria-label="Sound"
+        aria-pressed={music.is_on}
+        on.click={music.toggle()}
+      >
+        <Icon name={if music.is_on { icons.volume_2 } else { icons.volume_x }}/>
+      </button>
     </header>
     <LeadingChoice/>
     <Controls/>

@@ -70,3 +70,9 @@ pub fn parse_point(text: Str) -> Point {
   [x, y] = text.words().list().filter_map(word => word.to_float()) else panic("not a point")
   Point { x, y }
 }
+
+// A point halfway down the left edge of Primrose's ribbon, which is at the right of the picture.
+pub fn ribbon_middle(tab: BrowserTab) -> Point {
+  path = tab.attribute(css("#green .ribbon[data-name=Primrose] path:first-child"), "d") else ""
+  parse_point(path.split('L').list()[12])
+}

@@ -1,14 +1,8 @@
-import test_tabs { BrowserTab, css, wait }
-import ./helpers { bare_pole, green, parse_point }
+import test_tabs { wait }
+import ./helpers { bare_pole, green, ribbon_middle }
 import ./picture/point { Point }
 
 with test_tabs
-
-// A point halfway down the left edge of Primrose's ribbon, which is at the right of the picture.
-fn ribbon_middle(tab: BrowserTab) -> Point {
-  path = tab.attribute(css("#green .ribbon[data-name=Primrose] path:first-child"), "d") else ""
-  parse_point(path.split('L').list()[12])
-}
 
 test "a ribbon can be pulled aside, and springs back without moving its dancer" {
   tab = bare_pole()

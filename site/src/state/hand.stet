@@ -5,6 +5,7 @@ import ../picture/point { Point }
 import ../rules/green { Dancer }
 import ./dance
 import ./motion
+import ./music
 
 // A press has to move this many pixels to become a drag, so that a click changes nothing.
 const slop = 4.0
@@ -62,7 +63,11 @@ pub fn release(event: PointerEvent) {
 }
 
 fn let_go() {
-  if @hold is some(:ribbon(ribbon, _)) { motion.pluck(ribbon) }
+  if @hold is some(:ribbon(ribbon, _)) {
+    motion.pluck(ribbon)
+    music.pluck(ribbon)
+  }
+
   @grip = none
 }
 
