@@ -3,6 +3,7 @@ import icons { Icon }
 import ./sound/speaker { Speaker, WebAudio }
 import ./state/music
 import ./views/controls { Controls }
+import ./views/help { Help }
 import ./views/inspector { Inspector }
 import ./views/leading { LeadingChoice }
 import ./views/new_dance { NewDance }
@@ -24,6 +25,7 @@ view Page() {
       >
         <Icon name={if music.is_on { icons.volume_2 } else { icons.volume_x }}/>
       </button>
+      <Help/>
     </header>
     <LeadingChoice/>
     <Controls/>

@@ -16,10 +16,11 @@ test "a pluck sounds a string and each row rings a bell, unless the sound is off
   tab.pointer_down()
   tab.pointer_up()
   dance_for(tab, 4s)
+  tab.press_in(green, "p")
 
   tab.click("Sound")
   tab.click("Unwind")
   wait(3s)
   expect Speaker.play.calls.map(call => "{call.args.voice.name} {call.args.note}")
-    == ["string 4", "bell 24", "bell 24", "bell 24", "bell 24", "bell 28", "bell 31"]
+    == ["string 4", "bell 24", "bell 24", "bell 24", "bell 24", "bell 28", "bell 31", "string 2"]
 }

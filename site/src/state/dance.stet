@@ -36,11 +36,19 @@ pub fn set_leading(leading: Leading) { @leading = leading }
 pub fn pick(dancer: Dancer) { @picked = dancer }
 
 pub fn lead(dancer: Dancer, goal: Spot) {
+  if @leading == :one { return lead_alone(dancer, goal) }
+  take_by_the_hand(dancer)
+  note(@score.lead_rings(dancer, goal, @figure))
+}
+
+pub fn lead_alone(dancer: Dancer, goal: Spot) {
+  take_by_the_hand(dancer)
+  note(@score.lead_one(dancer, goal))
+}
+
+pub fn take_by_the_hand(dancer: Dancer) {
   pause()
-  note(match @leading {
-    :rings => @score.lead_rings(dancer, goal, @figure)
-    :one => @score.lead_one(dancer, goal)
-  })
+  pick(dancer)
 }
 
 pub fn toggle(playback: Playback) {

@@ -31,8 +31,7 @@ pub fn grab_dancer(dancer: Dancer, event: PointerEvent) {
   spot = dance.green.spots[dancer]
   feet = camera.on_ground(camera.angle_of(spot.bearing) + motion.turn, F64(spot.radius))
   if not grab(:dancer(dancer, in_picture(event) - feet), event) { return }
-  dance.pause()
-  dance.pick(dancer)
+  dance.take_by_the_hand(dancer)
 }
 
 pub fn grab_ribbon(event: PointerEvent) {

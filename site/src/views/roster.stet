@@ -2,9 +2,10 @@
 import ../picture/cast
 import ../rules/tether { ribbon_length }
 import ../state/dance
+import ../state/keys
 
 pub view Roster() {
-  <section class="roster" aria-labelledby="roster-title">
+  <section class="roster" aria-labelledby="roster-title" on.keydown={keys.press(event)}>
     <h3 id="roster-title">"Ribbon left"</h3>
     for dancer in 0..dance.green.spots.size {
       <Entry dancer={dancer} left={dance.green.ribbon_left(dancer)}/>

@@ -4,3 +4,5 @@
 #green { position: absolute; inset: 0; width: 100%; height: 100%; will-change: transform }
 #green { touch-action: none; user-select: none; cursor: ew-resize }
 #green.is-held { cursor: grabbing }
+#green:focus { outline: none }
+#green:focus-visible { outline: 3px solid var(--ring); outline-offset: -3px }

@@ -1,6 +1,7 @@
 // The green, with everything on it drawn from the back to the front.
 import ../picture/camera
 import ../state/hand
+import ../state/keys
 import ../state/motion
 import ./dancer { Dancer }
 import ./ground { Ground }
@@ -15,8 +16,10 @@ pub view Stage() {
     <svg
       id="green"
       viewBox={camera.view_box}
-      role="img"
-      aria-label="Dancers round a maypole"
+      role="application"
+      aria-label="The green. Lead a dancer with the arrow keys."
+      tabindex="0"
+      on.keydown={keys.press(event)}
       class.is-held={hand.hold is not none}
       on.pointerdown={hand.grab_pole(event)}
       on.pointermove={hand.move(event)}

@@ -1,0 +1,44 @@
+import test_tabs { css, role, wait }
+import ./helpers { bare_pole, crossings, green, is_at, tally }
+
+with test_tabs
+
+test "the arrow keys lead the rings there and back" {
+  tab = bare_pole()
+  tab.focus(green)
+  for _ in 0..8 { tab.press("right") }
+  expect tally(tab) == "6 crossings in 1 row"
+  for _ in 0..8 { tab.press("left") }
+  expect tally(tab) == "0 crossings in 0 rows"
+}
+
+test "a dancer who's picked by name can be walked outside her neighbor, and then unwound" {
+  tab = bare_pole()
+  tab.click("One dancer")
+  tab.click("Sloe 6.10 m")
+  for key in ["n", "n", "down", "down", "up"] { tab.press(key) }
+  for _ in 0..12 { tab.press("left") }
+  expect crossings(tab) == ["Row 1 Iris over Poppy"]
+
+  tab.press_in(green, "u")
+  tab.press("t")
+  wait(1s)
+  expect tally(tab) == "0 crossings in 0 rows" and is_at(tab, "Iris", 45.0)
+}
+
+test "the slider and the tabs keep their own arrow keys" {
+  tab = bare_pole()
+  tab.press_in("On the pole", "right")
+  expect tab.is_visible(css("#flat")) and tab.is_disabled("Unwind")
+  tab.press_in(green, "right")
+  tab.press_in("Place in the dance", "left")
+  expect tab.value("Place in the dance") == "1"
+}
+
+test "the help lists the keys" {
+  tab = bare_pole()
+  tab.click("How it works")
+  expect tab.has_text(role(:dialog), "Pluck her ribbon")
+  tab.press("escape")
+  expect tab.count(role(:dialog)) == 0
+}
