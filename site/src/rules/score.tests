@@ -1,5 +1,7 @@
+import json
 import ./figure { Classic }
 import ./green { Bearing }
+import ./notation { Notation }
 
 const chain = Classic.grand_chain.figure
 
@@ -68,7 +70,10 @@ fn Score.lead(edit self, leads: [Lead]) {
   }
 }
 
-test "any dance unwinds to nothing and replays the same" (troupe: Troupe, leads: [Lead; 8]) {
+test "any dance unwinds to nothing, and replays and reloads the same" (
+  troupe: Troupe,
+  leads: [Lead; 8],
+) {
   var score = Score(troupe)
   score.lead(leads)
   danced = copy score
@@ -77,6 +82,7 @@ test "any dance unwinds to nothing and replays the same" (troupe: Troupe, leads:
   expect score.green() == Green(troupe)
   score.seek(danced.beat())
   expect score == danced
+  expect json.decode<Notation>(json.encode(Notation.of_score(score))).score() == danced
 }
 
 test "after any muddle, the rings can weave to the last row" (troupe: Troupe, leads: [Lead; 4]) {

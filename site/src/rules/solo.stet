@@ -2,6 +2,7 @@
 import ./footwork { stride, ticks_between }
 import ./green { Dancer, Green, Spot, elbow_room, ticks_per_turn }
 import ./plait { Way }
+import ./tether { ribbon_length }
 import ./trail { Trail }
 
 // A walker starts to step round someone who's this many ticks away.
@@ -13,7 +14,8 @@ pub fn walk_beat(edit trail: Trail, dancer: Dancer, goal: Spot) -> Bool {
   here = copy trail.green.spots[dancer]
   (way, ticks) = shorter_way(here, goal)
   beats_left = max(1, ticks.ceil_div(stride))
-  radius = here.radius + (goal.radius - here.radius) / beats_left
+  wanted = goal.radius.clamp(0, ribbon_length)
+  radius = here.radius + (wanted - here.radius) / beats_left
   footwork.move_to_radius(edit trail, dancer, clear_of_others(trail.green, dancer, radius))
 
   for _ in 0..min(ticks, stride) {

@@ -2,6 +2,7 @@
 import ../rules/figure { Classic, Figure }
 import ../rules/green { Dancer, Spot, Troupe }
 import ../rules/score { Outcome, Score }
+import ./saving
 
 pub table Playback | beats_per_second: F64 {
   dancing          | 30.0
@@ -14,7 +15,7 @@ pub table Leading | title: Str {
   one             | "One dancer"
 }
 
-pub var score = Score(:twelve)
+pub var score: Score = saving.saved_score()
 pub var figure = Classic.grand_chain.figure
 pub var playback: Playback? = none
 
@@ -25,6 +26,9 @@ pub var picked: Dancer? = none
 
 // Whether the latest move was refused because a ribbon was too short.
 pub var is_out_of_ribbon = false
+
+// This counts up whenever the score may have changed, since scores are slow to compare.
+pub var changes = 0
 
 pub live green = @score.green()
 pub live can_unwind = @score.beat() > 0
@@ -61,16 +65,17 @@ pub fn start_afresh(troupe: Troupe) {
   pause()
   @score = Score(troupe)
   @picked = none
-  @is_out_of_ribbon = false
+  note(:danced)
 }
 
 pub fn seek(beat: Int) {
   @score.seek(beat)
-  @is_out_of_ribbon = false
+  note(:danced)
 }
 
-// Returns whether anyone moved.
+// Every change to the score ends here. Returns whether anyone moved.
 fn note(outcome: Outcome) -> ignorable Bool {
+  @changes += 1
   @is_out_of_ribbon = outcome == :out_of_ribbon
   outcome == :danced
 }

@@ -24,6 +24,7 @@ var last_count: Size = @crossing_count
 task ring_for_passings {
   restart on @crossing_count
 
-  if @crossing_count != @last_count { play(:bell, notes.of_row(dance.green.plait.rows())) }
+  rows = dance.green.plait.rows()
+  if @crossing_count != @last_count and rows > 0 { play(:bell, notes.of_row(rows)) }
   @last_count = @crossing_count
 }

@@ -1,0 +1,13 @@
+import ./green { Spot }
+
+test "a damaged score is danced as far as the rules allow" {
+  runs: List<Run> = [
+    Run { cue: :solo(8, Spot { bearing: 5, radius: 200 }), beats: 3 },
+    Run { cue: :solo(0, Spot { bearing: 0, radius: Int.max_value() }), beats: 999 },
+    Run { cue: :solo(1, Spot { bearing: 90, radius: Int.min_value() }), beats: 1 },
+  ]
+
+  read = Notation { troupe: :eight, runs, beat: 5000 }.score()
+  expect read.beat() == 2
+  expect read.green().spots[..3].map(spot => spot.radius) == [456, 100, 370]
+}

@@ -1,0 +1,46 @@
+import test_tabs { css, open_tab, wait }
+import ./helpers { bare_pole, begin_with, crossings, dance_for, drag_through, take_hold, tally }
+
+with test_tabs
+
+test "a first visit opens on a plait, which unwinds to nothing" {
+  tab = open_tab("/")
+  tab.set_frame_rate(10)
+  expect tally(tab) == "54 crossings in 9 rows"
+  tab.click("Unwind")
+  wait(4s)
+  expect tally(tab) == "0 crossings in 0 rows"
+}
+
+test "a reload keeps the whole dance and the place in it, even straight after a move" {
+  tab = bare_pole()
+  tab.click("One dancer")
+  take_hold(tab, 0.0)
+  drag_through(tab, [(75.0, 250.0)])
+  tab.pointer_up()
+  dance_for(tab, 1400ms)
+  woven = crossings(tab)
+  tab.type("Place in the dance", "30")
+
+  tab.reload()
+  expect crossings(tab) == ["Row 1 Iris over Poppy"]
+  tab.click("Replay")
+  wait(2s)
+  expect crossings(tab) == woven
+}
+
+test "a tab that only watched doesn't save over another's dance" {
+  idle = open_tab("/")
+  idle.set_frame_rate(1)
+  busy = bare_pole()
+  begin_with(busy, 8)
+  idle.reload()
+  expect idle.count(css(".dancer")) == 8
+}
+
+test "a save that can't be read gives the opening dance" {
+  tab = bare_pole()
+  tab.store(:local, "dance", "[1, 2")
+  tab.reload()
+  expect tally(tab) == "54 crossings in 9 rows"
+}
