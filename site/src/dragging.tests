@@ -18,13 +18,15 @@ test "dragging a dancer turns the two rings opposite ways, and dragging her back
   expect tally(tab) == "0 crossings in 0 rows" and tab.is_disabled("Unwind")
 }
 
-test "a dancer of the cool ring follows the pointer too" {
+test "a dancer of the cool ring follows the pointer too, and Dance carries on her way" {
   tab = bare_pole()
   take_hold(tab, 30.0)
   drag_through(tab, [(60.0, 370.0)])
   tab.pointer_up()
   wait(1s)
   expect is_at(tab, "Iris", 60.0) and is_at(tab, "Poppy", -30.0)
+  dance_for(tab, 700ms)
+  expect tally(tab) == "12 crossings in 2 rows"
 }
 
 test "a soloist goes under on the inside and over on the outside, and her path back undoes both" {

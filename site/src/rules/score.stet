@@ -33,6 +33,15 @@ pub fn Score.green(self) -> read Green { @trail.green }
 // How many of the cues have been danced.
 pub fn Score.beat(self) -> Size { @marks.size }
 
+// The way that the warm ring last went.
+pub fn Score.way(self) -> Way {
+  for cue in reverse @cues[..@beat()] {
+    if cue is :rings(_, way) { return way }
+  }
+
+  :counterclockwise
+}
+
 pub proof fn the_plait_is_empty_at_the_beginning(score: Score) {
   require score.beat() == 0
 

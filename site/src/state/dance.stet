@@ -99,7 +99,7 @@ task play {
 // Returns whether there may be more to play.
 fn play_beat(playing: Playback) -> Bool {
   match playing {
-    :dancing => note(@score.perform(:rings(@figure, :counterclockwise)))
+    :dancing => note(@score.perform(:rings(@figure, @score.way())))
     :replaying => {
       seek(@score.beat() + 1)
       @can_replay
