@@ -1,6 +1,7 @@
 // A maypole to dance round, whose ribbons weave a plait.
 import icons { Icon }
 import ./sound/speaker { Speaker, WebAudio }
+import ./state/hand
 import ./state/music
 import ./views/controls { Controls }
 import ./views/help { Help }
@@ -12,7 +13,8 @@ import ./views/stage { Stage }
 with Speaker = WebAudio {}
 
 view Page() {
-  <main>
+  // A release is heard here, since whatever was pressed may have gone by then.
+  <main on.pointerup={hand.release(event)} on.pointercancel={hand.release(event)}>
     <Stage/>
     <header>
       <h1>"Maypole Ribbons"</h1>

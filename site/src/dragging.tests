@@ -140,3 +140,16 @@ test "a crossing shortens its own two ribbons" {
   tab.click("Iris 5.99 m")
   expect tab.attribute(css(".reach"), "r") == "448"
 }
+
+test "a drag ends even if its picture goes away, or a dialog opens over it" {
+  tab = bare_pole()
+  tab.point_at(css("#close-up"), 0.0, -500.0)
+  tab.pointer_down()
+  tab.press_in(each("Laid flat", "How it works"), "enter")
+  tab.pointer_up()
+  tab.press("escape")
+
+  take_hold(tab, 0.0)
+  drag_through(tab, [(30.0, 370.0)])
+  expect tally(tab) == "6 crossings in 1 row"
+}

@@ -24,8 +24,6 @@ pub view CloseUp() {
       id="close-up"
       on.pointerdown={hand.grab_pole(event)}
       on.pointermove={hand.move(event)}
-      on.pointerup={hand.release(event)}
-      on.pointercancel={hand.release(event)}
     >
       for number in motion.back_to_front(false) { <Ribbon number={number}/> }
       <Pole/>

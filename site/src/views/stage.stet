@@ -23,8 +23,6 @@ pub view Stage() {
       class.is-held={hand.hold is not none}
       on.pointerdown={hand.grab_pole(event)}
       on.pointermove={hand.move(event)}
-      on.pointerup={hand.release(event)}
-      on.pointercancel={hand.release(event)}
     >
       <defs><Roundness/></defs>
       <Ground/>
