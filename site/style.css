@@ -5,7 +5,9 @@
 :root {
   --font-heading: "Iowan Old Style", "Palatino Linotype", Palatino, Georgia, serif;
   --radius: 10px;
-  --paper: light-dark(#fdf9ee, #1f2230);
+  --paper: light-dark(#fdf9ee, #1e1b19);
+  --linen: light-dark(#efe5cd, #38332e);
+  --on-sky: light-dark(#1d3b45, #fdf3d6);
 }
 
 body { background: var(--paper) }
@@ -26,14 +28,16 @@ main > header {
   align-items: center;
   gap: 0.25rem;
   padding: 0.9rem 1.25rem;
-  color: light-dark(#1d3b45, #fdf3d6);
+  color: var(--on-sky);
   pointer-events: none;
 }
 
 main > header > :not(h1) { pointer-events: auto }
 main > header > button { color: inherit }
+main > header > button:not(:hover) { background: none }
 
-h1 { margin-right: auto; font-size: clamp(1.25rem, 2.4vw, 1.9rem); font-style: italic }
+h2, h3 { font-family: var(--font-heading) }
+h1 { margin: 0 auto 0 0; font-size: clamp(1.25rem, 2.4vw, 1.9rem); font-style: italic }
 
 @media (max-width: 56rem) {
   main {

@@ -1,4 +1,4 @@
-import test_tabs { becomes_true, css, open_tab, wait }
+import test_tabs { becomes_true, css, open_blank_tab, open_tab, wait }
 import ./helpers { bare_pole, begin_with, crossings, dance_for, tally }
 
 with test_tabs
@@ -109,4 +109,23 @@ test "each picture of the sleeve has the outer dancer's ribbon on top" {
       == 0
     expect tab.count(css("{picture} .lower ~ .upper")) == 1
   }
+}
+
+test "the page fits a phone, with the end of the sleeve in view" {
+  tab = open_blank_tab()
+  tab.resize(360, 740)
+  tab.visit("/")
+  tab.set_frame_rate(10)
+  begin_with(tab, 12)
+  dance_for(tab, 6s)
+  expect not tab.overflows_horizontally(css("html"))
+  (frame, picture) = (tab.bounding_box(css(".frame")), tab.bounding_box(css("#close-up")))
+  expect (frame.y + frame.height).is_near(picture.y + picture.height, 1.0)
+}
+
+test "nothing that's pressed at random breaks the page" {
+  set_time_limit(120s)
+  tab = open_tab("/")
+  tab.set_frame_rate(4)
+  tab.run_random_steps(40)
 }

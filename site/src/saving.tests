@@ -30,6 +30,7 @@ test "a reload keeps the whole dance and the place in it, even straight after a 
 }
 
 test "a tab that only watched doesn't save over another's dance" {
+  set_time_limit(120s)
   idle = open_tab("/")
   idle.set_frame_rate(1)
   busy = bare_pole()

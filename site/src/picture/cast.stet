@@ -13,7 +13,7 @@ pub table Member | title: Str | color: Literal | shade: Literal | skin: Literal 
   daisy          | "Daisy"    | "#fff1cf"      | "#cfb784"      | "#8d5a3b"     | "#2b1a14"
   ivy            | "Ivy"      | "#1c7a4d"      | "#0f5032"      | "#f7d7bd"     | "#a8a29a"
   ruby           | "Ruby"     | "#c71f63"      | "#8c1043"      | "#d9a273"     | "#4a2a1a"
-  sloe           | "Sloe"     | "#2d3673"      | "#191f4b"      | "#efc29b"     | "#8c3f1f"
+  sloe           | "Sloe"     | "#37418c"      | "#21285e"      | "#efc29b"     | "#8c3f1f"
   coral          | "Coral"    | "#ff8468"      | "#cc5139"      | "#f7d7bd"     | "#e0b354"
   sage           | "Sage"     | "#8fd9bd"      | "#55a387"      | "#6e452d"     | "#1d1411"
   saffron        | "Saffron"  | "#e0a511"      | "#a37205"      | "#efc29b"     | "#241712"

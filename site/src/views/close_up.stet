@@ -20,7 +20,7 @@ pub view CloseUp() {
   <div class="frame sky" tabindex="0" role="img" aria-label="The pole, close up" follow={@rows}>
     <svg
       preserveAspectRatio="xMidYMin"
-      viewBox="-58 {-pole_height - 64} 116 {130 + @rows * row_height}"
+      viewBox="-58 {-pole_height - 64} 116 {110 + @rows * row_height}"
       id="close-up"
       on.pointerdown={hand.grab_pole(event)}
       on.pointermove={hand.move(event)}

@@ -9,7 +9,7 @@ aside {
 }
 
 header { display: flex; align-items: baseline; justify-content: space-between }
-h2 { font-size: 1.35rem; font-style: italic }
+h2 { margin: 0; font-size: 1.5rem; font-style: italic }
 .tally { color: var(--muted-foreground); font-size: 0.875rem; font-variant-numeric: tabular-nums }
 
 .look { display: flex; flex: 1; flex-direction: column; gap: 0.5rem; min-height: 0; margin: 0; padding: 0 }

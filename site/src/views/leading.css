@@ -12,7 +12,8 @@
 }
 
 .segmented { background: light-dark(#ffffff70, #00000040); pointer-events: auto }
-.advice { color: light-dark(#1d3b45, #fdf3d6); font-size: 0.875rem; line-height: 1.4 }
+.segmented button { color: var(--on-sky) }
+.advice { color: var(--on-sky); font-size: 0.875rem; line-height: 1.4 }
 .is-urgent { font-weight: 700 }
 
 @media (max-width: 56rem) {

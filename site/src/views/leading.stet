@@ -18,6 +18,6 @@ pub view LeadingChoice() {
 
 table advice(leading: Leading, is_out_of_ribbon: Bool) -> Str {
   _      | true => "There's too little ribbon for another crossing. Dance back the way you came, or press Unwind."
-  :rings | _    => "Drag a dancer round the pole, and both rings weave with her. Drag her back to unweave."
+  :rings | _    => "Drag a dancer round the pole, and both rings weave with her. Drag her back to unweave, or pull a ribbon to pluck it."
   :one   | _    => "Drag a dancer in and out among the others. Whoever is nearer the pole goes under."
 }

@@ -1,6 +1,6 @@
 .roster { display: grid; grid-template-columns: 1fr 1fr; gap: 0 0.25rem; margin-inline: -0.35rem }
 
-h3 { grid-column: 1 / -1; margin: 0 0.35rem 0.15rem; font-size: 1rem; font-style: italic }
+h3 { grid-column: 1 / -1; margin: 0 0.35rem 0.15rem; font-size: 1.1rem; font-style: italic }
 
 button {
   display: grid;
@@ -14,7 +14,7 @@ button {
   font-variant-numeric: tabular-nums;
 }
 
-button:hover, button[aria-pressed="true"] { background: light-dark(#efe5cd, #343850) }
+button:hover, button[aria-pressed="true"] { background: var(--linen) }
 
 .length {
   height: 0.55rem;

@@ -4,7 +4,7 @@ import ../picture/camera
 
 // Each is an x, a y and a scale.
 const clouds = [
-  (-820, -400, 1.0), (-190, -470, 0.6), (300, -425, 0.8), (720, -450, 1.2), (-60, -800, 1.0),
+  (-820, -400, 1.0), (150, -500, 0.5), (300, -425, 0.8), (720, -450, 1.2), (-60, -800, 1.0),
 ]
 
 const trees = [
