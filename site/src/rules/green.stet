@@ -163,6 +163,15 @@ pub proof fn the_nearer_dancer_lays_the_lower_ribbon(green: Green, step: Step, n
   }
 }
 
+// Since no two dancers are level, this leaves trading bearings as the only way to pass someone.
+pub proof fn nobody_goes_more_than_a_tick(green: Green, step: Step, next: Green, dancer: Dancer) {
+  require green.after(step) == next and dancer < green.spots.size
+
+  claim next.spots.size == green.spots.size
+  claim (next.spots[dancer].bearing - green.spots[dancer].bearing + 1).floor_mod(ticks_per_turn)
+    <= 2
+}
+
 // Each passing either adds a crossing and shortens both ribbons, or takes one out.
 pub proof fn every_passing_is_woven(green: Green, step: Step, next: Green, a: Dancer, b: Dancer) {
   require green.after(step) == next and have_traded(green, next, a, b)

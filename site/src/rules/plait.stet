@@ -136,4 +136,11 @@ pub fn Plait.after(self, passing: Passing) -> Plait {
 
 pub proof fn passing_back_restores(plait: Plait, passing: Passing) {
   claim plait.after(passing).after(passing.reversed()) == plait
+
+  // Whichever way the first passing changed the plait, the second does the opposite in that row.
+  next = plait.after(passing)
+  row = max(plait.depth(passing.outer), plait.depth(passing.inner))
+  next_row = max(next.depth(passing.outer), next.depth(passing.inner))
+  prove next_row == row + (if plait.is_undone_by(passing) { -1 } else { 1 })
+  prove next.is_undone_by(passing.reversed()) != plait.is_undone_by(passing)
 }

@@ -113,6 +113,8 @@ fn Score.turn_rings(edit self, figure: Figure, way: Way) -> ignorable Outcome {
 
 // Dances backward or forward to a beat, or to the end that's nearest to it.
 pub fn Score.seek(edit self, beat: Int) {
+  claim if beat <= 0 { @green().plait.crossings.is_empty() }
+
   goal = beat.clamp(0, @cues.size)
   if goal < @beat() {
     @trail.retrace_to(@marks[goal])
