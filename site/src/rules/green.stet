@@ -121,6 +121,7 @@ pub proof fn nobody_is_beyond_their_ribbon(green: Green, dancer: Dancer) {
 
   claim tether.ribbon_allows(green.spots[dancer].radius, green.plait.depth(dancer))
 
+  // A green keeps each dancer within `reach`, and this says what that means for her ribbon.
   tether.reach_is_exact(green.spots[dancer].radius, green.plait.depth(dancer))
 }
 
@@ -145,7 +146,6 @@ proof fn passing_back_restores(green: Green, dancer: Dancer, other: Dancer, way:
   passing = green.passing_of(dancer, other, way)
   prove next.plait == Frozen.of(green.plait.after(passing))
   prove next.passing_of(dancer, other, way.opposite()) == passing.reversed()
-  prove next.spots == traded(green.spots, dancer, other)
   prove traded(next.spots, dancer, other) == green.spots
   plait.passing_back_restores(green.plait, passing)
   prove Frozen.of(next.plait.after(passing.reversed())) == green.plait

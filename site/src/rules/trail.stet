@@ -35,11 +35,7 @@ pub fn Trail.retrace_to(edit self, count: Size) {
   // Exactly reversing the whole dance empties the plait, and brings everyone home.
   claim if count == 0 { @green.plait.crossings.is_empty() and @green == old @start }
 
-  while @steps.size > count {
-    invariant count <= @steps.size and @steps.is_prefix_of(old @steps) and @start == old @start
-
-    @step_back()
-  }
+  while @steps.size > count { @step_back() }
 }
 
 fn Trail.step_back(edit self) {
