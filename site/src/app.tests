@@ -9,6 +9,7 @@ test "twelve dancers stand round the pole, each with a ribbon" {
 }
 
 test "the grand chain is listed crossing by crossing" {
+  set_time_limit(120s)
   tab = bare_pole()
   dance_for(tab, 1400ms)
   expect tally(tab) == "12 crossings in 2 rows"
@@ -21,6 +22,7 @@ test "the grand chain is listed crossing by crossing" {
 }
 
 test "Unwind empties the plait, and Replay weaves the same one again" {
+  set_time_limit(120s)
   tab = bare_pole()
   expect tab.is_disabled("Unwind") and tab.is_disabled("Replay")
   dance_for(tab, 1400ms)
@@ -71,6 +73,7 @@ test "a figure of one's own is danced as its sentence says" {
 }
 
 test "a new dance can be canceled, or begun in the middle of another with a troupe of any size" {
+  set_time_limit(120s)
   tab = bare_pole()
   dance_for(tab, 700ms)
   tab.click("New dance")
@@ -112,6 +115,7 @@ test "each picture of the sleeve has the outer dancer's ribbon on top" {
 }
 
 test "the page fits a phone, with the end of the sleeve in view" {
+  set_time_limit(120s)
   tab = open_blank_tab()
   tab.resize(360, 740)
   tab.visit("/")

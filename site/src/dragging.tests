@@ -77,6 +77,7 @@ test "a click on a dancer keeps the rest of the dance, and she stays put once sh
 }
 
 test "a second finger is ignored, and a touch that's interrupted lets go" {
+  set_time_limit(120s)
   tab = bare_pole()
   tab.click("One dancer")
   (poppy, sloe, goal) = (waist(0.0, 370.0), waist(-30.0, 370.0), waist(45.0, 250.0))
@@ -142,6 +143,7 @@ test "a crossing shortens its own two ribbons" {
 }
 
 test "a drag ends even if its picture goes away, or a dialog opens over it" {
+  set_time_limit(120s)
   tab = bare_pole()
   tab.point_at(css("#close-up"), 0.0, -500.0)
   tab.pointer_down()

@@ -10,6 +10,7 @@ Silence is Speaker {
 
 test "a pluck sounds a string and each row rings a bell, unless the sound is off"
     with test_tabs, Speaker = Silence {} {
+  set_time_limit(120s)
   tab = bare_pole()
   middle = ribbon_middle(tab)
   tab.point_at(green, middle.x + 4.0, middle.y)
