@@ -133,3 +133,12 @@ test "nothing that's pressed at random breaks the page" {
   tab.set_frame_rate(4)
   tab.run_random_steps(40)
 }
+
+test "laid flat, the loose ends hang where the dance has carried them" {
+  tab = open_tab("/")
+  tab.click("Laid flat")
+
+  // After nine rows, Poppy has gone from place 0 to 9, and Iris from 1 round the back to 4.
+  expect (tab.attribute(css("#flat > path:nth-child(1)"), "d") else "").starts_with("M108.0 108.0")
+  expect (tab.attribute(css("#flat > path:nth-child(2)"), "d") else "").starts_with("M48.0 108.0")
+}

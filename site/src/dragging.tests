@@ -138,6 +138,10 @@ test "a crossing shortens its own two ribbons" {
   expect lengths[..4] == ["Poppy 5.88 m", "Iris 5.99 m", "Primrose 5.88 m", "Brook 6.10 m"]
   expect lengths.count(it => it.ends_with("6.10 m")) == 9
 
+  expect (tab.attribute(css(".roster [aria-pressed=true] .length"), "style") else "").contains(
+    "96%"
+  )
+
   tab.click("Iris 5.99 m")
   expect tab.attribute(css(".reach"), "r") == "448"
 }

@@ -26,3 +26,11 @@ test "the pole hides the far side of the sleeve" {
 }
 
 test "an empty plait has no sleeve" { expect pieces_of(Plait(), 12).is_empty() }
+
+test "a loose ribbon begins just where its woven length ends, however the pole is turned" {
+  turn = each(1.0, 2.0)
+  last = wrapped(sample(), 8, turn).last_where(piece => piece.ribbon == 0) else panic("it's hidden")
+  end = ends_of(sample(), 8)[0].wrapped(8, turn)
+  expect (end.middle - end.across - last.left[2]).length() < 0.001
+  expect (end.middle + end.across - last.right[2]).length() < 0.001
+}
