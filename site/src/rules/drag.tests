@@ -1,0 +1,85 @@
+import json
+import ./figure { Classic }
+import ./green { Dancer, Spot }
+import ./notation { Notation }
+import ./score { Outcome, Score }
+
+// Takes hold of a dancer, drags her through some spots, and lets go.
+fn drag_through(edit score: Score, dancer: Dancer, path: [Spot]) -> ignorable Outcome {
+  var outcome = Outcome.stood_still
+  for spot in path { outcome = score.lead_one(dancer, spot) }
+  outcome
+}
+
+fn spot_at(ticks: Int, radius: Int) -> Spot { Spot { bearing: ticks.floor_mod(720), radius } }
+
+// Goes from so many degrees to so many, ten at a time.
+fn circle(from: Int, to: Int, radius: Int) -> List<Spot> {
+  step = if from < to { 10 } else { -10 }
+  List.filled_by((to - from) / step + 1, move => spot_at(2 * (from + move * step), radius))
+}
+
+// Twelve dancers at a bare pole, after the first has been dragged along a path.
+fn dragged(path: [Spot]) -> Score {
+  var score = Score(:twelve)
+  drag_through(edit score, 0, path)
+  score
+}
+
+fn reloaded(score: Score) -> Score {
+  json.decode<Notation>(json.encode(Notation.of_score(score))).score()
+}
+
+fn listed(score: Score) -> List<Text> {
+  score.green().plait.crossings.map(it => "{it.over}/{it.under}")
+}
+
+test "two laps are undone by two laps back, with a wobble or after a reload" {
+  (out, back) = (circle(0, 720, 300), circle(720, 0, each(300, 285, 315)))
+  expect listed(dragged(out)).size == 22 and dragged(out).green().plait.rows() == 22
+  expect listed(dragged(out + back)).is_empty()
+
+  var score = reloaded(dragged(out))
+  drag_through(edit score, 0, back)
+  expect listed(score).is_empty()
+  for dancer in 0..12 { expect score.green().ribbon_left(dancer) == 610 }
+}
+
+test "three laps are undone last first, a lap at a time" {
+  (radius, laps_left) = (each(250, 430), each(0..3))
+  out = circle(0, 1080, radius)
+  woven = listed(dragged(out))
+  expect woven.size == 33
+  expect listed(dragged(out + circle(1080, laps_left * 360, radius))) == woven[..laps_left * 11]
+}
+
+test "a dancer whose ribbon has run out can be led all the way back" {
+  var score = Score(:twelve)
+  expect drag_through(edit score, 0, circle(0, 1300, 250)) == :out_of_ribbon
+  expect listed(score).size == 39
+  expect listed(dragged(circle(0, 1300, 250) + circle(1300, 0, 250))).is_empty()
+}
+
+test "a lap and a half and back leaves a grand chain as it was" {
+  var score = Score(:twelve)
+  for _ in 0..178 {
+    score.perform(:rings(Classic.grand_chain.figure, :counterclockwise))
+  }
+
+  chain = listed(score)
+  expect chain.size == 54 and score.green().spots[0].bearing == 2 * 270
+  drag_through(edit score, 0, circle(270, 810, 290) + circle(810, 270, 290))
+  expect listed(score) == chain
+}
+
+test "a slant past someone is undone through the same points" {
+  slant = List.filled_by(11, move => spot_at(45 + 3 * move, 318 + 12 * move))
+  expect listed(dragged(slant)).size == 1
+  expect listed(dragged(slant + slant.reversed())).is_empty()
+}
+
+test "a return that's clearly on the other side twists, however soon she turns" {
+  turn = each(30, 40, 50)
+  expect listed(dragged(circle(0, turn, 280) + circle(turn, 0, 430))) == ["1/0", "0/1"]
+  expect listed(dragged(circle(0, turn, 430) + circle(turn, 0, 280))) == ["0/1", "1/0"]
+}
