@@ -1,7 +1,9 @@
 import json
-import ./figure { Classic }
-import ./green { Dancer, Spot }
+import random
+import ./figure { Classic, Figure }
+import ./green { Bearing, Dancer, Spot, Troupe }
 import ./notation { Notation }
+import ./plait { Crossing, Way }
 import ./score { Outcome, Score }
 
 // Takes hold of a dancer, drags her through some spots, and lets go.
@@ -82,4 +84,79 @@ test "a return that's clearly on the other side twists, however soon she turns" 
   turn = each(30, 40, 50)
   expect listed(dragged(circle(0, turn, 280) + circle(turn, 0, 430))) == ["1/0", "0/1"]
   expect listed(dragged(circle(0, turn, 430) + circle(turn, 0, 280))) == ["0/1", "1/0"]
+}
+
+// The crossings that have been laid or taken out since a beat, latest first.
+fn changes_since(take score: Score, first: Int) -> List<Crossing> {
+  var changes = List<Crossing>()
+  for beat in reverse first..score.beat() {
+    after = copy score.green().plait.crossings
+    score.seek(beat)
+    before = score.green().plait.crossings
+    if before == after { continue }
+    changes.extend(after.filter(it => not before.has(it)).reversed())
+    changes.extend(before.filter(it => not after.has(it)))
+  }
+
+  changes
+}
+
+type Earlier = rings(u8, Way, Figure) | solo(u8, Bearing, u8)
+
+fn muddled(troupe: Troupe, earlier: [Earlier]) -> Score {
+  var score = Score(troupe)
+  for lead in earlier {
+    match lead {
+      :rings(beats, way, figure) => for _ in 0..beats { score.perform(:rings(figure, way)) }
+      :solo(dancer, bearing, radius) =>
+        drag_through(edit score, dancer % troupe.size, [spot_at(bearing, 50 + Int(radius) * 2)])
+    }
+  }
+
+  score
+}
+
+// A trip is a path that's drawn at random, for any dancer on top of any plait.
+data Trip { troupe: Troupe, earlier: [Earlier; 3], who: u8, way: Way, seed: u32 }
+
+fn Trip.dancer(self) -> Dancer { @who % @troupe.size }
+
+// The path goes one way round, in short or long moves, on anything from a circle to a zigzag. It
+// ends where her ribbon runs out.
+fn Trip.path(self, take score: Score) -> List<Spot> {
+  var rng = random.new(@seed)
+  (longest, swerve) = ([4, 25, 200][rng.below(3)], [0, 15, 300][rng.below(3)])
+  var path: List<Spot> = [score.green().spots[@dancer()]]
+  var ticks: Int = path[0].bearing, radius = 70 + rng.below(450)
+  for _ in 0..rng.below(150) {
+    ticks += @way.sign() * rng.below(longest)
+    radius = (radius + rng.below(2 * swerve + 1) - swerve).clamp(70, 600)
+    path.push(spot_at(ticks, radius))
+    drag_through(edit score, @dancer(), [spot_at(ticks, radius)])
+    if score.green().spots[@dancer()].bearing != ticks.floor_mod(720) { break }
+  }
+
+  path
+}
+
+test "a return within 20 cm of any path undoes its crossings, last first" (
+  trip: Trip,
+  is_wobbly: Bool,
+  is_reloaded: Bool,
+) {
+  start = muddled(trip.troupe, trip.earlier)
+  path = trip.path(start)
+  var score = copy start, rng = random.new(trip.seed)
+  drag_through(edit score, trip.dancer(), path)
+  (turned, changes) = (score.beat(), changes_since(score, start.beat()))
+  if is_reloaded { score = reloaded(score) }
+
+  var back = path.reversed()
+  if is_wobbly {
+    for edit spot in back { spot.radius += rng.below(41) - 20 }
+  }
+
+  drag_through(edit score, trip.dancer(), back)
+  expect score.green().plait == start.green().plait
+  expect changes_since(score, turned) == changes.reversed()
 }
