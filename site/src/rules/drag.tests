@@ -8,8 +8,8 @@ import ./score { Outcome, Score }
 
 // Takes hold of a dancer, drags her through some spots, and lets go.
 fn drag_through(edit score: Score, dancer: Dancer, path: [Spot]) -> ignorable Outcome {
-  var outcome = Outcome.stood_still
-  for spot in path { outcome = score.lead_one(dancer, spot) }
+  var outcome = Outcome.stood_still, drag = Drag(score.green(), dancer)
+  for spot in path { outcome = drag.move(edit score, spot) }
   outcome
 }
 
@@ -86,6 +86,73 @@ test "a return that's clearly on the other side twists, however soon she turns" 
   expect listed(dragged(circle(0, turn, 430) + circle(turn, 0, 280))) == ["0/1", "1/0"]
 }
 
+test "a return is on the same path up to 25 cm from it, and then goes by whichever side it's on" {
+  expect listed(dragged(circle(0, 50, 360) + circle(50, 0, 385))).is_empty()
+  expect listed(dragged(circle(0, 50, 360) + circle(50, 0, 386))) == ["1/0", "0/1"]
+  expect listed(dragged(circle(0, 50, 360) + circle(50, 0, 150))).is_empty()
+}
+
+test "circling someone twists each time, and circling back untwists" {
+  once = circle(20, 40, 280) + circle(40, 20, 430)
+  expect listed(dragged(once + once)) == ["1/0", "0/1", "1/0", "0/1"]
+  expect listed(dragged(once + once + once.reversed() + once.reversed())).is_empty()
+}
+
+test "steep or tangled paths, which run near each other on both sides of someone, are undone" {
+  paths: List<List<(Int, Int)>> = [
+    [(60, 321), (57, 591)],
+    [(60, 376), (65, 250), (57, 276), (66, 70)],
+    [(248, 394), (126, 411), (81, 381), (268, 365), (378, 370)],
+  ]
+
+  for moves in paths {
+    path = [spot_at(0, 370), spot_at(50, 370)] + moves.map(it => spot_at(it.0, it.1))
+    expect listed(dragged(path + path.reversed())).is_empty()
+  }
+}
+
+// Each point of the return is 19 cm to one side, so it goes by Iris 47 cm farther in or out.
+test "a wobble is measured across a slanting path, and not just out from the pole" {
+  aside = each(-3, 3)
+  out = List.filled_by(11, move => spot_at(50 + 2 * move, 220 + 31 * move))
+  back = out.reversed().map(spot => spot_at(spot.bearing + aside, spot.radius))
+  expect listed(dragged(out)).size == 1 and listed(dragged(out + back)).is_empty()
+}
+
+test "the path of one lap isn't the way back from another" {
+  out = circle(0, 360, 150) + circle(360, 400, 430)
+  expect listed(dragged(out + circle(400, 370, 150)))[11..] == ["0/1", "1/0"]
+}
+
+// Sloe has been drawn in to 288 cm by the second lap, so the pointer is now outside her.
+test "on her way back she keeps to the old side of someone from well before to well after" {
+  var score = dragged(circle(0, 720, 300) + circle(720, 340, 300))
+  for ticks in reverse 653..=665 {
+    drag_through(edit score, 0, [spot_at(ticks + 1, 300), spot_at(ticks, 300)])
+    expect (score.green().spots[0].radius, score.green().spots[11].radius) == (238, 288)
+  }
+}
+
+test "she can be led back from any beat that the slider has gone to" {
+  var score = dragged(circle(0, 1080, 300))
+  score.seek(each(0, score.beat()))
+  score.seek(dragged(circle(0, 720, 300)).beat())
+  drag_through(edit score, 0, circle(720, 0, 300))
+  expect listed(score).is_empty()
+}
+
+// Drags used to be saved as these cues too.
+test "a key's cues go by where the dancers stand, but a drag can retrace them" {
+  var score = Score(:twelve)
+  for spot in circle(0, 720, 300) { score.lead_one(0, spot) }
+  var by_pointer = reloaded(score)
+  drag_through(edit by_pointer, 0, circle(720, 0, 300))
+  expect listed(by_pointer).is_empty()
+
+  for spot in circle(720, 0, 300) { score.lead_one(0, spot) }
+  expect listed(reloaded(score))[10..14] == ["11/0", "0/11", "0/10", "9/0"]
+}
+
 // The crossings that have been laid or taken out since a beat, latest first.
 fn changes_since(take score: Score, first: Int) -> List<Crossing> {
   var changes = List<Crossing>()
@@ -159,4 +226,48 @@ test "a return within 20 cm of any path undoes its crossings, last first" (
   drag_through(edit score, trip.dancer(), back)
   expect score.green().plait == start.green().plait
   expect changes_since(score, turned) == changes.reversed()
+}
+
+test "a path is undone by leading her back in her own footsteps" (trip: Trip) {
+  start = muddled(trip.troupe, trip.earlier)
+  var score = copy start, footsteps = List<Spot>()
+  drag_through(edit score, trip.dancer(), trip.path(start))
+  turned = score.beat()
+  for beat in reverse start.beat()..turned {
+    score.seek(beat)
+    footsteps.push(score.green().spots[trip.dancer()])
+  }
+
+  score.seek(turned)
+  drag_through(edit score, trip.dancer(), footsteps)
+  expect score.green().plait == start.green().plait
+}
+
+test "a path that goes to and fro is undone through the same points" (trip: Trip) {
+  start = muddled(trip.troupe, trip.earlier)
+  var score = copy start, rng = random.new(trip.seed)
+  (longest, swerve) = ([10, 40, 200][rng.below(3)], [10, 40, 300][rng.below(3)])
+  var path: List<Spot> = [start.green().spots[trip.dancer()]]
+  var drag = Drag(score.green(), trip.dancer())
+  for at in 0..rng.below(60) {
+    ticks = path[at].bearing + rng.between(-longest, longest)
+    path.push(spot_at(ticks, (path[at].radius + rng.between(-swerve, swerve)).clamp(70, 600)))
+    if drag.move(edit score, path[at + 1]) == :out_of_ribbon { break }
+  }
+
+  for spot in path.reversed() { drag.move(edit score, spot) }
+  expect score.green().plait == start.green().plait
+  expect reloaded(score) == score
+}
+
+test "on the way out, a drag takes just the steps that lead to each of its spots" (trip: Trip) {
+  var score = muddled(trip.troupe, trip.earlier)
+
+  // The rings move first, so that she has no route to retrace.
+  for way in Way.all { score.perform(:rings(Classic.grand_chain.figure, way)) }
+  var plain = copy score, drag = Drag(score.green(), trip.dancer())
+  for spot in trip.path(score) {
+    expect drag.move(edit score, spot) == plain.lead_one(trip.dancer(), spot)
+    expect score.green() == plain.green() and score.beat() == plain.beat()
+  }
 }

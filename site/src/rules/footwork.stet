@@ -1,6 +1,6 @@
 // Small moves that the rings and the soloists share. They only propose steps, and the green refuses
 // any that would break a rule.
-import ./green { Bearing, Dancer, Green, bed_radius, elbow_room, ticks_per_turn }
+import ./green { Bearing, Dancer, Green, Spot, bed_radius, elbow_room, ticks_per_turn }
 import ./plait { Passing, Way }
 import ./tether
 import ./trail { Trail }
@@ -10,6 +10,17 @@ pub const stride = 3
 
 pub fn ticks_between(from: Bearing, to: Bearing, way: Way) -> Int {
   ((to - from) * way.sign()).floor_mod(ticks_per_turn)
+}
+
+// How many ticks it is by the shorter way round. Counterclockwise is positive, and wins a tie.
+pub fn shorter_turn(from: Int, to: Int) -> Int {
+  ticks = (to - from).floor_mod(ticks_per_turn)
+  if ticks <= ticks_per_turn / 2 { ticks } else { ticks - ticks_per_turn }
+}
+
+pub fn shorter_way(from: Spot, to: Spot) -> (Way, Int) {
+  turn = shorter_turn(from.bearing, to.bearing)
+  if turn >= 0 { (:counterclockwise, turn) } else { (:clockwise, -turn) }
 }
 
 pub fn passing_for(dancer: Dancer, other: Dancer, way: Way, is_outside: Bool) -> Passing {

@@ -57,7 +57,7 @@ pub fn Green.new(troupe: Troupe) -> Green {
 pub fn Green.ribbon_left(self, dancer: Dancer) -> Int { tether.ribbon_left(@plait.depth(dancer)) }
 pub fn Green.reach(self, dancer: Dancer) -> Int { tether.reach(@plait.depth(dancer)) }
 
-fn next_bearing(bearing: Bearing, way: Way) -> Bearing {
+pub fn next_bearing(bearing: Bearing, way: Way) -> Bearing {
   (bearing + way.sign()).floor_mod(ticks_per_turn)
 }
 

@@ -31,7 +31,7 @@ pub fn Notation.of_score(score: Score) -> Notation {
 pub fn Notation.score(self) -> Score {
   var score = Score(@troupe)
   for run in @runs {
-    if run.cue is :solo(dancer, _) and dancer >= @troupe.size { continue }
+    if run.cue.soloist() is some(dancer) and dancer >= @troupe.size { continue }
     for _ in 0..run.beats { score.perform(run.cue) }
   }
 

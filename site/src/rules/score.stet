@@ -1,18 +1,31 @@
 // A score is the dance as the teacher led it, a beat at a time, with a place in it that can be
 // moved back and forth.
 import ./figure { Figure }
-import ./footwork { stride }
+import ./footwork { shorter_way, stride }
 import ./green { Dancer, Green, Spot, Troupe, ticks_per_turn }
 import ./plait { Way }
 import ./rings
+import ./route { Route, Stroke }
 import ./solo
 import ./trail { Trail }
 
 // No goal is more than half a turn away, and a dancer who can move goes at least a tick in a beat.
 const most_beats_to_a_goal = ticks_per_turn / 2
 
-// What happens in one beat. The way is the warm ring's.
-pub type Cue = rings(Figure, Way) | solo(Dancer, Spot)
+// What happens in one beat. The way is the warm ring's. One dancer is sent to a spot by a key, or
+// dragged by a pointer that has moved from one spot to another.
+pub type Cue = rings(Figure, Way) | solo(Dancer, Spot) | drag(Dancer, Spot, Spot)
+
+pub fn Cue.soloist(self) -> Dancer? {
+  match self {
+    :rings(_, _) => none
+    :solo(dancer, _) | :drag(dancer, _, _) => dancer
+  }
+}
+
+// A part of the dance lasts until someone else is led. The rings have no soloist, and leave no
+// route.
+data Part { first_step: Size, soloist: Dancer?, route: Route = Route() }
 
 pub type Outcome = danced | stood_still | out_of_ribbon
 
@@ -22,6 +35,7 @@ pub type Score {
   // For each cue that has been danced, how many steps came before it.
   marks: List<Size> = [],
   trail: Trail,
+  parts: List<Part> = [],
 }
   claim @marks.size <= @cues.size
   claim (@marks.first() else @trail.steps.size) == 0
@@ -51,12 +65,16 @@ pub proof fn the_plait_is_empty_at_the_beginning(score: Score) {
 // Dances a cue from here. Any later cues are dropped, unless this one was next anyway.
 pub fn Score.perform(edit self, cue: Cue) -> ignorable Outcome {
   mark = @trail.steps.size
-  if not follow(edit @trail, cue) {
-    @trail.retrace_to(mark)
-    return :out_of_ribbon
+  if not (@parts.last() is some(part) and part.soloist == cue.soloist()) {
+    @parts.push(Part { first_step: mark, soloist: cue.soloist() })
   }
 
-  if @trail.steps.size == mark { return :stood_still }
+  has_ribbon = follow(edit @trail, edit @parts[@parts.size - 1].route, cue)
+  if not has_ribbon or @trail.steps.size == mark {
+    retrace_to(edit @trail, edit @parts, mark)
+    return if has_ribbon { :stood_still } else { :out_of_ribbon }
+  }
+
   if @cues.get(@marks.size) != cue {
     @cues.truncate(@marks.size)
     @cues.push(cue)
@@ -66,17 +84,29 @@ pub fn Score.perform(edit self, cue: Cue) -> ignorable Outcome {
   :danced
 }
 
-fn follow(edit trail: Trail, cue: Cue) -> Bool {
+fn follow(edit trail: Trail, edit route: Route, cue: Cue) -> Bool {
   match cue {
     :rings(figure, way) => rings.dance_beat(edit trail, figure, way)
-    :solo(dancer, goal) => solo.walk_beat(edit trail, dancer, goal)
+    :solo(dancer, to) => solo.walk_beat(edit trail, edit route, dancer, Stroke { from: none, to })
+    :drag(dancer, from, to) => solo.walk_beat(edit trail, edit route, dancer, Stroke { from, to })
   }
+}
+
+fn retrace_to(edit trail: Trail, edit parts: List<Part>, count: Size) {
+  trail.retrace_to(count)
+  parts.truncate(parts.partition_point(part => part.first_step < count))
+  if not parts.is_empty() { parts[parts.size - 1].route.retrace_to(count) }
 }
 
 // Walks one dancer as near to a spot as she can get.
 pub fn Score.lead_one(edit self, dancer: Dancer, goal: Spot) -> ignorable Outcome {
+  @dance_out(:solo(dancer, goal))
+}
+
+// Repeats a soloist's cue until she comes to rest.
+pub fn Score.dance_out(edit self, cue: Cue) -> ignorable Outcome {
   for _ in 0..most_beats_to_a_goal {
-    outcome = @perform(:solo(dancer, goal))
+    outcome = @perform(cue)
     if outcome != :danced { return outcome }
   }
 
@@ -90,9 +120,9 @@ pub fn Score.lead_rings(
   goal: Spot,
   figure: Figure,
 ) -> ignorable Outcome {
-  (way, _) = solo.shorter_way(@green().spots[dancer], goal)
+  (way, _) = shorter_way(@green().spots[dancer], goal)
   for _ in 0..most_beats_to_a_goal {
-    (way_left, ticks_left) = solo.shorter_way(@green().spots[dancer], goal)
+    (way_left, ticks_left) = shorter_way(@green().spots[dancer], goal)
     if way_left != way or ticks_left < stride { return :stood_still }
     outcome = @turn_rings(figure, rings.way_of(dancer, way))
     if outcome != :danced { return outcome }
@@ -117,7 +147,7 @@ pub fn Score.seek(edit self, beat: Int) {
 
   goal = beat.clamp(0, @cues.size)
   if goal < @beat() {
-    @trail.retrace_to(@marks[goal])
+    retrace_to(edit @trail, edit @parts, @marks[goal])
     @marks.truncate(goal)
   } else {
     for cue in copy @cues[@beat()..goal] { @perform(cue) }

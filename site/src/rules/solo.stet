@@ -1,54 +1,56 @@
 // One dancer walks while the rest stand still.
-import ./footwork { stride, ticks_between }
-import ./green { Dancer, Green, Spot, elbow_room, ticks_per_turn }
+import ./footwork { shorter_way, stride }
+import ./green { Dancer, Green, elbow_room, next_bearing }
 import ./plait { Way }
+import ./route { Meeting, Route, Stroke }
 import ./tether { ribbon_length }
 import ./trail { Trail }
 
 // A walker starts to step round someone who's this many ticks away.
 const courtesy_ticks = 8
 
-// Walks one beat toward a spot, by the shorter way round. Returns false if a ribbon is too short to
-// let her past someone.
-pub fn walk_beat(edit trail: Trail, dancer: Dancer, goal: Spot) -> Bool {
+// Walks one beat toward the end of a stroke, by the shorter way round. Returns false if a ribbon is
+// too short to let her past someone.
+pub fn walk_beat(edit trail: Trail, edit route: Route, dancer: Dancer, stroke: Stroke) -> Bool {
   here = copy trail.green.spots[dancer]
-  (way, ticks) = shorter_way(here, goal)
+  route.add_waypoint(trail.steps.size, stroke.at(here.bearing), here.radius)
+  (way, ticks) = shorter_way(here, stroke.to)
   beats_left = max(1, ticks.ceil_div(stride))
-  wanted = goal.radius.clamp(0, ribbon_length)
+  wanted = stroke.to.radius.clamp(0, ribbon_length)
   radius = here.radius + (wanted - here.radius) / beats_left
-  footwork.move_to_radius(edit trail, dancer, clear_of_others(trail.green, dancer, radius))
+  clear = clear_of_others(trail.green, route, dancer, stroke, radius)
+  footwork.move_to_radius(edit trail, dancer, clear)
 
   for _ in 0..min(ticks, stride) {
-    if not advance(edit trail, dancer, way) { return false }
+    if not advance(edit trail, edit route, dancer, stroke, way) { return false }
   }
 
   true
 }
 
-pub fn shorter_way(from: Spot, to: Spot) -> (Way, Int) {
-  ticks = ticks_between(from.bearing, to.bearing, :counterclockwise)
-  if ticks <= ticks_per_turn / 2 {
-    (:counterclockwise, ticks)
-  } else {
-    (:clockwise, ticks_per_turn - ticks)
-  }
-}
-
-// Moves a radius off a neighbor's toes, to whichever side of them it already leans.
-fn clear_of_others(green: Green, dancer: Dancer, radius: Int) -> Int {
+// Moves a radius off a neighbor's toes, to the side that she came by if she's retracing her route,
+// or else to whichever side of them it already leans.
+fn clear_of_others(green: Green, route: Route, dancer: Dancer, stroke: Stroke, radius: Int) -> Int {
   for other, spot in green.spots {
     (_, ticks) = shorter_way(green.spots[dancer], spot)
     if other == dancer or ticks > courtesy_ticks { continue }
-    if (radius - spot.radius).abs() < elbow_room {
-      return spot.radius + (if radius > spot.radius { elbow_room } else { -elbow_room })
-    }
+    is_outside = route.went_outside(green, dancer, other, stroke) else (radius > spot.radius)
+    side = if is_outside { 1 } else { -1 }
+    if (radius - spot.radius) * side < elbow_room { return spot.radius + side * elbow_room }
   }
 
   radius
 }
 
-fn advance(edit trail: Trail, dancer: Dancer, way: Way) -> Bool {
+fn advance(edit trail: Trail, edit route: Route, dancer: Dancer, stroke: Stroke, way: Way) -> Bool {
+  here = copy trail.green.spots[dancer]
+  route.add_waypoint(trail.steps.size, stroke.at(next_bearing(here.bearing, way)), here.radius)
   other = trail.green.just_ahead(dancer, way) else return trail.attempt(:round(dancer, way))
-  is_outside = trail.green.spots[dancer].radius > trail.green.spots[other].radius
-  footwork.pass(edit trail, dancer, other, way, is_outside)
+
+  went_outside = route.went_outside(trail.green, dancer, other, stroke)
+  is_outside = went_outside else (here.radius > trail.green.spots[other].radius)
+  before = copy trail.green.plait
+  if not footwork.pass(edit trail, dancer, other, way, is_outside) { return false }
+  route.add_passing(Meeting { other, way, is_outside, before, after: trail.green.plait })
+  true
 }

@@ -1,4 +1,5 @@
 // The dance that's on the page, and playing it in either direction.
+import ../rules/drag { Drag }
 import ../rules/figure { Classic, Figure }
 import ../rules/green { Dancer, Spot, Troupe }
 import ../rules/score { Outcome, Score }
@@ -43,6 +44,12 @@ pub fn lead(dancer: Dancer, goal: Spot) {
   if @leading == :one { return lead_alone(dancer, goal) }
   take_by_the_hand(dancer)
   note(@score.lead_rings(dancer, goal, @figure))
+}
+
+pub fn follow_pointer(edit drag: Drag, goal: Spot) {
+  if @leading == :rings { return lead(drag.dancer, goal) }
+  take_by_the_hand(drag.dancer)
+  note(drag.move(edit @score, goal))
 }
 
 pub fn lead_alone(dancer: Dancer, goal: Spot) {

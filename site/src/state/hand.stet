@@ -2,6 +2,7 @@
 import page
 import ../picture/camera
 import ../picture/point { Point }
+import ../rules/drag { Drag }
 import ../rules/green { Dancer }
 import ./dance
 import ./motion
@@ -12,7 +13,7 @@ const slop = 4.0
 
 // A dancer is held at some offset from her feet, and the pole by something this many pixels from
 // its axis.
-pub type Hold = dancer(Dancer, offset: Point) | ribbon(Dancer, joint: Int) | pole(lever: F64)
+pub type Hold = dancer(Drag, offset: Point) | ribbon(Dancer, joint: Int) | pole(lever: F64)
 
 data Grip { hold: Hold, pointer: Int, last: Point, is_dragging: Bool = false }
 
@@ -30,7 +31,7 @@ fn grab(hold: Hold, event: PointerEvent) -> ignorable Bool {
 pub fn grab_dancer(dancer: Dancer, event: PointerEvent) {
   spot = dance.green.spots[dancer]
   feet = camera.on_ground(camera.angle_of(spot.bearing) + motion.turn, F64(spot.radius))
-  if not grab(:dancer(dancer, in_picture(event) - feet), event) { return }
+  if not grab(:dancer(Drag(dance.green, dancer), in_picture(event) - feet), event) { return }
   dance.take_by_the_hand(dancer)
 }
 
@@ -50,9 +51,11 @@ pub fn move(event: PointerEvent) {
   match held.hold {
     :ribbon(ribbon, joint) => motion.pull(ribbon, joint, in_picture(event))
     :pole(lever) => motion.turn_by((event.client_x - held.last.x) / lever)
-    :dancer(dancer, offset) => {
+    :dancer(before, offset) => {
       goal = camera.spot_at(in_picture(event) - offset, motion.turn) else return
-      dance.lead(dancer, goal)
+      var drag = before
+      dance.follow_pointer(edit drag, goal)
+      if edit @grip is some(grip) { grip.hold = :dancer(drag, offset) }
     }
   }
 }

@@ -1,0 +1,163 @@
+// A route is the path along which one dancer has been led, and the passings that she made on it.
+// Where two dancers stand doesn't tell how they once passed, since they step aside for each other
+// and are drawn in by their ribbons. So she finds her way back by this.
+import ./footwork { shorter_turn }
+import ./green { Bearing, Dancer, Green, Spot, ticks_per_turn }
+import ./plait { Plait, Way }
+import ./tether { ribbon_length }
+
+// A pointer that's this many centimeters from a path is still on it. That's 20 for a hand's wobble,
+// and a little for rounding to pixels and ticks.
+const leeway = 25
+
+// Only the part of a path that's within this many ticks of a passing counts toward it.
+const passing_ticks = 30
+
+// A dancer is asked to go to a spot. `from` is where the pointer was before, and a key has none.
+pub data Stroke { from: Spot?, to: Spot }
+
+// Where the stroke comes level with a bearing. Beyond an end, it has that end's radius.
+pub fn Stroke.at(self, bearing: Bearing) -> Spot {
+  from = @from else @to
+  (first, last) = (from.radius.clamp(0, ribbon_length), @to.radius.clamp(0, ribbon_length))
+  turn = shorter_turn(from.bearing, @to.bearing)
+  if turn == 0 { return Spot { bearing, radius: last } }
+  from_middle = shorter_turn(from.bearing + turn / 2, bearing)
+  along = (turn / 2 + from_middle).clamp(min(0, turn), max(0, turn))
+  Spot { bearing, radius: (first * (turn - along) + last * along) / turn }
+}
+
+// The pointer asked for `spot`, and her feet were `radius` from the pole. `step` is how many steps
+// the whole dance had by then.
+data Waypoint { step: Size, spot: Spot, radius: Int }
+
+// She went by another dancer, and that changed the plait.
+pub data Meeting {
+  other: Dancer,
+  way: Way,
+  is_outside: Bool,
+  before: Frozen<Plait>,
+  after: Frozen<Plait>,
+}
+
+// Whether passing someone now, on the same side, would repeat this meeting or reverse it.
+fn Meeting.recurs(self, other: Dancer, way: Way, plait: Frozen<Plait>) -> Bool {
+  other == @other and plait == (if way == @way { @before } else { @after })
+}
+
+fn Meeting.reverses(self, earlier: Meeting) -> Bool {
+  @before == earlier.after and @after == earlier.before
+}
+
+// The meeting happened as she came to the waypoint `at`.
+data Passed { at: Size, meeting: Meeting }
+
+pub type Route { waypoints: List<Waypoint> = [], passings: List<Passed> = [] }
+
+pub fn Route.new() -> Route { Route {} }
+
+pub fn Route.add_waypoint(edit self, step: Size, spot: Spot, radius: Int) {
+  @waypoints.push(Waypoint { step, spot, radius })
+}
+
+// Notes that she passed someone as she came to the latest waypoint.
+pub fn Route.add_passing(edit self, meeting: Meeting) {
+  @passings.push(Passed { at: @waypoints.size - 1, meeting })
+}
+
+// Forgets what came after the dance's first `count` steps.
+pub fn Route.retrace_to(edit self, count: Size) {
+  kept = @waypoints.partition_point(waypoint => waypoint.step < count)
+  @waypoints.truncate(kept)
+  @passings.truncate(@passings.partition_point(passed => passed.at < kept))
+}
+
+// Whether she went outside a neighbor when they met at this place in the plait before. It's none
+// unless the pointer is on the path that it took then.
+pub fn Route.went_outside(
+  self,
+  green: Green,
+  dancer: Dancer,
+  other: Dancer,
+  stroke: Stroke,
+) -> Bool? {
+  if stroke.from is none { return none }
+  (here, there) = (stroke.at(green.spots[dancer].bearing), stroke.at(green.spots[other].bearing))
+  (way, _) = footwork.shorter_way(here, there)
+  earlier = @before_turning(shorter_turn(here.bearing, stroke.to.bearing))
+  nearby =
+    earlier.filter(it => it.meeting.recurs(other, way, green.plait) and @is_on_path(it, there))
+  @likeliest(nearby, here, there)?.is_outside
+}
+
+// The pointer may be on several paths, if she has been to and fro. Then it's retracing the nearest,
+// and if some are equally near, the latest of those that it hasn't retraced already.
+fn Route.likeliest(self, nearby: [Passed], here: Spot, there: Spot) -> Meeting? {
+  gaps = nearby.map(passed => {
+    (before, after) = (@waypoints[passed.at - 1].spot, @waypoints[passed.at].spot)
+    (before.radius + after.radius - here.radius - there.radius).abs()
+  })
+
+  least = try gaps.min()
+  var latest: Meeting? = none, unretraced = List<Meeting>()
+  for i, passed in nearby {
+    if gaps[i] != least { continue }
+    latest = passed.meeting
+    if unretraced.last() is some(last) and passed.meeting.reverses(last) {
+      _ = unretraced.pop()
+    } else {
+      unretraced.push(passed.meeting)
+    }
+  }
+
+  unretraced.last() else latest
+}
+
+// The passings that she made before she last turned round, if she now has `turn` ticks to go.
+fn Route.before_turning(self, turn: Int) -> [Passed] {
+  latest = @passings.last() else return @passings
+  if turn * latest.meeting.way.sign() < 0 { return @passings }
+  at = @passings.find_last_where(passed => passed.meeting.way != latest.meeting.way)
+    else return @passings[..0]
+  @passings[..at + 1]
+}
+
+fn Route.is_on_path(self, passed: Passed, spot: Spot) -> Bool {
+  first = @end_of_leg(passed.at, -1, passed.meeting.way.opposite())
+  last = @end_of_leg(passed.at - 1, 1, passed.meeting.way)
+  for at in first..last {
+    if is_near(spot, @waypoints[at], @waypoints[at + 1]) { return true }
+  }
+
+  false
+}
+
+// Follows the waypoints forward or backward from a passing, to the first that's farthest along
+// `way`. So a passing's path ends where she turned round, and has no part of her return in it.
+fn Route.end_of_leg(self, start: Int, direction: Int, way: Way) -> Int {
+  var end = start, farthest = 0, at = start + direction
+  while 0 <= at < @waypoints.size and farthest < passing_ticks {
+    ticks = shorter_turn(@waypoints[start].spot.bearing, @waypoints[at].spot.bearing) * way.sign()
+    if ticks <= 0 { break }
+    if ticks > farthest { (end, farthest) = (at, ticks) }
+    at += direction
+  }
+
+  end
+}
+
+// The path between two waypoints is at most a tick long. It takes in her feet as well as the
+// pointer, since her ribbon or a neighbor may have kept them apart.
+fn is_near(spot: Spot, a: Waypoint, b: Waypoint) -> Bool {
+  innermost = min(min(a.radius, a.spot.radius), min(b.radius, b.spot.radius))
+  outermost = max(max(a.radius, a.spot.radius), max(b.radius, b.spot.radius))
+  out = spot.radius - spot.radius.clamp(innermost, outermost)
+  round = min(distance_round(spot, a.spot), distance_round(spot, b.spot))
+  round * round + out * out <= leeway * leeway
+}
+
+// How many centimeters it is round the pole from one spot, until it's level with another.
+fn distance_round(from: Spot, to: Spot) -> Int {
+  circumference = from.radius * 628 / 100
+  circumference * shorter_turn(from.bearing, to.bearing).abs() / ticks_per_turn
+}
