@@ -62,6 +62,13 @@ test "a dancer whose ribbon has run out can be led all the way back" {
   expect listed(dragged(circle(0, 1300, 250) + circle(1300, 0, 250))).is_empty()
 }
 
+test "laps that the pointer makes after her ribbon has run out are retraced too" {
+  (out, back) = (circle(0, 1800, 250), circle(1800, 0, 250))
+  expect listed(dragged(out)).size == 39
+  expect listed(dragged(out + circle(1800, 1080, 250))).size == 33
+  expect listed(dragged(out + back)).is_empty()
+}
+
 test "a lap and a half and back leaves a grand chain as it was" {
   var score = Score(:twelve)
   for _ in 0..178 {
