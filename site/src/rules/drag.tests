@@ -196,8 +196,8 @@ data Trip { troupe: Troupe, earlier: [Earlier; 3], who: u8, way: Way, seed: u32 
 fn Trip.dancer(self) -> Dancer { @who % @troupe.size }
 
 // The path goes one way round, in short or long moves, on anything from a circle to a zigzag. It
-// ends where her ribbon runs out.
-fn Trip.path(self, take score: Score) -> List<Spot> {
+// may go on long after her ribbon has run out.
+fn Trip.path(self, score: Score) -> List<Spot> {
   var rng = random.new(@seed)
   (longest, swerve) = ([4, 25, 200][rng.below(3)], [0, 15, 300][rng.below(3)])
   var path: List<Spot> = [score.green().spots[@dancer()]]
@@ -206,8 +206,6 @@ fn Trip.path(self, take score: Score) -> List<Spot> {
     ticks += @way.sign() * rng.below(longest)
     radius = (radius + rng.below(2 * swerve + 1) - swerve).clamp(70, 600)
     path.push(spot_at(ticks, radius))
-    drag_through(edit score, @dancer(), [spot_at(ticks, radius)])
-    if score.green().spots[@dancer()].bearing != ticks.floor_mod(720) { break }
   }
 
   path
@@ -221,16 +219,21 @@ test "a return within 20 cm of any path undoes its crossings, last first" (
   start = muddled(trip.troupe, trip.earlier)
   path = trip.path(start)
   var score = copy start, rng = random.new(trip.seed)
-  drag_through(edit score, trip.dancer(), path)
+  var drag = Drag(score.green(), trip.dancer())
+  var has_kept_up = true
+  for spot in path { has_kept_up = drag.move(edit score, spot) != :out_of_ribbon }
   (turned, changes) = (score.beat(), changes_since(score, start.beat()))
   if is_reloaded { score = reloaded(score) }
+
+  // She can only be taken up again where the pointer left off if she has kept up with it.
+  if is_reloaded and has_kept_up { drag = Drag(score.green(), trip.dancer()) }
 
   var back = path.reversed()
   if is_wobbly {
     for edit spot in back { spot.radius += rng.below(41) - 20 }
   }
 
-  drag_through(edit score, trip.dancer(), back)
+  for spot in back { drag.move(edit score, spot) }
   expect score.green().plait == start.green().plait
   expect changes_since(score, turned) == changes.reversed()
 }
@@ -255,14 +258,12 @@ test "a path that goes to and fro is undone through the same points" (trip: Trip
   var score = copy start, rng = random.new(trip.seed)
   (longest, swerve) = ([10, 40, 200][rng.below(3)], [10, 40, 300][rng.below(3)])
   var path: List<Spot> = [start.green().spots[trip.dancer()]]
-  var drag = Drag(score.green(), trip.dancer())
   for at in 0..rng.below(60) {
     ticks = path[at].bearing + rng.between(-longest, longest)
     path.push(spot_at(ticks, (path[at].radius + rng.between(-swerve, swerve)).clamp(70, 600)))
-    if drag.move(edit score, path[at + 1]) == :out_of_ribbon { break }
   }
 
-  for spot in path.reversed() { drag.move(edit score, spot) }
+  drag_through(edit score, trip.dancer(), path + path.reversed())
   expect score.green().plait == start.green().plait
   expect reloaded(score) == score
 }
@@ -274,7 +275,9 @@ test "on the way out, a drag takes just the steps that lead to each of its spots
   for way in Way.all { score.perform(:rings(Classic.grand_chain.figure, way)) }
   var plain = copy score, drag = Drag(score.green(), trip.dancer())
   for spot in trip.path(score) {
-    expect drag.move(edit score, spot) == plain.lead_one(trip.dancer(), spot)
+    outcome = drag.move(edit score, spot)
+    expect outcome == plain.lead_one(trip.dancer(), spot)
     expect score.green() == plain.green() and score.beat() == plain.beat()
+    if outcome == :out_of_ribbon { break }
   }
 }
