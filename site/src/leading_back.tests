@@ -43,10 +43,10 @@ test "two laps are undone after she's let go and the page is reloaded" {
 test "a dancer whose ribbon has run out can dance back the way she came" {
   set_time_limit(120s)
   tab = holding_poppy()
-  circle(tab, 0, 1320, 250.0)
+  circle(tab, 0, 1560, 250.0)
   expect tally(tab) == "39 crossings in 39 rows"
   expect tab.has_text(css(".advice"), "too little ribbon")
-  circle(tab, 1320, 0, 250.0)
+  circle(tab, 1560, 0, 250.0)
   expect is_bare(tab) and not tab.has_text(css(".advice"), "too little ribbon")
 }
 

@@ -69,6 +69,20 @@ test "laps that the pointer makes after her ribbon has run out are retraced too"
   expect listed(dragged(out + back)).is_empty()
 }
 
+test "a dancer who was left behind can be taken up where she stands, and led back from there" {
+  var score = reloaded(dragged(circle(0, each(1300, 1800), 250)))
+  drag_through(edit score, 0, circle(1300, 0, 250))
+  expect listed(score).is_empty()
+}
+
+test "a dancer who's moved by a key while she's held goes on following the pointer" {
+  var score = Score(:twelve), drag = Drag(score.green(), 0)
+  for spot in circle(0, 50, 280) { drag.move(edit score, spot) }
+  score.lead_one(0, spot_at(106, 280))
+  for spot in circle(50, 0, 280) { drag.move(edit score, spot) }
+  expect score.green().spots[0] == spot_at(0, 280) and listed(score).is_empty()
+}
+
 test "a lap and a half and back leaves a grand chain as it was" {
   var score = Score(:twelve)
   for _ in 0..178 {
