@@ -140,6 +140,12 @@ test "a wobble is measured across a slanting path, and not just out from the pol
   expect listed(dragged(out)).size == 1 and listed(dragged(out + back)).is_empty()
 }
 
+test "a drag straight across the pole and back goes round the same side of it both times" {
+  across = [spot_at(0, 370), spot_at(0, 60), spot_at(360, 60), spot_at(360, 200)]
+  back = [spot_at(360, 60), spot_at(each(0, -20, 20), 60), spot_at(0, 370)]
+  expect listed(dragged(across)).size == 6 and listed(dragged(across[..] + back)).is_empty()
+}
+
 test "the path of one lap isn't the way back from another" {
   out = circle(0, 360, 150) + circle(360, 400, 430)
   expect listed(dragged(out + circle(400, 370, 150)))[11..] == ["0/1", "1/0"]
