@@ -279,7 +279,9 @@ test "a path that goes to and fro is undone through the same points" (trip: Trip
   (longest, swerve) = ([10, 40, 200][rng.below(3)], [10, 40, 300][rng.below(3)])
   var path: List<Spot> = [start.green().spots[trip.dancer()]]
   for at in 0..rng.below(60) {
-    ticks = path[at].bearing + rng.between(-longest, longest)
+    is_across_the_pole = rng.chance(0.1)
+    ticks = path[at].bearing
+      + (if is_across_the_pole { rng.between(358, 362) } else { rng.between(-longest, longest) })
     path.push(spot_at(ticks, (path[at].radius + rng.between(-swerve, swerve)).clamp(70, 600)))
   }
 
