@@ -1,7 +1,38 @@
 // A drag leads one dancer by the pointer, from when she's taken hold of until she's let go.
 import ./footwork { shorter_turn }
-import ./green { Dancer, Green, Spot }
+import ./green { Dancer, Green, Spot, ticks_per_turn }
+import ./route { distance_round, leeway }
 import ./score { Outcome, Score }
+
+// The pointer goes from one spot to another, which takes it `turn` ticks counterclockwise.
+data Move { from: Spot, to: Spot, turn: Int }
+
+fn Move.new(from: Spot, to: Spot) -> Move {
+  Move { from, to, turn: shorter_turn(from.bearing, to.bearing) }
+}
+
+// A leap goes across the pole, so a wobble could change which way round is the shorter.
+fn Move.is_leap(self) -> Bool { @turn.abs() > ticks_per_turn / 3 }
+
+fn Move.halfway(self) -> Spot {
+  bearing = (@from.bearing + @turn / 2).floor_mod(ticks_per_turn)
+  Spot { bearing, radius: (@from.radius + @to.radius) / 2 }
+}
+
+// This leap, by the same side of the pole as the nearest one that it retraces or repeats, if any.
+fn Move.like(self, leaps: [Move]) -> Move {
+  var turn = @turn, nearest = leeway + 1
+  for leap in leaps {
+    for earlier in [leap, Move { from: leap.to, to: leap.from, turn: -leap.turn }] {
+      distance = max(distance_round(@from, earlier.from), distance_round(@to, earlier.to))
+      if distance >= nearest { continue }
+      nearest = distance
+      turn = Move(@from, earlier.from).turn + earlier.turn + Move(earlier.to, @to).turn
+    }
+  }
+
+  Move { ..self, turn }
+}
 
 pub type Drag {
   pub readonly dancer: Dancer,
@@ -10,16 +41,38 @@ pub type Drag {
   feet: Spot,
   // How many ticks counterclockwise the pointer has gone without her, since her ribbon ran out.
   ahead: Int = 0,
+  // The pointer's leaps since anyone else was led.
+  leaps: List<Move>,
 }
 
-pub fn Drag.new(green: Green, dancer: Dancer) -> Drag {
-  Drag { dancer, pointer: green.spots[dancer], feet: green.spots[dancer] }
+pub fn Drag.new(score: Score, dancer: Dancer) -> Drag {
+  var leaps = List<Move>()
+  for cue in reverse score.cues[..score.beat()] {
+    if cue.soloist() != dancer { break }
+    :drag(_, from, to) = cue else continue
+    move = Move(from, to)
+    if move.is_leap() and leaps.last() != move { leaps.push(move) }
+  }
+
+  feet = score.green().spots[dancer]
+  Drag { dancer, pointer: feet, feet, leaps }
 }
 
 pub fn Drag.move(edit self, edit score: Score, goal: Spot) -> ignorable Outcome {
   // A key or the rings may have moved her while she was held.
-  if score.green().spots[@dancer] != @feet { self = Drag(score.green(), @dancer) }
+  if score.green().spots[@dancer] != @feet { self = Drag(score, @dancer) }
 
+  shortest = Move(@pointer, goal)
+  if not shortest.is_leap() { return @follow(edit score, goal) }
+  leap = shortest.like(@leaps)
+  @leaps.push(leap)
+
+  // She only walks by the shorter way, so the longer one takes two moves.
+  if leap != shortest { @follow(edit score, leap.halfway()) }
+  @follow(edit score, goal)
+}
+
+fn Drag.follow(edit self, edit score: Score, goal: Spot) -> ignorable Outcome {
   from = replace(edit @pointer, goal)
   @ahead += shorter_turn(from.bearing, goal.bearing)
 

@@ -8,7 +8,7 @@ import ./score { Outcome, Score }
 
 // Takes hold of a dancer, drags her through some spots, and lets go.
 fn drag_through(edit score: Score, dancer: Dancer, path: [Spot]) -> ignorable Outcome {
-  var outcome = Outcome.stood_still, drag = Drag(score.green(), dancer)
+  var outcome = Outcome.stood_still, drag = Drag(score, dancer)
   for spot in path { outcome = drag.move(edit score, spot) }
   outcome
 }
@@ -76,7 +76,7 @@ test "a dancer who was left behind can be taken up where she stands, and led bac
 }
 
 test "a dancer who's moved by a key while she's held goes on following the pointer" {
-  var score = Score(:twelve), drag = Drag(score.green(), 0)
+  var score = Score(:twelve), drag = Drag(score, 0)
   for spot in circle(0, 50, 280) { drag.move(edit score, spot) }
   score.lead_one(0, spot_at(106, 280))
   for spot in circle(50, 0, 280) { drag.move(edit score, spot) }
@@ -144,6 +144,15 @@ test "a drag straight across the pole and back goes round the same side of it bo
   across = [spot_at(0, 370), spot_at(0, 60), spot_at(360, 60), spot_at(360, 200)]
   back = [spot_at(360, 60), spot_at(each(0, -20, 20), 60), spot_at(0, 370)]
   expect listed(dragged(across)).size == 6 and listed(dragged(across[..] + back)).is_empty()
+
+  var score = reloaded(dragged(across))
+  drag_through(edit score, 0, back)
+  expect listed(score).is_empty()
+}
+
+test "the pointer can cross the pole and come back while she's out of ribbon" {
+  path = circle(0, 1500, 250) + [spot_at(2 * 1680, 250)]
+  expect listed(dragged(path + path.reversed())).is_empty()
 }
 
 test "the path of one lap isn't the way back from another" {
@@ -239,14 +248,14 @@ test "a return within 20 cm of any path undoes its crossings, last first" (
   start = muddled(trip.troupe, trip.earlier)
   path = trip.path(start)
   var score = copy start, rng = random.new(trip.seed)
-  var drag = Drag(score.green(), trip.dancer())
+  var drag = Drag(score, trip.dancer())
   var has_kept_up = true
   for spot in path { has_kept_up = drag.move(edit score, spot) != :out_of_ribbon }
   (turned, changes) = (score.beat(), changes_since(score, start.beat()))
   if is_reloaded { score = reloaded(score) }
 
   // She can only be taken up again where the pointer left off if she has kept up with it.
-  if is_reloaded and has_kept_up { drag = Drag(score.green(), trip.dancer()) }
+  if is_reloaded and has_kept_up { drag = Drag(score, trip.dancer()) }
 
   var back = path.reversed()
   if is_wobbly {
@@ -295,7 +304,7 @@ test "on the way out, a drag takes just the steps that lead to each of its spots
 
   // The rings move first, so that she has no route to retrace.
   for way in Way.all { score.perform(:rings(Classic.grand_chain.figure, way)) }
-  var plain = copy score, drag = Drag(score.green(), trip.dancer())
+  var plain = copy score, drag = Drag(score, trip.dancer())
   for spot in trip.path(score) {
     outcome = drag.move(edit score, spot)
     expect outcome == plain.lead_one(trip.dancer(), spot)

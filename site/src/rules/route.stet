@@ -8,7 +8,7 @@ import ./tether { ribbon_length }
 
 // A pointer that's this many centimeters from a path is still on it. That's 20 for a hand's wobble,
 // and a little for rounding to pixels and ticks.
-const leeway = 25
+pub const leeway = 25
 
 // Only the part of a path that's within this many ticks of a passing counts toward it.
 const passing_ticks = 30
@@ -157,7 +157,7 @@ fn is_near(spot: Spot, a: Waypoint, b: Waypoint) -> Bool {
 }
 
 // How many centimeters it is round the pole from one spot, until it's level with another.
-fn distance_round(from: Spot, to: Spot) -> Int {
+pub fn distance_round(from: Spot, to: Spot) -> Int {
   circumference = from.radius * 628 / 100
   circumference * shorter_turn(from.bearing, to.bearing).abs() / ticks_per_turn
 }

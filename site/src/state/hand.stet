@@ -31,7 +31,7 @@ fn grab(hold: Hold, event: PointerEvent) -> ignorable Bool {
 pub fn grab_dancer(dancer: Dancer, event: PointerEvent) {
   spot = dance.green.spots[dancer]
   feet = camera.on_ground(camera.angle_of(spot.bearing) + motion.turn, F64(spot.radius))
-  if not grab(:dancer(Drag(dance.green, dancer), in_picture(event) - feet), event) { return }
+  if not grab(:dancer(Drag(dance.score, dancer), in_picture(event) - feet), event) { return }
   dance.take_by_the_hand(dancer)
 }
 
