@@ -1,7 +1,7 @@
 // A drag leads one dancer by the pointer, from when she's taken hold of until she's let go.
 import ./footwork { shorter_turn }
 import ./green { Dancer, Green, Spot, ticks_per_turn }
-import ./route { distance_round, leeway }
+import ./route { Stroke, distance_round, leeway }
 import ./score { Outcome, Score }
 
 // The pointer goes from one spot to another, which takes it `turn` ticks counterclockwise.
@@ -39,8 +39,10 @@ pub type Drag {
   // Where it last asked her to be, and where that left her.
   pointer: Spot,
   feet: Spot,
-  // How many ticks counterclockwise the pointer has gone without her, since her ribbon ran out.
+  // How many ticks counterclockwise the pointer has gone without her, since her ribbon ran out,
+  // and where it was last level with her.
   ahead: Int = 0,
+  parting: Spot,
   // The pointer's leaps since anyone else was led.
   leaps: List<Move>,
 }
@@ -55,7 +57,7 @@ pub fn Drag.new(score: Score, dancer: Dancer) -> Drag {
   }
 
   feet = score.green().spots[dancer]
-  Drag { dancer, pointer: feet, feet, leaps }
+  Drag { dancer, pointer: feet, feet, parting: feet, leaps }
 }
 
 pub fn Drag.move(edit self, edit score: Score, goal: Spot) -> ignorable Outcome {
@@ -73,13 +75,16 @@ pub fn Drag.move(edit self, edit score: Score, goal: Spot) -> ignorable Outcome 
 }
 
 fn Drag.follow(edit self, edit score: Score, goal: Spot) -> ignorable Outcome {
-  from = replace(edit @pointer, goal)
-  @ahead += shorter_turn(from.bearing, goal.bearing)
+  ahead = @ahead + shorter_turn(@pointer.bearing, goal.bearing)
+  is_catching_up = ahead * @ahead > 0
+  from = copy (if is_catching_up { @parting } else { @pointer })
+  (@pointer, @ahead) = (goal, ahead)
 
   // If she went round the other way to meet it, she'd be a lap out when it came back.
   if @ahead != shorter_turn(@feet.bearing, goal.bearing) { return :out_of_ribbon }
   outcome = score.dance_out(:drag(@dancer, from, goal))
   @feet = score.green().spots[@dancer]
   @ahead = shorter_turn(@feet.bearing, goal.bearing)
+  @parting = Stroke { from, to: goal }.at(@feet.bearing)
   outcome
 }

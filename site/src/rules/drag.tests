@@ -155,6 +155,20 @@ test "the pointer can cross the pole and come back while she's out of ribbon" {
   expect listed(dragged(path + path.reversed())).is_empty()
 }
 
+// She has no ribbon to twist inside someone, and gets by outside once the pointer has moved out.
+test "a dancer who was held up and then caught up with the pointer can be led back" {
+  var score = Score(:twelve)
+  for _ in 0..547 {
+    score.perform(:rings(Classic.barbers_pole.figure, :counterclockwise))
+  }
+
+  before = listed(score)
+  moves = [(216, 216), (637, 265), (307, 245), (43, 439), (183, 70), (474, 70), (276, 145)]
+  path = moves.map(it => spot_at(it.0, it.1))
+  drag_through(edit score, 0, path + path.reversed())
+  expect listed(score) == before
+}
+
 test "the path of one lap isn't the way back from another" {
   out = circle(0, 360, 150) + circle(360, 400, 430)
   expect listed(dragged(out + circle(400, 370, 150)))[11..] == ["0/1", "1/0"]
@@ -287,14 +301,18 @@ test "a path that goes to and fro is undone through the same points" (trip: Trip
   var score = copy start, rng = random.new(trip.seed)
   (longest, swerve) = ([10, 40, 200][rng.below(3)], [10, 40, 300][rng.below(3)])
   var path: List<Spot> = [start.green().spots[trip.dancer()]]
+  var drag = Drag(score, trip.dancer())
   for at in 0..rng.below(60) {
     is_across_the_pole = rng.chance(0.1)
     ticks = path[at].bearing
       + (if is_across_the_pole { rng.between(358, 362) } else { rng.between(-longest, longest) })
     path.push(spot_at(ticks, (path[at].radius + rng.between(-swerve, swerve)).clamp(70, 600)))
+
+    // A pointer that goes to and fro without her isn't on a path by which she came.
+    if drag.move(edit score, path[at + 1]) == :out_of_ribbon { break }
   }
 
-  drag_through(edit score, trip.dancer(), path + path.reversed())
+  for spot in path.reversed() { drag.move(edit score, spot) }
   expect score.green().plait == start.green().plait
   expect reloaded(score) == score
 }
