@@ -1,6 +1,6 @@
 // A drag leads one dancer by the pointer, from when she's taken hold of until she's let go.
 import ./footwork { shorter_turn }
-import ./green { Dancer, Green, Spot, ticks_per_turn }
+import ./green { Dancer, Spot, ticks_per_turn }
 import ./route { Stroke, distance_round, leeway }
 import ./score { Outcome, Score }
 

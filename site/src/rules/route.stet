@@ -40,17 +40,13 @@ pub data Meeting {
   after: Frozen<Plait>,
 }
 
-// Whether passing someone now, on the same side, would repeat this meeting or reverse it.
-fn Meeting.recurs(self, other: Dancer, way: Way, plait: Frozen<Plait>) -> Bool {
-  other == @other and plait == (if way == @way { @before } else { @after })
+// Whether passing her again now, on the same side, would repeat this meeting or reverse it.
+fn Meeting.recurs(self, way: Way, plait: Frozen<Plait>) -> Bool {
+  plait == (if way == @way { @before } else { @after })
 }
 
-fn Meeting.reverses(self, earlier: Meeting) -> Bool {
-  @before == earlier.after and @after == earlier.before
-}
-
-// The meeting happened as she came to the waypoint `at`.
-data Passed { at: Size, meeting: Meeting }
+// The meeting happened as she came to the waypoint `at`, with the pointer `radius` from the pole.
+data Passed { at: Size, radius: Int, meeting: Meeting }
 
 pub type Route { waypoints: List<Waypoint> = [], passings: List<Passed> = [] }
 
@@ -62,7 +58,9 @@ pub fn Route.add_waypoint(edit self, step: Size, spot: Spot, radius: Int) {
 
 // Notes that she passed someone as she came to the latest waypoint.
 pub fn Route.add_passing(edit self, meeting: Meeting) {
-  @passings.push(Passed { at: @waypoints.size - 1, meeting })
+  at = @waypoints.size - 1
+  radius = (@waypoints[at - 1].spot.radius + @waypoints[at].spot.radius) / 2
+  @passings.push(Passed { at, radius, meeting })
 }
 
 // Forgets what came after the dance's first `count` steps.
@@ -85,32 +83,45 @@ pub fn Route.went_outside(
   (here, there) = (stroke.at(green.spots[dancer].bearing), stroke.at(green.spots[other].bearing))
   (way, _) = footwork.shorter_way(here, there)
   earlier = @before_turning(shorter_turn(here.bearing, stroke.to.bearing))
-  nearby =
-    earlier.filter(it => it.meeting.recurs(other, way, green.plait) and @is_on_path(it, there))
-  @likeliest(nearby, here, there)?.is_outside
-}
 
-// The pointer may be on several paths, if she has been to and fro. Then it's retracing the nearest,
-// and if some are equally near, the latest of those that it hasn't retraced already.
-fn Route.likeliest(self, nearby: [Passed], here: Spot, there: Spot) -> Meeting? {
-  gaps = nearby.map(passed => {
-    (before, after) = (@waypoints[passed.at - 1].spot, @waypoints[passed.at].spot)
-    (before.radius + after.radius - here.radius - there.radius).abs()
-  })
-
-  least = try gaps.min()
-  var latest: Meeting? = none, unretraced = List<Meeting>()
-  for i, passed in nearby {
-    if gaps[i] != least { continue }
-    latest = passed.meeting
-    if unretraced.last() is some(last) and passed.meeting.reverses(last) {
-      _ = unretraced.pop()
-    } else {
-      unretraced.push(passed.meeting)
+  // It may be on several paths, if she has been to and fro. The cheaper tests come first.
+  var nearest: Passed? = none, least = Int.max_value()
+  for passed in earlier {
+    if passed.meeting.other != other { continue }
+    gap = (passed.radius - (here.radius + there.radius) / 2).abs()
+    if gap < least and passed.meeting.recurs(way, green.plait) and @is_on_path(passed, there) {
+      (nearest, least) = (passed, gap)
     }
   }
 
-  unretraced.last() else latest
+  radius = (try nearest).radius
+  var alike = List<Meeting>()
+  for passed in earlier {
+    if passed.radius == radius
+        and passed.meeting.other == other
+        and passed.meeting.recurs(way, green.plait) {
+      alike.push(passed.meeting)
+    }
+  }
+
+  next_to_retrace(alike)?.is_outside
+}
+
+// She may have gone by on both sides with the pointer in one place. What counts then is the latest
+// meeting that hasn't been retraced already.
+fn next_to_retrace(meetings: [Meeting]) -> Meeting? {
+  var unretraced = List<Meeting>()
+  for meeting in meetings {
+    if unretraced.last() is some(last)
+        and last.is_outside == meeting.is_outside
+        and last.way != meeting.way {
+      _ = unretraced.pop()
+    } else {
+      unretraced.push(meeting)
+    }
+  }
+
+  unretraced.last() else meetings.last()
 }
 
 // The passings that she made before she last turned round, if she now has `turn` ticks to go.
