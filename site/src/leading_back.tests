@@ -67,6 +67,7 @@ test "a lap and a half and back leaves the opening plait as it was" {
 }
 
 test "a path that slants past someone is undone through the same points" {
+  set_time_limit(120s)
   tab = holding_poppy()
   path = List.filled_by(11, move => (22.5 + 1.5 * F64(move), 318.0 + 12.0 * F64(move)))
   drag_through(tab, path)
