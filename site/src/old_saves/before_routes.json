@@ -1,0 +1,10 @@
+{"troupe":"twelve","runs":[
+  {"cue":{"rings":[{"outs":1,"ins":1,"is_in_pairs":false},"counterclockwise"]},"beats":178},
+  {"cue":{"solo":[0,{"bearing":660,"radius":290}]},"beats":40},
+  {"cue":{"solo":[0,{"bearing":60,"radius":290}]},"beats":40},
+  {"cue":{"solo":[0,{"bearing":180,"radius":340}]},"beats":40},
+  {"cue":{"solo":[0,{"bearing":300,"radius":290}]},"beats":40},
+  {"cue":{"solo":[0,{"bearing":180,"radius":340}]},"beats":40},
+  {"cue":{"solo":[0,{"bearing":60,"radius":290}]},"beats":40},
+  {"cue":{"rings":[{"outs":1,"ins":1,"is_in_pairs":true},"counterclockwise"]},"beats":60}
+],"beat":455}

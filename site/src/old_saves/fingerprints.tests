@@ -1,0 +1,154 @@
+// A save only holds cues, so what a cue does is part of the saved format. These tests pin that, on
+// dances that are drawn from fixed seeds. If one fails, the change would alter dances that people
+// have saved. So don't record a new fingerprint. Give the new behavior a new kind of cue, as `drag`
+// was added beside `solo`, and pin that too.
+import crc
+import json
+import random { Rng }
+import ../rules/notation { Notation }
+import ../rules/score { Score }
+
+// The saves are written here as text, with none of the page's code.
+type Save { rng: Rng, dancers: Int, runs: List<Text> = [] }
+
+fn Save.new(seed: Int) -> Save { Save { rng: random.new(seed), dancers: 8 + 4 * (seed % 3) } }
+
+fn Save.add(edit self, kind: Str, values: Str, beats: Int) {
+  @runs.push("\{\"cue\":\{\"{kind}\":[{values}]\},\"beats\":{beats}\}")
+}
+
+fn Save.within(edit self, most: Int) -> Int { @rng.below(2 * most + 1) - most }
+
+fn spot(ticks: Int, radius: Int) -> Text {
+  json.fill(`{"bearing":?,"radius":?}`, ticks.floor_mod(720), radius)
+}
+
+fn Save.turn_rings(edit self, most_beats: Int) {
+  (outs, ins, is_in_pairs) = (1 + @rng.below(4), @rng.below(5), @rng.below(2) == 0)
+  figure = json.fill(`{"outs":?,"ins":?,"is_in_pairs":?}`, outs, ins, is_in_pairs)
+  way = if @rng.below(3) == 0 { "clockwise" } else { "counterclockwise" }
+  @add("rings", "{figure},\"{way}\"", 1 + @rng.below(most_beats))
+}
+
+// One dancer goes along a path, and then to and fro on it with a wobble. The path may be anything
+// from a few steps to several laps.
+fn Save.lead_one(edit self, is_dragged: Bool) {
+  dancer = @rng.below(@dancers)
+  (longest, swerve) = ([6, 40, 200][@rng.below(3)], [10, 40, 300][@rng.below(3)])
+  (drift, wobble) = (longest * (@rng.below(3) - 1) * 4 / 5, [0, 20, 40][@rng.below(3)])
+  var path: List<(Int, Int)> = [(@rng.below(@dancers) * 720 / @dancers, 150 + @rng.below(300))]
+  for at in 0..15 {
+    ticks = path[at].0 + drift + @within(longest)
+    path.push((ticks, (path[at].1 + @within(swerve)).clamp(40, 700)))
+  }
+
+  var from = spot(path[0].0, path[0].1), ticks_before = path[0].0 + 360
+  for (ticks, radius) in path + path.reversed() + path + path.reversed()[..8] {
+    to = spot(ticks, radius + @within(wobble))
+    beats = (ticks - ticks_before).abs() / 3 + 2
+    if is_dragged {
+      @add("drag", "{dancer},{from},{to}", beats)
+    } else {
+      @add("solo", "{dancer},{to}", beats)
+    }
+
+    (from, ticks_before) = (to, ticks)
+  }
+}
+
+// The first dancer is dragged about among a few spots near the second, so that her paths tie. Now
+// and then someone else is led, which makes her forget them.
+fn Save.scribble(edit self) {
+  (longest, swerve) = ([4, 12, 60][@rng.below(3)], [20, 80, 330][@rng.below(3)])
+  var bearings = List<Int>(), radii = List<Int>()
+  for _ in 0..4 {
+    bearings.push(720 / @dancers + @within(longest))
+    radii.push(370 + @within(swerve))
+  }
+
+  var from = spot(0, 370)
+  for _ in 0..60 {
+    if @rng.below(30) == 0 { @add("solo", "4,{spot(360, 200 + @rng.below(100))}", 1) }
+    to = spot(bearings[@rng.below(4)], radii[@rng.below(4)])
+    @add("drag", "0,{from},{to}", 50)
+    from = to
+  }
+}
+
+fn Save.opened(self) -> Score {
+  troupe = ["eight", "twelve", "sixteen"][@dancers / 4 - 2]
+  text = "\{\"troupe\":\"{troupe}\",\"runs\":[{@runs.join(",")}],\"beat\":1000000\}"
+  json.decode<Notation>(text).score()
+}
+
+// Adds to a checksum the plait, and where everyone stands, at every beat. Where they stand matters
+// even if this plait is the same, since in another dance it decides who passes outside.
+fn add_fingerprint(edit sum: u32, take score: Score) {
+  for beat in reverse 0..=score.cues.size {
+    score.seek(beat)
+    var bytes = List<u8>()
+    for place in score.green().spots {
+      bytes.put_be16(u16(place.bearing))
+      bytes.put_be16(u16(place.radius))
+    }
+
+    for it in score.green().plait.crossings {
+      bytes.extend([
+        u8(it.row),
+        u8(it.over),
+        u8(it.under),
+        if it.way == :clockwise { 0 } else { 1 },
+      ])
+    }
+
+    sum = crc.crc32(sum, bytes)
+  }
+}
+
+fn fingerprint(dances: Int, write: fn(edit Save)) -> u32 {
+  var sum: u32 = 0
+  for seed in 0..dances {
+    var save = Save(seed)
+    write(edit save)
+    add_fingerprint(edit sum, save.opened())
+  }
+
+  sum
+}
+
+test "saved figures are danced as they always were, to the end of the ribbons" {
+  set_time_limit(120s)
+  sum = fingerprint(24, (edit save) => {
+    for most_beats in [60, 900, 60, 600] { save.turn_rings(most_beats) }
+  })
+
+  expect sum == 271_550_853
+}
+
+test "saved solos are danced as they always were, and so are the figures after them" {
+  set_time_limit(120s)
+  sum = fingerprint(24, (edit save) => {
+    for _ in 0..3 {
+      save.lead_one(is_dragged: false)
+      save.turn_rings(200)
+    }
+  })
+
+  expect sum == 1_591_237_417
+}
+
+test "saved drags find their way back as they always did" {
+  set_time_limit(120s)
+  sum = fingerprint(60, (edit save) => {
+    save.lead_one(is_dragged: true)
+    save.turn_rings(400)
+    save.lead_one(is_dragged: true)
+  })
+
+  expect sum == 3_304_681_077
+}
+
+test "saved scribbles round a neighbor twist and untwist as they always did" {
+  set_time_limit(120s)
+  expect fingerprint(300, (edit save) => save.scribble()) == 3_971_961_790
+}
