@@ -72,6 +72,18 @@ test "a figure of one's own is danced as its sentence says" {
   expect tab.attribute("Basket", "aria-pressed") == "true"
 }
 
+test "every count is offered, and the largest are danced by another troupe" {
+  set_time_limit(120s)
+  tab = bare_pole()
+  begin_with(tab, 16)
+  expect tab.texts(css(".counts option")) == ["1", "2", "3", "4", "0", "1", "2", "3", "4"]
+  tab.type("Warm colors go over", "4")
+  tab.type("and under", "4")
+  dance_for(tab, 4600ms)
+  poppys = crossings(tab).filter(it => it.contains("Poppy"))
+  expect poppys.map(it => if it.ends_with("Poppy") { "u" } else { "o" }).join("") == "oooouuuuo"
+}
+
 test "a new dance can be canceled, or begun in the middle of another with a troupe of any size" {
   set_time_limit(120s)
   tab = bare_pole()

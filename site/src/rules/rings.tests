@@ -1,5 +1,6 @@
 import ./figure { Classic }
 import ./green { Troupe }
+import ./plait { Crossing }
 
 fn danced(figure: Figure, beats: Int, way: Way = :counterclockwise) -> Trail {
   var trail = Trail(:twelve)
@@ -54,4 +55,61 @@ test "the dance ends with 39 full rows" {
   finished = copy trail
   expect not dance_beat(edit trail, Classic.grand_chain.figure, :counterclockwise)
   expect trail == finished
+}
+
+// A row of the plait, as a teacher would work it out on paper from the figure's sentence.
+fn row_on_paper(dancers: Size, figure: Figure, way: Way, row: Int) -> List<Crossing> {
+  width = if figure.is_in_pairs { 2 } else { 1 }
+  calls = "o".repeat(figure.outs * width) + "u".repeat(figure.ins * width)
+  var crossings = List<Crossing>()
+  for warm in 0..dancers by 2 {
+    // Clockwise, the calls are read backward from their end.
+    (ahead, call, cool_way) = match way {
+      :counterclockwise => (2 * row - 1, row - 1, Way.clockwise)
+      :clockwise => (1 - 2 * row, -row, Way.counterclockwise)
+    }
+
+    // The second of a pair stands a place farther round, and so is one call on.
+    head_start = warm / 2 % width
+    cool = (warm + ahead).floor_mod(dancers)
+    crossings.push(
+      if calls[(call + head_start).floor_mod(calls.size)] == 'o' {
+        Crossing { row, over: warm, under: cool, way }
+      } else {
+        Crossing { row, over: cool, under: warm, way: cool_way }
+      }
+    )
+  }
+
+  crossings.sorted_by(crossing => crossing.over)
+}
+
+test "every figure weaves its pattern for all 39 rows and unweaves it, in any troupe, either way" {
+  set_time_limit(120s)
+  figure = Figure { outs: each(1..5), ins: each(0..5), is_in_pairs: each(false, true) }
+  for troupe in Troupe.all {
+    for way in Way.all {
+      var trail = Trail(troupe), beats = 0, pattern = List<Crossing>()
+      for row in 1..=39 { pattern.extend(row_on_paper(troupe.size, figure, way, row)) }
+      while dance_beat(edit trail, figure, way) { beats += 1 }
+      expect trail.green.plait.crossings == pattern
+
+      for _ in 0..beats { expect dance_beat(edit trail, figure, way.opposite()) }
+      expect trail.green.plait.crossings.is_empty()
+    }
+  }
+}
+
+test "a figure that's chosen partway weaves the rows that it would have from the top" (
+  troupe: Troupe,
+  way: Way,
+  figures: [Figure; 13],
+) {
+  var trail = Trail(troupe), pattern = List<Crossing>()
+  for row in 1..=39 {
+    figure = figures[(row - 1) / 3]
+    pattern.extend(row_on_paper(troupe.size, figure, way, row))
+    while trail.green.plait.rows() < row { expect dance_beat(edit trail, figure, way) }
+    expect trail.green.plait.crossings == pattern
+  }
 }
