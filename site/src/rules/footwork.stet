@@ -33,12 +33,33 @@ pub fn passing_for(dancer: Dancer, other: Dancer, way: Way, is_outside: Bool) ->
 
 // How far out two dancers can be, both before and after they pass.
 pub fn reach_for(green: Green, passing: Passing) -> Int {
+  spec depth = max(green.plait.depth(passing.outer), green.plait.depth(passing.inner))
+  claim result <= green.reach(passing.outer) and result <= green.reach(passing.inner)
+  claim (result >= bed_radius + elbow_room)
+    == (depth < 39 or (depth == 39 and green.plait.is_undone_by(passing)))
+
   row = max(green.plait.depth(passing.outer), green.plait.depth(passing.inner))
-  tether.reach(if green.plait.is_undone_by(passing) { row } else { row + 1 })
+  lowest = if green.plait.is_undone_by(passing) { row } else { row + 1 }
+  proof tether.a_lower_tie_reaches_no_farther(green.plait.depth(passing.outer), lowest)
+  proof tether.a_lower_tie_reaches_no_farther(green.plait.depth(passing.inner), lowest)
+  proof tether.there_is_room_to_pass_for_39_rows(lowest)
+  tether.reach(lowest)
 }
 
 // Moves a dancer as near to this radius as the flower bed and her ribbon allow.
 pub fn move_to_radius(edit trail: Trail, dancer: Dancer, radius: Int) {
+  spec before = old trail.green
+  claim trail.green.plait == before.plait and trail.green.spots.size == before.spots.size
+  claim every other, spot in before.spots {
+    trail.green.spots[other].bearing == spot.bearing
+      and trail.green.spots[other].radius
+        == (if other == dancer {
+          min(max(radius, bed_radius), before.reach(dancer))
+        } else {
+          spot.radius
+        })
+  }
+
   allowed = radius.clamp(bed_radius, trail.green.reach(dancer))
   distance = allowed - trail.green.spots[dancer].radius
   if distance != 0 { trail.attempt(:out(dancer, distance)) }
@@ -47,6 +68,19 @@ pub fn move_to_radius(edit trail: Trail, dancer: Dancer, radius: Int) {
 // Takes a dancer past the one who's just ahead. She steps aside if she has to, and the other only
 // moves if that isn't enough. Returns false if their ribbons are too short for another crossing.
 pub fn pass(edit trail: Trail, dancer: Dancer, other: Dancer, way: Way, is_outside: Bool) -> Bool {
+  proved require trail.green.just_ahead(dancer, way) == other
+
+  // Wherever the two stand, she gets by on the side that's asked for, unless that needs a 40th row.
+  spec before = old trail.green.plait
+  spec asked = passing_for(dancer, other, way, is_outside)
+  claim result
+    == (before.is_undone_by(asked) or max(before.depth(dancer), before.depth(other)) < 39)
+  claim if result {
+    trail.green.plait == Frozen.of(before.after(asked))
+  } else {
+    trail == old trail
+  }
+
   passing = passing_for(dancer, other, way, is_outside)
   limit = reach_for(trail.green, passing)
   if limit < bed_radius + elbow_room { return false }
@@ -56,5 +90,8 @@ pub fn pass(edit trail: Trail, dancer: Dancer, other: Dancer, way: Way, is_outsi
   outer = min(max(trail.green.spots[passing.outer].radius, least), limit)
   move_to_radius(edit trail, passing.outer, outer)
   move_to_radius(edit trail, passing.inner, min(inner, outer - elbow_room))
+  prove trail.green.spots[passing.outer].radius == outer
+  prove trail.green.spots[passing.inner].radius <= outer - elbow_room
+  prove trail.green.just_ahead(dancer, way) == other
   trail.attempt(:round(dancer, way))
 }

@@ -40,6 +40,8 @@ pub type Green { pub readonly spots: List<Spot>, pub readonly plait: Frozen<Plai
     @spots[dancer].radius <= tether.reach(@plait.depth(dancer))
   }
   claim every spot in @spots { spot.radius >= bed_radius }
+  // Nobody is tied so low that she has no room to pass back and take the crossing out.
+  claim every dancer in 0..@spots.size { @plait.depth(dancer) <= 39 }
   // No two dancers are ever level, so there's no doubt about whether they've passed.
   claim every a in 0..@spots.size {
     every b in 0..@spots.size { a == b or @spots[a].bearing != @spots[b].bearing }
@@ -92,9 +94,18 @@ fn Green.with_radius(self, dancer: Dancer, radius: Int) -> Green? {
 // The two trade bearings. They can't if they'd collide, or if the crossing would leave either of
 // them with too little ribbon.
 fn Green.after_passing(self, dancer: Dancer, other: Dancer, way: Way) -> Green? {
+  spec row = max(@plait.depth(dancer), @plait.depth(other)) + 1
+  spec passing = @passing_of(dancer, other, way)
+  spec has_room = @spots[passing.outer].radius - @spots[passing.inner].radius >= elbow_room
+  spec has_ribbon =
+    @plait.is_undone_by(passing) or @spots[passing.outer].radius <= tether.reach(row)
+  claim (result is not none) == (has_room and has_ribbon)
+
   (hers, theirs) = (@spots[dancer], @spots[other])
   if (hers.radius - theirs.radius).abs() < elbow_room { return none }
   plait = @plait.after(@passing_of(dancer, other, way))
+  proof tether.a_lower_tie_reaches_no_farther(plait.depth(dancer), @plait.depth(dancer))
+  proof tether.a_lower_tie_reaches_no_farther(plait.depth(other), @plait.depth(other))
   if hers.radius > tether.reach(plait.depth(dancer)) { return none }
   if theirs.radius > tether.reach(plait.depth(other)) { return none }
 
@@ -163,6 +174,17 @@ pub proof fn the_nearer_dancer_lays_the_lower_ribbon(green: Green, step: Step, n
   }
 }
 
+// A new crossing's upper ribbon slants the way that its dancer went.
+pub proof fn a_crossing_slants_after_the_outer_dancer(green: Green, step: Step, next: Green) {
+  require green.after(step) == next
+
+  claim every crossing in next.plait.crossings {
+    green.plait.crossings.has(crossing)
+      or (crossing.over < green.spots.size
+        and is_a_tick_on(green.spots[crossing.over], next.spots[crossing.over], crossing.way))
+  }
+}
+
 // Since no two dancers are level, this leaves trading bearings as the only way to pass someone.
 pub proof fn nobody_goes_more_than_a_tick(green: Green, step: Step, next: Green, dancer: Dancer) {
   require green.after(step) == next and dancer < green.spots.size
@@ -181,6 +203,64 @@ pub proof fn every_passing_is_woven(green: Green, step: Step, next: Green, a: Da
   claim if added == 1 {
     next.ribbon_left(a) < green.ribbon_left(a) and next.ribbon_left(b) < green.ribbon_left(b)
   }
+}
+
+// A dancer may step in or out to anywhere between the flower bed and the end of her ribbon.
+pub proof fn a_step_within_her_ribbon_is_allowed(green: Green, dancer: Dancer, distance: i32) {
+  require dancer < green.spots.size
+
+  spec radius = green.spots[dancer].radius + distance
+  claim (green.after(:out(dancer, distance)) is not none)
+    == (radius >= 100 and tether.ribbon_allows(radius, green.plait.depth(dancer)))
+  claim if green.after(:out(dancer, distance)) is some(next) {
+    next.spots[dancer].radius == radius and next.plait == green.plait
+  }
+}
+
+pub proof fn a_step_into_a_gap_is_allowed(green: Green, dancer: Dancer, way: Way) {
+  require dancer < green.spots.size
+  require every spot in green.spots { not is_a_tick_on(green.spots[dancer], spot, way) }
+
+  claim green.after(:round(dancer, way)) is some(next)
+    and is_a_tick_on(green.spots[dancer], next.spots[dancer], way)
+    and next.plait == green.plait
+}
+
+// Two dancers may pass just when they're 50 cm apart, and both ribbons would reach from the next
+// row down. Taking a crossing out needs no ribbon.
+pub proof fn a_passing_with_room_and_ribbon_is_allowed(
+  green: Green,
+  dancer: Dancer,
+  other: Dancer,
+  way: Way,
+) {
+  require dancer < green.spots.size and other < green.spots.size
+  require is_a_tick_on(green.spots[dancer], green.spots[other], way)
+
+  spec hers = green.spots[dancer].radius
+  spec theirs = green.spots[other].radius
+  spec row = max(green.plait.depth(dancer), green.plait.depth(other)) + 1
+  spec has_room = hers - theirs >= 50 or theirs - hers >= 50
+  spec has_ribbon = green.plait.is_undone_by(green.passing_of(dancer, other, way))
+    or (tether.ribbon_allows(hers, row) and tether.ribbon_allows(theirs, row))
+  claim if green.after(:round(dancer, way)) returns answer {
+    (answer is not none) == (has_room and has_ribbon)
+  }
+
+  claim if green.after(:round(dancer, way)) is some(next) {
+    have_traded(green, next, dancer, other)
+  }
+
+  prove green.just_ahead(dancer, way) == other
+  depth = max(green.plait.depth(dancer), green.plait.depth(other))
+  tether.reach_is_exact(green.spots[dancer].radius, depth + 1)
+  tether.reach_is_exact(green.spots[other].radius, depth + 1)
+  prove tether.ribbon_allows(hers, row) == (hers <= tether.reach(row))
+  prove tether.ribbon_allows(theirs, row) == (theirs <= tether.reach(row))
+}
+
+spec fn is_a_tick_on(from: Spot, to: Spot, way: Way) -> Bool {
+  (to.bearing - from.bearing).floor_mod(720) == (if way == :counterclockwise { 1 } else { 719 })
 }
 
 spec fn have_traded(green: Green, next: Green, a: Dancer, b: Dancer) -> Bool {

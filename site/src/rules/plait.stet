@@ -121,6 +121,17 @@ pub fn Plait.after(self, passing: Passing) -> Plait {
     }
   }
 
+  // It lies in the row just below the last one on either of them.
+  spec next_row = max(@depth(passing.outer), @depth(passing.inner)) + 1
+  claim if not @is_undone_by(passing) {
+    result.depth(passing.outer) == next_row and result.depth(passing.inner) == next_row
+  }
+
+  // Taking one out never ties a ribbon lower.
+  claim if @is_undone_by(passing) {
+    every ribbon: Ribbon { result.depth(ribbon) <= @depth(ribbon) }
+  }
+
   row = max(@depth(passing.outer), @depth(passing.inner))
   var crossings = copy @crossings
   if crossings.find(passing.reversed().laid_in(row)) is some(at) {

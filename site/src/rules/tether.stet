@@ -35,6 +35,17 @@ pub proof fn reach_is_exact(radius: Int, depth: Int) {
   claim (radius <= reach(depth)) == ribbon_allows(radius, depth)
 }
 
+pub proof fn a_lower_tie_reaches_no_farther(higher: Int, lower: Int) {
+  claim if 0 <= higher <= lower { reach(lower) <= reach(higher) }
+}
+
+// Two dancers need 150 cm to pass: 100 for the flower bed, and 50 between them.
+pub proof fn there_is_room_to_pass_for_39_rows(depth: Int) {
+  require depth >= 0
+
+  claim (reach(depth) >= 150) == (depth <= 39)
+}
+
 expect reach(0) == 456
 expect reach(10) == 379
 expect reach(1000) == 0

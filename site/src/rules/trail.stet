@@ -19,6 +19,7 @@ pub fn Trail.new(troupe: Troupe) -> Trail {
 
 // Returns false, and changes nothing, if the step isn't allowed.
 pub fn Trail.attempt(edit self, step: Step) -> ignorable Bool {
+  claim if (old @green).after(step) is some(next) { result and @green == next } else { not result }
   claim if result { @steps == old @steps + [step] } else { identical(self, old self) }
 
   @green = @green.after(step) else return false
