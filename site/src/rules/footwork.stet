@@ -48,6 +48,8 @@ pub fn reach_for(green: Green, passing: Passing) -> Int {
 
 // Moves a dancer as near to this radius as the flower bed and her ribbon allow.
 pub fn move_to_radius(edit trail: Trail, dancer: Dancer, radius: Int) {
+  claim trail.continues(old trail)
+
   spec before = old trail.green
   claim trail.green.plait == before.plait and trail.green.spots.size == before.spots.size
   claim every other, spot in before.spots {
@@ -69,6 +71,8 @@ pub fn move_to_radius(edit trail: Trail, dancer: Dancer, radius: Int) {
 // moves if that isn't enough. Returns false if their ribbons are too short for another crossing.
 pub fn pass(edit trail: Trail, dancer: Dancer, other: Dancer, way: Way, is_outside: Bool) -> Bool {
   proved require trail.green.just_ahead(dancer, way) == other
+
+  claim trail.continues(old trail)
 
   // Wherever the two stand, she gets by on the side that's asked for, unless that needs a 40th row.
   spec before = old trail.green.plait

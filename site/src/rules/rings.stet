@@ -22,6 +22,8 @@ pub fn way_of(dancer: Dancer, warm_way: Way) -> Way {
 
 // Everyone dances one beat. If anyone has too little ribbon, nobody moves, and this returns false.
 pub fn dance_beat(edit trail: Trail, figure: Figure, warm_way: Way) -> Bool {
+  claim if result { trail.continues(old trail) } else { trail == old trail }
+
   (before, mark) = (copy trail.green, trail.steps.size)
   count = before.spots.size
   for dancer in 0..count { steer(edit trail, dancer, way_of(dancer, warm_way), figure) }
@@ -61,6 +63,8 @@ fn pace(green: Green, dancer: Dancer, way: Way) -> Int {
 
 // Moves a dancer in or out, so that she's in her lane just as she meets her next partner.
 fn steer(edit trail: Trail, dancer: Dancer, way: Way, figure: Figure) {
+  claim trail.continues(old trail)
+
   green = trail.green
   (partner, gap) = next_of(ring_of(dancer + 1), green, dancer, way)
   is_outside = goes_outside(green, dancer, partner, way, figure)
@@ -90,6 +94,8 @@ fn goes_outside(green: Green, dancer: Dancer, partner: Dancer, way: Way, figure:
 
 // Goes one tick, or waits behind a dancer of her own ring.
 fn advance(edit trail: Trail, dancer: Dancer, way: Way, figure: Figure) -> Bool {
+  claim trail.continues(old trail)
+
   other = trail.green.just_ahead(dancer, way) else return trail.attempt(:round(dancer, way))
   if ring_of(other) == ring_of(dancer) { return true }
   is_outside = goes_outside(trail.green, dancer, other, way, figure)

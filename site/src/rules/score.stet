@@ -64,6 +64,12 @@ pub proof fn the_plait_is_empty_at_the_beginning(score: Score) {
 
 // Dances a cue from here. Any later cues are dropped, unless this one was next anyway.
 pub fn Score.perform(edit self, cue: Cue) -> ignorable Outcome {
+  claim if result == :danced {
+    @beat() == old @beat() + 1 and @cues[..@beat()] == (old @cues)[..old @beat()] + [cue]
+  } else {
+    @green() == old @green() and @beat() == old @beat() and @cues == old @cues
+  }
+
   mark = @trail.steps.size
   if not (@parts.last() is some(part) and part.soloist == cue.soloist()) {
     @parts.push(Part { first_step: mark, soloist: cue.soloist() })

@@ -12,6 +12,8 @@ const courtesy_ticks = 8
 // Walks one beat toward the end of a stroke, by the shorter way round. Returns false if a ribbon is
 // too short to let her past someone.
 pub fn walk_beat(edit trail: Trail, edit route: Route, dancer: Dancer, stroke: Stroke) -> Bool {
+  claim trail.continues(old trail)
+
   here = copy trail.green.spots[dancer]
   route.add_waypoint(trail.steps.size, stroke.at(here.bearing), here.radius)
   (way, ticks) = shorter_way(here, stroke.to)
@@ -43,6 +45,8 @@ fn clear_of_others(green: Green, route: Route, dancer: Dancer, stroke: Stroke, r
 }
 
 fn advance(edit trail: Trail, edit route: Route, dancer: Dancer, stroke: Stroke, way: Way) -> Bool {
+  claim trail.continues(old trail)
+
   here = copy trail.green.spots[dancer]
   route.add_waypoint(trail.steps.size, stroke.at(next_bearing(here.bearing, way)), here.radius)
   other = trail.green.just_ahead(dancer, way) else return trail.attempt(:round(dancer, way))

@@ -17,10 +17,16 @@ pub fn Trail.new(troupe: Troupe) -> Trail {
   Trail { start, steps: [], green: start }
 }
 
+// This trail is the earlier one, with any number of steps added.
+pub spec fn Trail.continues(self, earlier: Trail) -> Bool {
+  @start == earlier.start and earlier.steps.is_prefix_of(@steps)
+}
+
 // Returns false, and changes nothing, if the step isn't allowed.
 pub fn Trail.attempt(edit self, step: Step) -> ignorable Bool {
   claim if (old @green).after(step) is some(next) { result and @green == next } else { not result }
   claim if result { @steps == old @steps + [step] } else { identical(self, old self) }
+  claim @continues(old self)
 
   @green = @green.after(step) else return false
   @steps.push(step)
@@ -32,6 +38,11 @@ pub fn Trail.retrace_to(edit self, count: Size) {
   require count <= @steps.size
 
   claim @steps == (old @steps)[..count]
+
+  // It comes back to just what it was when it had that many.
+  claim every earlier: Trail {
+    if (old self).continues(earlier) and earlier.steps.size == count { self == earlier }
+  }
 
   // Exactly reversing the whole dance empties the plait, and brings everyone home.
   claim if count == 0 { @green.plait.crossings.is_empty() and @green == old @start }
