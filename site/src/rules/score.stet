@@ -3,11 +3,9 @@
 import ./figure { Figure }
 import ./footwork { shorter_way, stride }
 import ./green { Dancer, Green, Spot, Troupe, ticks_per_turn }
+import ./performance { Performance }
 import ./plait { Way }
 import ./rings
-import ./route { Route, Stroke }
-import ./solo
-import ./trail { Trail }
 
 // No goal is more than half a turn away, and a dancer who can move goes at least a tick in a beat.
 const most_beats_to_a_goal = ticks_per_turn / 2
@@ -23,10 +21,6 @@ pub fn Cue.soloist(self) -> Dancer? {
   }
 }
 
-// A part of the dance lasts until someone else is led. The rings have no soloist, and leave no
-// route.
-data Part { first_step: Size, soloist: Dancer?, route: Route = Route() }
-
 pub type Outcome = danced | stood_still | out_of_ribbon
 
 pub type Score {
@@ -34,15 +28,14 @@ pub type Score {
   pub readonly cues: List<Cue> = [],
   // For each cue that has been danced, how many steps came before it.
   marks: List<Size> = [],
-  trail: Trail,
-  parts: List<Part> = [],
+  performance: Performance,
 }
   claim @marks.size <= @cues.size
-  claim (@marks.first() else @trail.steps.size) == 0
+  claim (@marks.first() else @performance.trail.steps.size) == 0
 
-pub fn Score.new(troupe: Troupe) -> Score { Score { troupe, trail: Trail(troupe) } }
+pub fn Score.new(troupe: Troupe) -> Score { Score { troupe, performance: Performance(troupe) } }
 
-pub fn Score.green(self) -> read Green { @trail.green }
+pub fn Score.green(self) -> read Green { @performance.trail.green }
 
 // How many of the cues have been danced.
 pub fn Score.beat(self) -> Size { @marks.size }
@@ -70,17 +63,9 @@ pub fn Score.perform(edit self, cue: Cue) -> ignorable Outcome {
     @green() == old @green() and @beat() == old @beat() and @cues == old @cues
   }
 
-  mark = @trail.steps.size
-  if not (@parts.last() is some(part) and part.soloist == cue.soloist()) {
-    @parts.push(Part { first_step: mark, soloist: cue.soloist() })
-  }
-
-  has_ribbon = follow(edit @trail, edit @parts[@parts.size - 1].route, cue)
-  if not has_ribbon or @trail.steps.size == mark {
-    retrace_to(edit @trail, edit @parts, mark)
-    return if has_ribbon { :stood_still } else { :out_of_ribbon }
-  }
-
+  mark = @performance.trail.steps.size
+  outcome = @performance.follow(cue)
+  if outcome != :danced { return outcome }
   if @cues.get(@marks.size) != cue {
     @cues.truncate(@marks.size)
     @cues.push(cue)
@@ -88,20 +73,6 @@ pub fn Score.perform(edit self, cue: Cue) -> ignorable Outcome {
 
   @marks.push(mark)
   :danced
-}
-
-fn follow(edit trail: Trail, edit route: Route, cue: Cue) -> Bool {
-  match cue {
-    :rings(figure, way) => rings.dance_beat(edit trail, figure, way)
-    :solo(dancer, to) => solo.walk_beat(edit trail, edit route, dancer, Stroke { from: none, to })
-    :drag(dancer, from, to) => solo.walk_beat(edit trail, edit route, dancer, Stroke { from, to })
-  }
-}
-
-fn retrace_to(edit trail: Trail, edit parts: List<Part>, count: Size) {
-  trail.retrace_to(count)
-  parts.truncate(parts.partition_point(part => part.first_step < count))
-  if not parts.is_empty() { parts[parts.size - 1].route.retrace_to(count) }
 }
 
 // Walks one dancer as near to a spot as she can get.
@@ -153,7 +124,7 @@ pub fn Score.seek(edit self, beat: Int) {
 
   goal = beat.clamp(0, @cues.size)
   if goal < @beat() {
-    retrace_to(edit @trail, edit @parts, @marks[goal])
+    @performance.retrace_to(@marks[goal])
     @marks.truncate(goal)
   } else {
     for cue in copy @cues[@beat()..goal] { @perform(cue) }
