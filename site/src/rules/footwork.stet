@@ -73,6 +73,7 @@ pub fn pass(edit trail: Trail, dancer: Dancer, other: Dancer, way: Way, is_outsi
   proved require trail.green.just_ahead(dancer, way) == other
 
   claim trail.continues(old trail)
+  claim result == (trail.steps.size > old trail.steps.size)
 
   // Wherever the two stand, she gets by on the side that's asked for, unless that needs a 40th row.
   spec before = old trail.green.plait

@@ -15,8 +15,38 @@ pub type Performance { pub readonly trail: Trail, parts: List<Part> = [] }
 
 pub fn Performance.new(troupe: Troupe) -> Performance { Performance { trail: Trail(troupe) } }
 
+// This performance is the earlier one, with more danced since.
+pub spec fn Performance.continues(self, earlier: Performance) -> Bool {
+  @trail.continues(earlier.trail)
+    and parts_continue(@parts, earlier.parts, earlier.trail.steps.size)
+}
+
+spec fn parts_continue(parts: [Part], earlier: [Part], count: Int) -> Bool {
+  earlier.size <= parts.size
+    and (every i in earlier.size..parts.size { parts[i].first_step >= count })
+    and (every i in 0..earlier.size - 1 { parts[i] == earlier[i] })
+    and (earlier.is_empty() or parts[earlier.size - 1].continues(earlier[earlier.size - 1], count))
+}
+
+spec fn Part.continues(self, earlier: Part, count: Int) -> Bool {
+  @first_step == earlier.first_step
+    and @soloist == earlier.soloist
+    and @route.continues(earlier.route, count)
+}
+
+// Between beats, nothing has been noted for a step that's still to come.
+pub spec fn Performance.is_between_beats(self) -> Bool {
+  every part in @parts {
+    part.first_step < @trail.steps.size and part.route.is_within(@trail.steps.size)
+  }
+}
+
+// Dances one beat. A cue that's refused, or that moves nobody, leaves no trace.
 pub fn Performance.follow(edit self, cue: Cue) -> Outcome {
-  claim if result == :danced { @trail.continues(old @trail) } else { @trail == old @trail }
+  claim if result == :danced { @continues(old self) } else { @trail == old @trail }
+  claim if (old self).is_between_beats() {
+    if result == :danced { @is_between_beats() } else { self == old self }
+  }
 
   mark = @trail.steps.size
   if not (@parts.last() is some(part) and part.soloist == cue.soloist()) {
@@ -39,6 +69,18 @@ fn dance_beat(edit trail: Trail, edit route: Route, cue: Cue) -> Bool {
 
 // Dances backward until only the first `count` steps are left, and forgets the routes since.
 pub fn Performance.retrace_to(edit self, count: Size) {
+  claim every earlier: Trail {
+    if (old @trail).continues(earlier) and earlier.steps.size == count { @trail == earlier }
+  }
+
+  claim every earlier: Performance {
+    if earlier.is_between_beats()
+        and earlier.trail.steps.size == count
+        and (old self).continues(earlier) {
+      self == earlier
+    }
+  }
+
   @trail.retrace_to(count)
   @parts.truncate(@parts.partition_point(part => part.first_step < count))
   if not @parts.is_empty() { @parts[@parts.size - 1].route.retrace_to(count) }

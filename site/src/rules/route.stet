@@ -52,6 +52,22 @@ pub type Route { waypoints: List<Waypoint> = [], passings: List<Passed> = [] }
 
 pub fn Route.new() -> Route { Route {} }
 
+// All of it was walked within the dance's first `count` steps.
+pub spec fn Route.is_within(self, count: Int) -> Bool {
+  (every waypoint in @waypoints { waypoint.step < count })
+    and every passed in @passings { passed.at < @waypoints.size }
+}
+
+// This route is the earlier one, with whatever was walked after the first `count` steps.
+pub spec fn Route.continues(self, earlier: Route, count: Int) -> Bool {
+  earlier.waypoints.is_prefix_of(@waypoints)
+    and earlier.passings.is_prefix_of(@passings)
+    and (every i in earlier.waypoints.size..@waypoints.size { @waypoints[i].step >= count })
+    and every i in earlier.passings.size..@passings.size {
+      @passings[i].at >= earlier.waypoints.size
+    }
+}
+
 pub fn Route.add_waypoint(edit self, step: Size, spot: Spot, radius: Int) {
   @waypoints.push(Waypoint { step, spot, radius })
 }
@@ -65,6 +81,10 @@ pub fn Route.add_passing(edit self, meeting: Meeting) {
 
 // Forgets what came after the dance's first `count` steps.
 pub fn Route.retrace_to(edit self, count: Size) {
+  claim every earlier: Route {
+    if earlier.is_within(count) and (old self).continues(earlier, count) { self == earlier }
+  }
+
   kept = @waypoints.partition_point(waypoint => waypoint.step < count)
   @waypoints.truncate(kept)
   @passings.truncate(@passings.partition_point(passed => passed.at < kept))

@@ -13,6 +13,12 @@ const courtesy_ticks = 8
 // too short to let her past someone.
 pub fn walk_beat(edit trail: Trail, edit route: Route, dancer: Dancer, stroke: Stroke) -> Bool {
   claim trail.continues(old trail)
+  claim route.continues(old route, old trail.steps.size)
+  claim if result
+      and trail.steps.size > old trail.steps.size
+      and (old route).is_within(old trail.steps.size) {
+    route.is_within(trail.steps.size)
+  }
 
   here = copy trail.green.spots[dancer]
   route.add_waypoint(trail.steps.size, stroke.at(here.bearing), here.radius)
@@ -46,6 +52,11 @@ fn clear_of_others(green: Green, route: Route, dancer: Dancer, stroke: Stroke, r
 
 fn advance(edit trail: Trail, edit route: Route, dancer: Dancer, stroke: Stroke, way: Way) -> Bool {
   claim trail.continues(old trail)
+  claim route.continues(old route, old trail.steps.size)
+  claim if result { trail.steps.size > old trail.steps.size }
+  claim if result and (old route).is_within(old trail.steps.size + 1) {
+    route.is_within(trail.steps.size)
+  }
 
   here = copy trail.green.spots[dancer]
   route.add_waypoint(trail.steps.size, stroke.at(next_bearing(here.bearing, way)), here.radius)
