@@ -59,6 +59,33 @@ pub fn Performance.follow(edit self, cue: Cue) -> Outcome {
   if has_ribbon { :stood_still } else { :out_of_ribbon }
 }
 
+// What these cues do from a bare pole, or none if any of them isn't danced.
+pub spec fn performed(troupe: Troupe, cues: [Cue]) -> Performance? {
+  last = cues.last() else return Performance(troupe)
+  before = performed(troupe, cues[..cues.size - 1]) else return none
+  before.after(last)
+}
+
+// A claim can't make a call that edits, so it calls this in place of `follow`.
+pub fn Performance.after(self, cue: Cue) -> Performance? {
+  var next = copy self
+  if next.follow(cue) == :danced { next } else { none }
+}
+
+pub proof fn each_beat_leads_to_the_last(troupe: Troupe, cues: [Cue], beat: Size) {
+  require beat <= cues.size
+
+  claim if performed(troupe, cues) is some(whole) {
+    performed(troupe, cues[..beat]) is some(earlier)
+      and earlier.is_between_beats()
+      and whole.continues(earlier)
+  }
+
+  if cues.size > 0 {
+    each_beat_leads_to_the_last(troupe, cues[..cues.size - 1], min(beat, cues.size - 1))
+  }
+}
+
 fn dance_beat(edit trail: Trail, edit route: Route, cue: Cue) -> Bool {
   match cue {
     :rings(figure, way) => rings.dance_beat(edit trail, figure, way)

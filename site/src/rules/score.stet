@@ -3,7 +3,7 @@
 import ./figure { Figure }
 import ./footwork { shorter_way, stride }
 import ./green { Dancer, Green, Spot, Troupe, ticks_per_turn }
-import ./performance { Performance }
+import ./performance { Performance, each_beat_leads_to_the_last, performed }
 import ./plait { Way }
 import ./rings
 
@@ -32,6 +32,13 @@ pub type Score {
 }
   claim @marks.size <= @cues.size
   claim (@marks.first() else @performance.trail.steps.size) == 0
+  // However it came to this beat, it's just as if its cues had been danced straight to here.
+  claim performed(@troupe, @cues[..@marks.size]) == @performance
+  // The rest of them can be danced too.
+  claim performed(@troupe, @cues) is not none
+  claim every beat, mark in @marks {
+    performed(@troupe, @cues[..beat]) is some(earlier) and earlier.trail.steps.size == mark
+  }
 
 pub fn Score.new(troupe: Troupe) -> Score { Score { troupe, performance: Performance(troupe) } }
 
@@ -60,11 +67,23 @@ pub fn Score.perform(edit self, cue: Cue) -> ignorable Outcome {
   claim if result == :danced {
     @beat() == old @beat() + 1 and @cues[..@beat()] == (old @cues)[..old @beat()] + [cue]
   } else {
-    @green() == old @green() and @beat() == old @beat() and @cues == old @cues
+    self == old self
   }
+
+  claim @troupe == old @troupe
+  claim if (old @cues).get(old @beat()) == cue {
+    result == :danced and @cues == old @cues
+  } else if result == :danced {
+    @cues.size == @beat()
+  }
+
+  proof each_beat_leads_to_the_last(@troupe, @cues, @beat())
+  proof each_beat_leads_to_the_last(@troupe, @cues, min(@beat() + 1, @cues.size))
 
   mark = @performance.trail.steps.size
   outcome = @performance.follow(cue)
+  prove (old @performance).after(cue)
+    == (if outcome == :danced { some(@performance) } else { none })
   if outcome != :danced { return outcome }
   if @cues.get(@marks.size) != cue {
     @cues.truncate(@marks.size)
@@ -120,10 +139,13 @@ fn Score.turn_rings(edit self, figure: Figure, way: Way) -> ignorable Outcome {
 
 // Dances backward or forward to a beat, or to the end that's nearest to it.
 pub fn Score.seek(edit self, beat: Int) {
+  claim @beat() == beat.clamp(0, @cues.size)
+  claim @cues == old @cues and @troupe == old @troupe
   claim if beat <= 0 { @green().plait.crossings.is_empty() }
 
   goal = beat.clamp(0, @cues.size)
   if goal < @beat() {
+    proof each_beat_leads_to_the_last(@troupe, @cues[..@beat()], goal)
     @performance.retrace_to(@marks[goal])
     @marks.truncate(goal)
   } else {

@@ -85,6 +85,20 @@ test "any dance unwinds to nothing, and replays and reloads the same" (
   expect json.decode<Notation>(json.encode(Notation.of_score(score))).score() == danced
 }
 
+test "the slider stops at either end, and a refused cue doesn't drop the rest of the dance" {
+  var score = Score(:twelve)
+  score.turn(20, :counterclockwise)
+  one_row = copy score.green()
+  score.turn(40, :counterclockwise)
+  for (asked, reached) in [(Int.min_value(), 0), (Int.max_value(), 60), (20, 20)] {
+    score.seek(asked)
+    expect score.beat() == reached
+  }
+
+  expect score.perform(:solo(0, one_row.spots[0])) == :stood_still
+  expect score.green() == one_row and score.cues.size == 60
+}
+
 test "after any muddle, the rings can weave to the last row" (troupe: Troupe, leads: [Lead; 4]) {
   var score = Score(troupe)
   score.lead(leads)
