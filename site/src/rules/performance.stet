@@ -72,8 +72,8 @@ pub fn Performance.after(self, cue: Cue) -> Performance? {
   if next.follow(cue) == :danced { next } else { none }
 }
 
-pub proof fn each_beat_leads_to_the_last(troupe: Troupe, cues: [Cue], beat: Size) {
-  require beat <= cues.size
+pub proof fn each_beat_leads_to_the_last(troupe: Troupe, cues: [Cue], beat: Int) {
+  require 0 <= beat <= cues.size
 
   claim if performed(troupe, cues) is some(whole) {
     performed(troupe, cues[..beat]) is some(earlier)

@@ -21,6 +21,8 @@ pub fn Cue.soloist(self) -> Dancer? {
   }
 }
 
+pub fn Cue.suits(self, troupe: Troupe) -> Bool { (@soloist() else 0) < troupe.size }
+
 pub type Outcome = danced | stood_still | out_of_ribbon
 
 pub type Score {
@@ -32,6 +34,7 @@ pub type Score {
 }
   claim @marks.size <= @cues.size
   claim (@marks.first() else @performance.trail.steps.size) == 0
+  claim every cue in @cues { cue.suits(@troupe) }
   // However it came to this beat, it's just as if its cues had been danced straight to here.
   claim performed(@troupe, @cues[..@marks.size]) == @performance
   // The rest of them can be danced too.
@@ -62,14 +65,24 @@ pub proof fn the_plait_is_empty_at_the_beginning(score: Score) {
   claim score.green().plait.crossings.is_empty()
 }
 
+// So these three are all that a save needs.
+pub proof fn the_cues_and_the_beat_settle_everything(a: Score, b: Score) {
+  require a.troupe == b.troupe and a.cues == b.cues and a.beat() == b.beat()
+
+  claim a == b
+}
+
 // Dances a cue from here. Any later cues are dropped, unless this one was next anyway.
 pub fn Score.perform(edit self, cue: Cue) -> ignorable Outcome {
+  require cue.suits(@troupe)
+
   claim if result == :danced {
     @beat() == old @beat() + 1 and @cues[..@beat()] == (old @cues)[..old @beat()] + [cue]
   } else {
     self == old self
   }
 
+  claim (result == :danced) == (performed(@troupe, (old @cues)[..old @beat()] + [cue]) is not none)
   claim @troupe == old @troupe
   claim if (old @cues).get(old @beat()) == cue {
     result == :danced and @cues == old @cues
