@@ -109,6 +109,8 @@ fn Green.after_passing(self, dancer: Dancer, other: Dancer, way: Way) -> Green? 
   if hers.radius > tether.reach(plait.depth(dancer)) { return none }
   if theirs.radius > tether.reach(plait.depth(other)) { return none }
 
+  // The outer one is at least 150 cm out, so the crossing is in the first 39 rows.
+  proof tether.there_is_room_to_pass_for_39_rows(plait.depth(passing.outer))
   Green { spots: traded(@spots, dancer, other), plait: Frozen.of(plait) }
 }
 
@@ -202,6 +204,16 @@ pub proof fn every_passing_is_woven(green: Green, step: Step, next: Green, a: Da
   claim added == 1 or added == -1
   claim if added == 1 {
     next.ribbon_left(a) < green.ribbon_left(a) and next.ribbon_left(b) < green.ribbon_left(b)
+  }
+
+  // Only the dancer who stepped and the one just ahead of her can have traded.
+  prove step is :round(dancer, way)
+    and green.just_ahead(dancer, way) is some(other)
+    and ((a == dancer and b == other) or (a == other and b == dancer))
+
+  // A ribbon is shorter because it's tied lower.
+  prove if added == 1 {
+    next.plait.depth(a) > green.plait.depth(a) and next.plait.depth(b) > green.plait.depth(b)
   }
 }
 
