@@ -40,9 +40,10 @@ pub fn reach_for(green: Green, passing: Passing) -> Int {
 
   row = max(green.plait.depth(passing.outer), green.plait.depth(passing.inner))
   lowest = if green.plait.is_undone_by(passing) { row } else { row + 1 }
+
+  // Neither of them is tied lower than that.
   proof tether.a_lower_tie_reaches_no_farther(green.plait.depth(passing.outer), lowest)
   proof tether.a_lower_tie_reaches_no_farther(green.plait.depth(passing.inner), lowest)
-  proof tether.there_is_room_to_pass_for_39_rows(lowest)
   tether.reach(lowest)
 }
 

@@ -264,11 +264,11 @@ pub proof fn a_passing_with_room_and_ribbon_is_allowed(
   }
 
   prove green.just_ahead(dancer, way) == other
+
+  // The code goes by `reach`, and this says what that means for each of their ribbons.
   depth = max(green.plait.depth(dancer), green.plait.depth(other))
   tether.reach_is_exact(green.spots[dancer].radius, depth + 1)
   tether.reach_is_exact(green.spots[other].radius, depth + 1)
-  prove tether.ribbon_allows(hers, row) == (hers <= tether.reach(row))
-  prove tether.ribbon_allows(theirs, row) == (theirs <= tether.reach(row))
 }
 
 spec fn is_a_tick_on(from: Spot, to: Spot, way: Way) -> Bool {

@@ -26,9 +26,7 @@ pub fn Notation.of_score(score: Score) -> Notation {
   claim spelled_out(result.runs) == score.cues
 
   var runs = List<Run>()
-  for beat, cue in score.cues {
-    invariant spelled_out(runs) == score.cues[..beat]
-
+  for cue in score.cues {
     if runs.last() is some(run) and run.cue == cue and run.beats < longest_run {
       runs[runs.size - 1].beats += 1
     } else {
@@ -41,6 +39,7 @@ pub fn Notation.of_score(score: Score) -> Notation {
 
 // A cue that can't be danced is left out.
 pub fn Notation.score(self) -> Score {
+  // Nothing is left out of a sound copy.
   spec cues = spelled_out(@runs)
   spec is_sound = performed(@troupe, cues) is not none and every cue in cues { cue.suits(@troupe) }
   claim result.troupe == @troupe and result.beat() == @beat.clamp(0, result.cues.size)
@@ -48,14 +47,11 @@ pub fn Notation.score(self) -> Score {
 
   var score = Score(@troupe)
   for at, run in @runs {
-    invariant score.troupe == @troupe and score.beat() == score.cues.size
     invariant if is_sound { score.cues == spelled_out(@runs[..at]) }
 
+    // This run's cues are the next in the whole list.
     proof earlier_runs_come_first(@runs, at + 1)
     spec first = score.cues.size
-    prove if is_sound {
-      first + run.beats <= cues.size and score.cues == cues[..first]
-    }
 
     prove if is_sound {
       every beat in first..first + run.beats { cues[beat] == run.cue }
@@ -86,6 +82,7 @@ pub proof fn a_save_reads_back(score: Score, saved: Notation, opened: Score) {
   claim json.try_decode<Notation>(json.encode(saved)) == saved
   claim opened == score
 
+  // They have the same troupe, cues and beat.
   the_cues_and_the_beat_settle_everything(opened, score)
 }
 

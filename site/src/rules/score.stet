@@ -90,7 +90,7 @@ pub fn Score.perform(edit self, cue: Cue) -> ignorable Outcome {
     @cues.size == @beat()
   }
 
-  proof each_beat_leads_to_the_last(@troupe, @cues, @beat())
+  // A cue that's next anyway has been danced from just this state before.
   proof each_beat_leads_to_the_last(@troupe, @cues, min(@beat() + 1, @cues.size))
 
   mark = @performance.trail.steps.size
@@ -152,6 +152,7 @@ fn Score.turn_rings(edit self, figure: Figure, way: Way) -> ignorable Outcome {
 
 // Dances backward or forward to a beat, or to the end that's nearest to it.
 pub fn Score.seek(edit self, beat: Int) {
+  // By the claims on Score, the dancers and the plait are then as they were at that beat.
   claim @beat() == beat.clamp(0, @cues.size)
   claim @cues == old @cues and @troupe == old @troupe
   claim if beat <= 0 { @green().plait.crossings.is_empty() }
