@@ -47,6 +47,13 @@ pub fn reach_for(green: Green, passing: Passing) -> Int {
   tether.reach(lowest)
 }
 
+// This is the only reason to refuse her a tick: someone's just ahead, and one of the two is tied in
+// the last row.
+pub spec fn is_at_the_last_row(green: Green, dancer: Dancer, way: Way) -> Bool {
+  green.just_ahead(dancer, way) is some(other)
+    and max(green.plait.depth(dancer), green.plait.depth(other)) == 39
+}
+
 // Moves a dancer as near to this radius as the flower bed and her ribbon allow.
 pub fn move_to_radius(edit trail: Trail, dancer: Dancer, radius: Int) {
   claim trail.continues(old trail)

@@ -43,6 +43,7 @@ pub spec fn Performance.is_between_beats(self) -> Bool {
 
 // Dances one beat. A cue that's refused, or that moves nobody, leaves no trace.
 pub fn Performance.follow(edit self, cue: Cue) -> Outcome {
+  claim (result == :danced) == (@trail.steps.size > old @trail.steps.size)
   claim if result == :danced { @continues(old self) } else { @trail == old @trail }
   claim if (old self).is_between_beats() {
     if result == :danced { @is_between_beats() } else { self == old self }

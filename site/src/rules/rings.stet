@@ -94,6 +94,7 @@ fn goes_outside(green: Green, dancer: Dancer, partner: Dancer, way: Way, figure:
 
 // Goes one tick, or waits behind a dancer of her own ring.
 fn advance(edit trail: Trail, dancer: Dancer, way: Way, figure: Figure) -> Bool {
+  claim result or footwork.is_at_the_last_row(trail.green, dancer, way)
   claim trail.continues(old trail)
 
   other = trail.green.just_ahead(dancer, way) else return trail.attempt(:round(dancer, way))

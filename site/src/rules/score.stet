@@ -65,7 +65,7 @@ pub proof fn the_plait_is_empty_at_the_beginning(score: Score) {
   claim score.green().plait.crossings.is_empty()
 }
 
-// So these three are all that a save needs.
+// A save needs only the troupe, the cues and the beat.
 pub proof fn the_cues_and_the_beat_settle_everything(a: Score, b: Score) {
   require a.troupe == b.troupe and a.cues == b.cues and a.beat() == b.beat()
 

@@ -51,6 +51,7 @@ fn clear_of_others(green: Green, route: Route, dancer: Dancer, stroke: Stroke, r
 }
 
 fn advance(edit trail: Trail, edit route: Route, dancer: Dancer, stroke: Stroke, way: Way) -> Bool {
+  claim result or footwork.is_at_the_last_row(trail.green, dancer, way)
   claim trail.continues(old trail)
   claim route.continues(old route, old trail.steps.size)
   claim if result { trail.steps.size > old trail.steps.size }
