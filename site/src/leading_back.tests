@@ -81,3 +81,23 @@ test "coming back clearly on the other side twists the two ribbons" {
   drag_through(tab, [(0.0, 280.0), (50.0, 280.0), (50.0, 430.0), (0.0, 430.0)])
   expect listed(tab) == ["Row 1 Iris over Poppy", "Row 2 Poppy over Iris"]
 }
+
+test "rings that are dragged on past the end of their ribbons wait, and then unweave to nothing" {
+  set_time_limit(120s)
+  tab = bare_pole()
+  take_hold(tab, 0.0)
+  circle(tab, 0, 1380, 250.0)
+  expect tally(tab) == "234 crossings in 39 rows"
+  expect tab.has_text(css(".advice"), "too little ribbon")
+  circle(tab, 1380, 0, 250.0)
+  expect is_bare(tab)
+}
+
+test "rings that are dragged straight across the pole and back leave it bare" {
+  tab = bare_pole()
+  take_hold(tab, 0.0)
+  drag_through(tab, [(0.0, 60.0), (179.0, 60.0), (181.0, 200.0)])
+  expect tally(tab) == "36 crossings in 6 rows"
+  drag_through(tab, [(181.0, 60.0), (0.0, 60.0), (0.0, 370.0)])
+  expect tally(tab) == "0 crossings in 0 rows"
+}
