@@ -1,4 +1,5 @@
 // A drag leads one dancer by the pointer, from when she's taken hold of until she's let go.
+import ./figure { Figure }
 import ./footwork { shorter_turn }
 import ./green { Dancer, Spot, ticks_per_turn }
 import ./route { Stroke, distance_round, leeway }
@@ -60,7 +61,15 @@ pub fn Drag.new(score: Score, dancer: Dancer) -> Drag {
   Drag { dancer, pointer: feet, feet, parting: feet, leaps }
 }
 
-pub fn Drag.move(edit self, edit score: Score, goal: Spot) -> ignorable Outcome {
+// She goes alone, unless there's a figure for the rings to dance with her.
+pub fn Drag.move(
+  edit self,
+  edit score: Score,
+  goal: Spot,
+  rings: Figure? = none,
+) -> ignorable Outcome {
+  if rings is some(figure) { return score.lead_rings(@dancer, goal, figure) }
+
   // A key or the rings may have moved her while she was held.
   if score.green().spots[@dancer] != @feet { self = Drag(score, @dancer) }
 

@@ -330,3 +330,33 @@ test "on the way out, a drag takes just the steps that lead to each of its spots
     if outcome == :out_of_ribbon { break }
   }
 }
+
+// The path may cross the pole, and go on for laps after the ribbons have run out.
+test "rings that are dragged back along any path are within a beat of where they were" (
+  troupe: Troupe,
+  figure: Figure,
+  who: u8,
+  seed: u32,
+) {
+  dancer = who % troupe.size
+  var score = Score(troupe), rng = random.new(seed)
+  drift = rng.between(-150, 150)
+  var path: List<Spot> = [score.green().spots[dancer]]
+  for at in 0..rng.below(60) {
+    turn = if rng.chance(0.1) { rng.between(358, 362) } else { drift + rng.between(-80, 80) }
+    path.push(spot_at(path[at].bearing + turn, 70 + rng.below(450)))
+  }
+
+  var drag = Drag(score, dancer), places = List<Int>()
+  for spot in path {
+    drag.move(edit score, spot, rings: figure)
+    places.push(score.beat() * score.way().sign())
+  }
+
+  for at, spot in reverse path {
+    drag.move(edit score, spot, rings: figure)
+    expect (score.beat() * score.way().sign() - places[at]).abs() <= 1
+  }
+
+  expect score.green() == Score(troupe).green()
+}

@@ -47,9 +47,8 @@ pub fn lead(dancer: Dancer, goal: Spot) {
 }
 
 pub fn follow_pointer(edit drag: Drag, goal: Spot) {
-  if @leading == :rings { return lead(drag.dancer, goal) }
   take_by_the_hand(drag.dancer)
-  note(drag.move(edit @score, goal))
+  note(drag.move(edit @score, goal, rings: if @leading == :rings { @figure } else { none }))
 }
 
 pub fn lead_alone(dancer: Dancer, goal: Spot) {
