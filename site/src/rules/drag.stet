@@ -1,4 +1,4 @@
-// A drag leads one dancer by the pointer, from when she's taken hold of until she's let go.
+// A drag leads a dancer by the pointer, from when she's taken hold of until she's let go.
 import ./figure { Figure }
 import ./footwork { shorter_turn }
 import ./green { Dancer, Spot, ticks_per_turn }
@@ -68,22 +68,21 @@ pub fn Drag.move(
   goal: Spot,
   rings: Figure? = none,
 ) -> ignorable Outcome {
-  if rings is some(figure) { return score.lead_rings(@dancer, goal, figure) }
-
   // A key or the rings may have moved her while she was held.
   if score.green().spots[@dancer] != @feet { self = Drag(score, @dancer) }
 
   shortest = Move(@pointer, goal)
-  if not shortest.is_leap() { return @follow(edit score, goal) }
+  if not shortest.is_leap() { return @follow(edit score, goal, rings) }
   leap = shortest.like(@leaps)
   @leaps.push(leap)
 
-  // She only walks by the shorter way, so the longer one takes two moves.
-  if leap != shortest { @follow(edit score, leap.halfway()) }
-  @follow(edit score, goal)
+  // She only walks by the shorter way, so the longer one takes two moves. So does any leap of the
+  // rings, which can stop a tick or two from the pointer, where the other way may be the shorter.
+  if leap != shortest or rings is not none { @follow(edit score, leap.halfway(), rings) }
+  @follow(edit score, goal, rings)
 }
 
-fn Drag.follow(edit self, edit score: Score, goal: Spot) -> ignorable Outcome {
+fn Drag.follow(edit self, edit score: Score, goal: Spot, rings: Figure?) -> ignorable Outcome {
   ahead = @ahead + shorter_turn(@pointer.bearing, goal.bearing)
   is_catching_up = ahead * @ahead > 0
   from = copy (if is_catching_up { @parting } else { @pointer })
@@ -91,7 +90,11 @@ fn Drag.follow(edit self, edit score: Score, goal: Spot) -> ignorable Outcome {
 
   // If she went round the other way to meet it, she'd be a lap out when it came back.
   if @ahead != shorter_turn(@feet.bearing, goal.bearing) { return :out_of_ribbon }
-  outcome = score.dance_out(:drag(@dancer, from, goal))
+  outcome = match rings {
+    some(figure) => score.lead_rings(@dancer, goal, figure)
+    none => score.dance_out(:drag(@dancer, from, goal))
+  }
+
   @feet = score.green().spots[@dancer]
   @ahead = shorter_turn(@feet.bearing, goal.bearing)
   @parting = Stroke { from, to: goal }.at(@feet.bearing)
