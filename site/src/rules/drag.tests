@@ -360,3 +360,11 @@ test "rings that are dragged back along any path are within a beat of where they
 
   expect score.green() == Score(troupe).green()
 }
+
+test "two laps are undone after someone else has been led out and back" {
+  var score = dragged(circle(0, 720, 300))
+  her_spot = copy score.green().spots[5]
+  drag_through(edit score, 5, [spot_at(her_spot.bearing + 10, her_spot.radius), her_spot])
+  drag_through(edit score, 0, circle(720, 0, 300))
+  expect listed(score).size == 0
+}
