@@ -368,3 +368,33 @@ test "two laps are undone after someone else has been led out and back" {
   drag_through(edit score, 0, circle(720, 0, 300))
   expect listed(score).size == 0
 }
+
+test "dancers who are led in turn can be led back in the opposite order" (
+  troupe: Troupe,
+  earlier: [Earlier; 3],
+  turns: [(u8, Way, u32); 4],
+  is_reloaded: Bool,
+) {
+  set_time_limit(120s)
+  var score = muddled(troupe, earlier)
+  var legs = List<(Dancer, List<Spot>, List<Text>)>()
+  for (who, way, seed) in turns {
+    // There are few enough of them that someone has a second turn.
+    trip = Trip { troupe, earlier, who: who % 3, way, seed }
+    before = listed(score)
+    var drag = Drag(score, trip.dancer()), path = List<Spot>()
+    for spot in trip.path(score) {
+      // If she's let go behind the pointer, her way back begins where she stands.
+      if drag.move(edit score, spot) == :out_of_ribbon { break }
+      path.push(spot)
+    }
+
+    legs.push((trip.dancer(), path, before))
+  }
+
+  if is_reloaded { score = reloaded(score) }
+  for (dancer, path, before) in reverse legs {
+    drag_through(edit score, dancer, path.reversed())
+    expect listed(score) == before
+  }
+}
