@@ -9,12 +9,23 @@ import ../rules/notation { Notation }
 import ../rules/score { Score }
 
 // The saves are written here as text, with none of the page's code.
-type Save { rng: Rng, dancers: Int, runs: List<Text> = [] }
+type Save { rng: Rng, dancers: Int, runs: List<Text> = [], has_walks: Bool = false }
 
 fn Save.new(seed: Int) -> Save { Save { rng: random.new(seed), dancers: 8 + 4 * (seed % 3) } }
 
 fn Save.add(edit self, kind: Str, values: Str, beats: Int) {
   @runs.push("\{\"cue\":\{\"{kind}\":[{values}]\},\"beats\":{beats}\}")
+}
+
+// A key has no `from`.
+fn Save.add_stroke(edit self, dancer: Int, from: Text?, to: Str, beats: Int) {
+  if @has_walks {
+    @add("walk", "{dancer},\{\"from\":{from else "null"},\"to\":{to}\}", beats)
+  } else if from is some(spot) {
+    @add("drag", "{dancer},{spot},{to}", beats)
+  } else {
+    @add("solo", "{dancer},{to}", beats)
+  }
 }
 
 fn Save.within(edit self, most: Int) -> Int { @rng.below(2 * most + 1) - most }
@@ -46,18 +57,13 @@ fn Save.lead_one(edit self, is_dragged: Bool) {
   for (ticks, radius) in path + path.reversed() + path + path.reversed()[..8] {
     to = spot(ticks, radius + @within(wobble))
     beats = (ticks - ticks_before).abs() / 3 + 2
-    if is_dragged {
-      @add("drag", "{dancer},{from},{to}", beats)
-    } else {
-      @add("solo", "{dancer},{to}", beats)
-    }
-
+    @add_stroke(dancer, if is_dragged { from } else { none }, to, beats)
     (from, ticks_before) = (to, ticks)
   }
 }
 
 // The first dancer is dragged about among a few spots near the second, so that her paths tie. Now
-// and then someone else is led, which makes her forget them.
+// and then someone else is led, which makes her forget them unless the cues are walks.
 fn Save.scribble(edit self) {
   (longest, swerve) = ([4, 12, 60][@rng.below(3)], [20, 80, 330][@rng.below(3)])
   var bearings = List<Int>(), radii = List<Int>()
@@ -68,9 +74,12 @@ fn Save.scribble(edit self) {
 
   var from = spot(0, 370)
   for _ in 0..60 {
-    if @rng.below(30) == 0 { @add("solo", "4,{spot(360, 200 + @rng.below(100))}", 1) }
+    if @rng.below(30) == 0 { @add_stroke(4, none, spot(360, 200 + @rng.below(100)), 1) }
     to = spot(bearings[@rng.below(4)], radii[@rng.below(4)])
-    @add("drag", "0,{from},{to}", 50)
+
+    // The second's crossings with her decide which route a walk takes up.
+    dancer = if @has_walks and @rng.below(4) == 0 { 1 } else { 0 }
+    @add_stroke(dancer, from, to, 50)
     from = to
   }
 }
@@ -151,4 +160,17 @@ test "saved drags find their way back as they always did" {
 test "saved scribbles round a neighbor twist and untwist as they always did" {
   set_time_limit(120s)
   expect fingerprint(300, (edit save) => save.scribble()) == 3_971_961_790
+}
+
+test "saved walks keep their routes while others dance, as they always did" {
+  set_time_limit(120s)
+  sum = fingerprint(92, (edit save) => {
+    save.has_walks = true
+    save.scribble()
+    save.lead_one(is_dragged: true)
+    save.turn_rings(200)
+    save.lead_one(is_dragged: false)
+  })
+
+  expect sum == 1_888_768_956
 }

@@ -44,16 +44,19 @@ pub type Drag {
   // and where it was last level with her.
   ahead: Int = 0,
   parting: Spot,
-  // The pointer's leaps since anyone else was led.
+  // The pointer's leaps, from every time that she has been led alone, and from this drag.
   leaps: List<Move>,
 }
 
 pub fn Drag.new(score: Score, dancer: Dancer) -> Drag {
   var leaps = List<Move>()
   for cue in reverse score.cues[..score.beat()] {
-    if cue.soloist() != dancer { break }
-    :drag(_, from, to) = cue else continue
-    move = Move(from, to)
+    if cue.soloist() != dancer { continue }
+    move = match cue {
+      :drag(_, from, to) | :walk(_, Stroke { from: some(from), to }) => Move(from, to)
+      else => continue
+    }
+
     if move.is_leap() and leaps.last() != move { leaps.push(move) }
   }
 
@@ -90,13 +93,14 @@ fn Drag.follow(edit self, edit score: Score, goal: Spot, rings: Figure?) -> igno
 
   // If she went round the other way to meet it, she'd be a lap out when it came back.
   if @ahead != shorter_turn(@feet.bearing, goal.bearing) { return :out_of_ribbon }
+  stroke = Stroke { from, to: goal }
   outcome = match rings {
     some(figure) => score.lead_rings(@dancer, goal, figure)
-    none => score.dance_out(:drag(@dancer, from, goal))
+    none => score.dance_out(:walk(@dancer, stroke))
   }
 
   @feet = score.green().spots[@dancer]
   @ahead = shorter_turn(@feet.bearing, goal.bearing)
-  @parting = Stroke { from, to: goal }.at(@feet.bearing)
+  @parting = stroke.at(@feet.bearing)
   outcome
 }

@@ -194,7 +194,7 @@ test "she can be led back from any beat that the slider has gone to" {
 // Drags used to be saved as these cues too.
 test "a key's cues go by where the dancers stand, but a drag can retrace them" {
   var score = Score(:twelve)
-  for spot in circle(0, 720, 300) { score.lead_one(0, spot) }
+  for spot in circle(0, 720, 300) { score.dance_out(:solo(0, spot)) }
   var by_pointer = reloaded(score)
   drag_through(edit by_pointer, 0, circle(720, 0, 300))
   expect listed(by_pointer).is_empty()
@@ -281,7 +281,7 @@ test "a return within 20 cm of any path undoes its crossings, last first" (
   expect changes_since(score, turned) == changes.reversed()
 }
 
-test "a path is undone by leading her back in her own footsteps" (trip: Trip) {
+fn expect_her_footsteps_to_undo(trip: Trip) {
   start = muddled(trip.troupe, trip.earlier)
   var score = copy start, footsteps = List<Spot>()
   drag_through(edit score, trip.dancer(), trip.path(start))
@@ -294,6 +294,15 @@ test "a path is undone by leading her back in her own footsteps" (trip: Trip) {
   score.seek(turned)
   drag_through(edit score, trip.dancer(), footsteps)
   expect score.green().plait == start.green().plait
+}
+
+test "a path is undone by leading her back in her own footsteps" (trip: Trip) {
+  expect_her_footsteps_to_undo(trip)
+}
+
+test "a path from before someone else's crossing doesn't draw her off her latest one" {
+  earlier: [Earlier; 3] = [:solo(0, 0, 0), :solo(3, 5, 0), :solo(1, 1, 0)]
+  expect_her_footsteps_to_undo(Trip { troupe: :sixteen, earlier, who: 3, way: :clockwise, seed: 2 })
 }
 
 test "a path that goes to and fro is undone through the same points" (trip: Trip) {
@@ -318,9 +327,11 @@ test "a path that goes to and fro is undone through the same points" (trip: Trip
 }
 
 test "on the way out, a drag takes just the steps that lead to each of its spots" (trip: Trip) {
-  var score = muddled(trip.troupe, trip.earlier)
-
-  // The rings move first, so that she has no route to retrace.
+  // She hasn't been led alone before, so she has no route to retrace.
+  others = trip.earlier.filter(
+    it => not (it is :solo(who, _, _) and who % trip.troupe.size == trip.dancer())
+  )
+  var score = muddled(trip.troupe, others)
   for way in Way.all { score.perform(:rings(Classic.grand_chain.figure, way)) }
   var plain = copy score, drag = Drag(score, trip.dancer())
   for spot in trip.path(score) {
@@ -369,13 +380,12 @@ test "two laps are undone after someone else has been led out and back" {
   expect listed(score).size == 0
 }
 
-test "dancers who are led in turn can be led back in the opposite order" (
+fn expect_turns_to_undo(
   troupe: Troupe,
   earlier: [Earlier; 3],
-  turns: [(u8, Way, u32); 4],
+  turns: [(u8, Way, u32)],
   is_reloaded: Bool,
 ) {
-  set_time_limit(120s)
   var score = muddled(troupe, earlier)
   var legs = List<(Dancer, List<Spot>, List<Text>)>()
   for (who, way, seed) in turns {
@@ -384,8 +394,12 @@ test "dancers who are led in turn can be led back in the opposite order" (
     before = listed(score)
     var drag = Drag(score, trip.dancer()), path = List<Spot>()
     for spot in trip.path(score) {
-      // If she's let go behind the pointer, her way back begins where she stands.
-      if drag.move(edit score, spot) == :out_of_ribbon { break }
+      if drag.move(edit score, spot) == :out_of_ribbon {
+        // Her way back begins where the pointer left her.
+        path.push(drag.parting)
+        break
+      }
+
       path.push(spot)
     }
 
@@ -397,4 +411,22 @@ test "dancers who are led in turn can be led back in the opposite order" (
     drag_through(edit score, dancer, path.reversed())
     expect listed(score) == before
   }
+}
+
+test "dancers who are led in turn can be led back in the opposite order" (
+  troupe: Troupe,
+  earlier: [Earlier; 3],
+  turns: [(u8, Way, u32); 4],
+  is_reloaded: Bool,
+) {
+  set_time_limit(120s)
+  expect_turns_to_undo(troupe, earlier, turns, is_reloaded)
+}
+
+test "a twist from before someone else's turn is undone by the nearer of its two paths" {
+  still = Earlier.rings(0, :clockwise, Classic.grand_chain.figure)
+  turns: List<(u8, Way, u32)> = [
+    (0, :clockwise, 0), (0, :counterclockwise, 2), (1, :clockwise, 0), (0, :clockwise, 0),
+  ]
+  expect_turns_to_undo(:eight, [still, still, still], turns, is_reloaded: false)
 }

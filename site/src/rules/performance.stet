@@ -7,8 +7,8 @@ import ./score { Cue, Outcome }
 import ./solo
 import ./trail { Trail }
 
-// A part of the dance lasts until someone else is led. The rings have no soloist, and leave no
-// route.
+// A part of the dance breaks off when someone else is led, and its soloist can take it up again
+// once their crossings are undone. The rings have no soloist, and leave no route.
 data Part { first_step: Size, soloist: Dancer?, route: Route = Route() }
 
 pub type Performance { pub readonly trail: Trail, parts: List<Part> = [] }
@@ -24,8 +24,7 @@ pub spec fn Performance.continues(self, earlier: Performance) -> Bool {
 spec fn parts_continue(parts: [Part], earlier: [Part], count: Int) -> Bool {
   earlier.size <= parts.size
     and (every i in earlier.size..parts.size { parts[i].first_step >= count })
-    and (every i in 0..earlier.size - 1 { parts[i] == earlier[i] })
-    and (earlier.is_empty() or parts[earlier.size - 1].continues(earlier[earlier.size - 1], count))
+    and every i in 0..earlier.size { parts[i].continues(earlier[i], count) }
 }
 
 spec fn Part.continues(self, earlier: Part, count: Int) -> Bool {
@@ -50,14 +49,35 @@ pub fn Performance.follow(edit self, cue: Cue) -> Outcome {
   }
 
   mark = @trail.steps.size
-  if not (@parts.last() is some(part) and part.soloist == cue.soloist()) {
+  at = @part_for(cue) else @parts.size
+  if at == @parts.size {
     @parts.push(Part { first_step: mark, soloist: cue.soloist() })
   }
 
-  has_ribbon = dance_beat(edit @trail, edit @parts[@parts.size - 1].route, cue)
+  has_ribbon = dance_beat(edit @trail, edit @parts[at].route, cue)
   if has_ribbon and @trail.steps.size > mark { return :danced }
   @retrace_to(mark)
   if has_ribbon { :stood_still } else { :out_of_ribbon }
+}
+
+// The part that a cue carries on, if it doesn't begin a new one.
+fn Performance.part_for(self, cue: Cue) -> Size? {
+  if cue is :walk(dancer, _) { return @part_to_take_up(dancer) }
+  if @parts.last() is some(part) and part.soloist == cue.soloist() { @parts.size - 1 } else { none }
+}
+
+// The part in which she last left the plait as it is now, or else one in which she has passed
+// nobody.
+fn Performance.part_to_take_up(self, dancer: Dancer) -> Size? {
+  var found: Size? = none, latest = -1
+  for at, part in @parts {
+    if part.soloist != dancer { continue }
+    if part.route.last_plait() is some(plait) and plait != @trail.green.plait { continue }
+    step: Int = part.route.last_step() else -1
+    if step >= latest { (found, latest) = (at, step) }
+  }
+
+  found
 }
 
 // What these cues do from a bare pole, or none if any of them isn't danced.
@@ -92,6 +112,7 @@ fn dance_beat(edit trail: Trail, edit route: Route, cue: Cue) -> Bool {
     :rings(figure, way) => rings.dance_beat(edit trail, figure, way)
     :solo(dancer, to) => solo.walk_beat(edit trail, edit route, dancer, Stroke { from: none, to })
     :drag(dancer, from, to) => solo.walk_beat(edit trail, edit route, dancer, Stroke { from, to })
+    :walk(dancer, stroke) => solo.walk_beat(edit trail, edit route, dancer, stroke)
   }
 }
 
@@ -111,5 +132,5 @@ pub fn Performance.retrace_to(edit self, count: Size) {
 
   @trail.retrace_to(count)
   @parts.truncate(@parts.partition_point(part => part.first_step < count))
-  if not @parts.is_empty() { @parts[@parts.size - 1].route.retrace_to(count) }
+  for edit part in @parts { part.route.retrace_to(count) }
 }

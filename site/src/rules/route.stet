@@ -79,6 +79,10 @@ pub fn Route.add_passing(edit self, meeting: Meeting) {
   @passings.push(Passed { at, radius, meeting })
 }
 
+// The plait as her last passing left it, and how many steps the whole dance had by then.
+pub fn Route.last_plait(self) -> Frozen<Plait>? { @passings.last()?.meeting.after }
+pub fn Route.last_step(self) -> Size? { @waypoints[(try @passings.last()).at].step }
+
 // Forgets what came after the dance's first `count` steps.
 pub fn Route.retrace_to(edit self, count: Size) {
   claim every earlier: Route {

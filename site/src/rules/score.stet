@@ -6,18 +6,23 @@ import ./green { Dancer, Green, Spot, Troupe, ticks_per_turn }
 import ./performance { Performance, each_beat_leads_to_the_last, performed }
 import ./plait { Way }
 import ./rings
+import ./route { Stroke }
 
 // No goal is more than half a turn away, and a dancer who can move goes at least a tick in a beat.
 const most_beats_to_a_goal = ticks_per_turn / 2
 
-// What happens in one beat. The way is the warm ring's. One dancer is sent to a spot by a key, or
-// dragged by a pointer that has moved from one spot to another.
-pub type Cue = rings(Figure, Way) | solo(Dancer, Spot) | drag(Dancer, Spot, Spot)
+// What happens in one beat. The way is the warm ring's. `solo` and `drag` only come from old saves.
+// They're walks by a key and by the pointer, on a route that ends when someone else is led.
+pub type Cue =
+  | rings(Figure, Way)
+  | solo(Dancer, Spot)
+  | drag(Dancer, Spot, Spot)
+  | walk(Dancer, Stroke)
 
 pub fn Cue.soloist(self) -> Dancer? {
   match self {
     :rings(_, _) => none
-    :solo(dancer, _) | :drag(dancer, _, _) => dancer
+    :solo(dancer, _) | :drag(dancer, _, _) | :walk(dancer, _) => dancer
   }
 }
 
@@ -109,7 +114,7 @@ pub fn Score.perform(edit self, cue: Cue) -> ignorable Outcome {
 
 // Walks one dancer as near to a spot as she can get.
 pub fn Score.lead_one(edit self, dancer: Dancer, goal: Spot) -> ignorable Outcome {
-  @dance_out(:solo(dancer, goal))
+  @dance_out(:walk(dancer, Stroke { from: none, to: goal }))
 }
 
 // Repeats a soloist's cue until she comes to rest.
