@@ -1,5 +1,5 @@
 import test_tabs { css, role, wait }
-import ./helpers { bare_pole, crossings, green, is_at, tally }
+import ./helpers { bare_pole, crossings, drag_through, green, is_at, take_hold, tally }
 
 with test_tabs
 
@@ -41,4 +41,25 @@ test "the help lists the keys" {
   expect tab.has_text(role(:dialog), "Pluck her ribbon")
   tab.press("escape")
   expect tab.count(role(:dialog)) == 0
+}
+
+// Primrose is first twisted far down the pole with Brook, so that passing her draws Poppy in.
+test "a dancer who's drawn in on her way out is brought back by the opposite keys" {
+  set_time_limit(120s)
+  tab = bare_pole()
+  tab.click("One dancer")
+  take_hold(tab, 60.0)
+  for _ in 0..7 {
+    drag_through(tab, [(75.0, 150.0), (105.0, 150.0), (105.0, 450.0), (75.0, 450.0)])
+  }
+
+  tab.pointer_up()
+  expect tally(tab) == "14 crossings in 14 rows"
+
+  tab.click("Poppy 6.10 m")
+  tab.press("down")
+  for _ in 0..26 { tab.press("right") }
+  expect tally(tab) == "16 crossings in 15 rows"
+  for _ in 0..26 { tab.press("left") }
+  expect tally(tab) == "14 crossings in 14 rows"
 }
