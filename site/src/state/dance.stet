@@ -2,6 +2,7 @@
 import ../rules/drag { Drag }
 import ../rules/figure { Classic, Figure }
 import ../rules/green { Dancer, Spot, Troupe }
+import ../rules/nudge { Nudge }
 import ../rules/score { Outcome, Score }
 import ./saving
 
@@ -21,6 +22,7 @@ pub var figure = Classic.grand_chain.figure
 pub var playback: Playback? = none
 
 pub var leading = Leading.rings
+live figure_to_lead: Figure? = if @leading == :rings { @figure } else { none }
 
 // The dancer who was last taken by the hand.
 pub var picked: Dancer? = none
@@ -40,20 +42,14 @@ pub fn choose(figure: Figure) { @figure = figure }
 pub fn set_leading(leading: Leading) { @leading = leading }
 pub fn pick(dancer: Dancer) { @picked = dancer }
 
-pub fn lead(dancer: Dancer, goal: Spot) {
-  if @leading == :one { return lead_alone(dancer, goal) }
+pub fn lead(dancer: Dancer, nudge: Nudge) {
   take_by_the_hand(dancer)
-  note(@score.lead_rings(dancer, goal, @figure))
+  note(nudge.lead(edit @score, dancer, rings: @figure_to_lead))
 }
 
 pub fn follow_pointer(edit drag: Drag, goal: Spot) {
   take_by_the_hand(drag.dancer)
-  note(drag.move(edit @score, goal, rings: if @leading == :rings { @figure } else { none }))
-}
-
-pub fn lead_alone(dancer: Dancer, goal: Spot) {
-  take_by_the_hand(dancer)
-  note(@score.lead_one(dancer, goal))
+  note(drag.move(edit @score, goal, rings: @figure_to_lead))
 }
 
 pub fn take_by_the_hand(dancer: Dancer) {

@@ -1,6 +1,5 @@
 // The keyboard can do all that the pointer can.
 import widgets/shortcuts { Command }
-import ../rules/green { Spot, ticks_per_turn }
 import ./dance
 import ./motion
 import ./music
@@ -25,10 +24,10 @@ pub fn press(event: KeyEvent) {
   key = @listener.press(event, commands) else return
   dancer = dance.picked else 0
   match key {
-    :counterclockwise => dance.lead(dancer, moved(dancer, ticks: 6))
-    :clockwise => dance.lead(dancer, moved(dancer, ticks: -6))
-    :inward => dance.lead_alone(dancer, moved(dancer, outward: -20))
-    :outward => dance.lead_alone(dancer, moved(dancer, outward: 20))
+    :counterclockwise => dance.lead(dancer, :counterclockwise)
+    :clockwise => dance.lead(dancer, :clockwise)
+    :inward => dance.lead(dancer, :inward)
+    :outward => dance.lead(dancer, :outward)
     :next => dance.pick(if dance.picked is none { 0 } else { (dancer + 1) % motion.ribbons })
     :pluck => {
       motion.pluck(dancer)
@@ -38,9 +37,4 @@ pub fn press(event: KeyEvent) {
     :dance => dance.toggle(:dancing)
     :unwind => dance.toggle(:unwinding)
   }
-}
-
-fn moved(dancer: Size, ticks: Int = 0, outward: Int = 0) -> Spot {
-  spot = dance.green.spots[dancer]
-  Spot { bearing: (spot.bearing + ticks).floor_mod(ticks_per_turn), radius: spot.radius + outward }
 }
