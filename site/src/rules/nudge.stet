@@ -1,6 +1,9 @@
-// A nudge leads a dancer a little way, as an arrow key does.
+// A nudge leads a dancer a little way, as an arrow key does. The opposite nudge takes it back.
 import ./figure { Figure }
 import ./green { Dancer, Spot, ticks_per_turn }
+import ./plait { Way }
+import ./rings { way_of }
+import ./route { Stroke }
 import ./score { Outcome, Score }
 
 pub table Nudge    | ticks: Int | centimeters: Int {
@@ -33,7 +36,36 @@ pub fn Nudge.lead(
   dancer: Dancer,
   rings: Figure? = none,
 ) -> ignorable Outcome {
-  goal = @goal_from(score.green().spots[dancer])
-  if rings is some(figure) and @ticks != 0 { return score.lead_rings(dancer, goal, figure) }
-  score.lead_one(dancer, goal)
+  if rings is some(figure) and @ticks != 0 {
+    her_way: Way = if @ticks > 0 { :counterclockwise } else { :clockwise }
+    return nudge_rings(edit score, figure, way_of(dancer, her_way))
+  }
+
+  if @opposite().take_back(edit score, dancer) { return :danced }
+  score.lead_one(dancer, @goal_from(score.green().spots[dancer]))
+}
+
+// The rings go to their next even beat, so they stop at the same places in both directions.
+fn nudge_rings(edit score: Score, figure: Figure, way: Way) -> Outcome {
+  if score.latest_beats(cue => cue is :rings(_, _)) % 2 == 0 { score.turn_rings(figure, way) }
+  score.turn_rings(figure, way)
+}
+
+// Unwinds the latest beats, if they were this nudge of hers. Walking her back wouldn't do, since
+// she may have been drawn in to the other side of someone.
+fn Nudge.take_back(self, edit score: Score, dancer: Dancer) -> Bool {
+  claim score.cues == old score.cues
+  claim if not result { score == old score }
+
+  beat = score.beat()
+  cue = copy score.cues[..beat].last() else return false
+  goal = match cue {
+    :solo(who, to) | :walk(who, Stroke { from: none, to }) if who == dancer => to
+    else => return false
+  }
+
+  score.seek(beat - score.latest_beats(other => other == cue))
+  if @goal_from(score.green().spots[dancer]) == goal { return true }
+  score.seek(beat)
+  false
 }

@@ -28,3 +28,12 @@ test "the opposite keys, in the opposite order, undo any dance a press at a time
     expect score.green() == before
   }
 }
+
+test "stepping to the other side before turning back still twists two ribbons" {
+  var score = Score(:twelve)
+  (who, aside) = each((0, Nudge.outward), (1, Nudge.inward))
+  for _ in 0..15 { Nudge.counterclockwise.lead(edit score, 0) }
+  for _ in 0..5 { aside.lead(edit score, who) }
+  for _ in 0..15 { Nudge.clockwise.lead(edit score, 0) }
+  expect score.green().plait.crossings.map(it => (it.over, it.under)) == [(1, 0), (0, 1)]
+}

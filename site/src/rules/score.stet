@@ -55,6 +55,11 @@ pub fn Score.green(self) -> read Green { @performance.trail.green }
 // How many of the cues have been danced.
 pub fn Score.beat(self) -> Size { @marks.size }
 
+// How many beats in a row, up to this one, have such a cue.
+pub fn Score.latest_beats(self, is_such: fn(Cue) -> Bool) -> Int {
+  @beat() - 1 - (@cues[..@beat()].find_last_where(cue => not is_such(cue)) else -1)
+}
+
 // The way that the warm ring last went.
 pub fn Score.way(self) -> Way {
   for cue in reverse @cues[..@beat()] {
@@ -146,7 +151,7 @@ pub fn Score.lead_rings(
 }
 
 // Rings that turn back retrace their last beat, and don't add a new one.
-fn Score.turn_rings(edit self, figure: Figure, way: Way) -> ignorable Outcome {
+pub fn Score.turn_rings(edit self, figure: Figure, way: Way) -> ignorable Outcome {
   if @cues[..@beat()].last() is some(:rings(_, last_way)) and last_way != way {
     @seek(@beat() - 1)
     return :danced
