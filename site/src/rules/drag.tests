@@ -7,9 +7,14 @@ import ./plait { Crossing, Way }
 import ./score { Outcome, Score }
 
 // Takes hold of a dancer, drags her through some spots, and lets go.
-fn drag_through(edit score: Score, dancer: Dancer, path: [Spot]) -> ignorable Outcome {
+fn drag_through(
+  edit score: Score,
+  dancer: Dancer,
+  path: [Spot],
+  rings: Figure? = none,
+) -> ignorable Outcome {
   var outcome = Outcome.stood_still, drag = Drag(score, dancer)
-  for spot in path { outcome = drag.move(edit score, spot) }
+  for spot in path { outcome = drag.move(edit score, spot, rings: rings) }
   outcome
 }
 
@@ -429,4 +434,17 @@ test "a twist from before someone else's turn is undone by the nearer of its two
     (0, :clockwise, 0), (0, :counterclockwise, 2), (1, :clockwise, 0), (0, :clockwise, 0),
   ]
   expect_turns_to_undo(:eight, [still, still, still], turns, is_reloaded: false)
+}
+
+test "uneven rings are undone after a solo has been danced and undone" {
+  var score = dragged(circle(0, 100, 280))
+  (before, path) = (listed(score), circle(120, 170, 300))
+  drag_through(edit score, 4, path, rings: Classic.grand_chain.figure)
+  her_spot = copy score.green().spots[5]
+  drag_through(edit score, 5, [spot_at(her_spot.bearing + 100, her_spot.radius - 50), her_spot])
+  drag_through(edit score, 4, path.reversed(), rings: Classic.grand_chain.figure)
+  expect listed(score) == before
+
+  drag_through(edit score, 0, circle(100, 0, 280))
+  expect listed(score).is_empty()
 }
