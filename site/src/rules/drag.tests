@@ -448,3 +448,28 @@ test "uneven rings are undone after a solo has been danced and undone" {
   drag_through(edit score, 0, circle(100, 0, 280))
   expect listed(score).is_empty()
 }
+
+test "rings go back through the plaits that they wove, once a later solo is undone" (
+  trip: Trip,
+  figure: Figure,
+  way: Way,
+  beats: u8,
+) {
+  var score = muddled(trip.troupe, trip.earlier), plaits = List<List<Text>>()
+  for _ in 0..beats {
+    before = listed(score)
+    if score.perform(:rings(figure, way)) == :danced { plaits.push(before) }
+  }
+
+  // She's put back up to five ticks from where she stood, which is at most 20 cm.
+  path = trip.path(score)
+  near_home = spot_at(path[0].bearing + Int(trip.seed % 11) - 5, path[0].radius)
+  woven = listed(score)
+  drag_through(edit score, trip.dancer(), path + path.reversed() + [near_home])
+  if listed(score) != woven { drag_through(edit score, trip.dancer(), [path[0]]) }
+
+  for before in reverse plaits {
+    score.turn_rings(figure, way.opposite())
+    expect listed(score) == before
+  }
+}
