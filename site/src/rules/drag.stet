@@ -52,11 +52,8 @@ pub fn Drag.new(score: Score, dancer: Dancer) -> Drag {
   var leaps = List<Move>()
   for cue in reverse score.cues[..score.beat()] {
     if cue.soloist() != dancer { continue }
-    move = match cue {
-      :drag(_, from, to) | :walk(_, Stroke { from: some(from), to }) => Move(from, to)
-      else => continue
-    }
-
+    some(Stroke { from: some(from), to }) = cue.stroke() else continue
+    move = Move(from, to)
     if move.is_leap() and leaps.last() != move { leaps.push(move) }
   }
 

@@ -466,10 +466,27 @@ test "rings go back through the plaits that they wove, once a later solo is undo
   near_home = spot_at(path[0].bearing + Int(trip.seed % 11) - 5, path[0].radius)
   woven = listed(score)
   drag_through(edit score, trip.dancer(), path + path.reversed() + [near_home])
-  if listed(score) != woven { drag_through(edit score, trip.dancer(), [path[0]]) }
+  if listed(score) != woven {
+    drag_through(edit score, trip.dancer(), [near_home, path[0]])
+  }
+
+  expect listed(score) == woven
 
   for before in reverse plaits {
     score.turn_rings(figure, way.opposite())
     expect listed(score) == before
   }
+}
+
+test "rings that turn back keep a solo that hasn't been undone" {
+  var score = Score(:twelve)
+  for _ in 0..4 {
+    score.turn_rings(Classic.grand_chain.figure, :counterclockwise)
+  }
+
+  // She ends up somewhere else with no crossing, or at home with a twist.
+  drag_through(edit score, 0, each(circle(6, -4, 370), circle(6, 36, 200) + circle(36, 6, 450)))
+  beat = score.beat()
+  score.turn_rings(Classic.grand_chain.figure, :clockwise)
+  expect score.beat() == beat + 1
 }

@@ -59,13 +59,11 @@ fn Nudge.take_back(self, edit score: Score, dancer: Dancer) -> Bool {
 
   beat = score.beat()
   cue = copy score.cues[..beat].last() else return false
-  goal = match cue {
-    :solo(who, to) | :walk(who, Stroke { from: none, to }) if who == dancer => to
-    else => return false
-  }
+  stroke = cue.stroke() else return false
+  if cue.soloist() != dancer or stroke.from is not none { return false }
 
   score.seek(beat - score.latest_beats(other => other == cue))
-  if @goal_from(score.green().spots[dancer]) == goal { return true }
+  if @goal_from(score.green().spots[dancer]) == stroke.to { return true }
   score.seek(beat)
   false
 }

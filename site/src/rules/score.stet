@@ -6,7 +6,7 @@ import ./green { Dancer, Green, Spot, Troupe, ticks_per_turn }
 import ./performance { Performance, each_beat_leads_to_the_last, performed }
 import ./plait { Way }
 import ./rings
-import ./route { Stroke }
+import ./route { Stroke, distance_round, leeway }
 
 // No goal is more than half a turn away, and a dancer who can move goes at least a tick in a beat.
 const most_beats_to_a_goal = ticks_per_turn / 2
@@ -23,6 +23,16 @@ pub fn Cue.soloist(self) -> Dancer? {
   match self {
     :rings(_, _) => none
     :solo(dancer, _) | :drag(dancer, _, _) | :walk(dancer, _) => dancer
+  }
+}
+
+// Where the soloist is asked to go.
+pub fn Cue.stroke(self) -> Stroke? {
+  match self {
+    :rings(_, _) => none
+    :solo(_, to) => Stroke { from: none, to }
+    :drag(_, from, to) => Stroke { from, to }
+    :walk(_, stroke) => stroke
   }
 }
 
@@ -152,12 +162,28 @@ pub fn Score.lead_rings(
 
 // Rings that turn back retrace their last beat, and don't add a new one.
 pub fn Score.turn_rings(edit self, figure: Figure, way: Way) -> ignorable Outcome {
-  if @cues[..@beat()].last() is some(:rings(_, last_way)) and last_way != way {
-    @seek(@beat() - 1)
+  // Drags that have been led back don't stand in the way. Keys unwind their own beats.
+  if @cues[..@beat()].find_last_where(cue => cue.stroke()?.from is none) is some(last)
+      and @cues[last] is :rings(_, last_way)
+      and last_way != way
+      and @is_back_at(last + 1) {
+    @seek(last)
     return :danced
   }
 
   @perform(:rings(figure, way))
+}
+
+// The plait is as it was at an earlier beat, and everyone is about as far round as she was then.
+fn Score.is_back_at(self, beat: Size) -> Bool {
+  if beat == @beat() { return true }
+  var earlier = copy @performance.trail
+  earlier.retrace_to(@marks[beat])
+  for dancer, spot in @green().spots {
+    if distance_round(spot, earlier.green.spots[dancer]) > leeway { return false }
+  }
+
+  @green().plait == earlier.green.plait
 }
 
 // Dances backward or forward to a beat, or to the end that's nearest to it.
