@@ -490,3 +490,27 @@ test "rings that turn back keep a solo that hasn't been undone" {
   score.turn_rings(Classic.grand_chain.figure, :clockwise)
   expect score.beat() == beat + 1
 }
+
+// The rings stop a few beats before their ribbons run out, and then she's dragged there and back.
+fn expect_undone_near_the_end(trip: Trip, figure: Figure, way: Way, beats_to_spare: Int) {
+  var score = muddled(trip.troupe, trip.earlier)
+  while score.perform(:rings(figure, way)) == :danced {}
+  score.seek(score.beat() - beats_to_spare)
+  (before, path) = (listed(score), trip.path(score))
+  drag_through(edit score, trip.dancer(), path + path.reversed())
+  expect listed(score) == before
+}
+
+test "a pointer that zigzags on without her and comes back leaves the last row as it was" {
+  figure = Classic.barbers_pole.figure
+  still = Earlier.rings(0, :clockwise, figure)
+  trip = Trip {
+    troupe: :sixteen,
+    earlier: [still, still, still],
+    who: 13,
+    way: :clockwise,
+    seed: 4,
+  }
+
+  expect_undone_near_the_end(trip, figure, :clockwise, 0)
+}
