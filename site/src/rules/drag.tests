@@ -514,3 +514,13 @@ test "a pointer that zigzags on without her and comes back leaves the last row a
 
   expect_undone_near_the_end(trip, figure, :clockwise, 0)
 }
+
+test "any path from the last rows is undone through the same points" (
+  trip: Trip,
+  figure: Figure,
+  way: Way,
+  spare: u8,
+) {
+  set_time_limit(120s)
+  expect_undone_near_the_end(trip, figure, way, spare % 40)
+}
