@@ -40,10 +40,8 @@ pub type Drag {
   // Where it last asked her to be, and where that left her.
   pointer: Spot,
   feet: Spot,
-  // How many ticks counterclockwise the pointer has gone without her, since her ribbon ran out,
-  // and where it was last level with her.
+  // How many ticks counterclockwise the pointer has gone without her, since her ribbon ran out.
   ahead: Int = 0,
-  parting: Spot,
   // The pointer's leaps, from every time that she has been led alone, and from this drag.
   leaps: List<Move>,
 }
@@ -58,7 +56,7 @@ pub fn Drag.new(score: Score, dancer: Dancer) -> Drag {
   }
 
   feet = score.green().spots[dancer]
-  Drag { dancer, pointer: feet, feet, parting: feet, leaps }
+  Drag { dancer, pointer: feet, feet, leaps }
 }
 
 // She goes alone, unless there's a figure for the rings to dance with her.
@@ -83,21 +81,23 @@ pub fn Drag.move(
 }
 
 fn Drag.follow(edit self, edit score: Score, goal: Spot, rings: Figure?) -> ignorable Outcome {
+  stroke = Stroke { from: @pointer, to: goal }
   ahead = @ahead + shorter_turn(@pointer.bearing, goal.bearing)
-  is_catching_up = ahead * @ahead > 0
-  from = copy (if is_catching_up { @parting } else { @pointer })
-  (@pointer, @ahead) = (goal, ahead)
+  @pointer = goal
 
-  // If she went round the other way to meet it, she'd be a lap out when it came back.
-  if @ahead != shorter_turn(@feet.bearing, goal.bearing) { return :out_of_ribbon }
-  stroke = Stroke { from, to: goal }
+  // She waits for it to come back. If she set off to meet it, that would be by a path that it never
+  // took, and so wouldn't retrace.
+  if ahead * @ahead > 0 {
+    @ahead = ahead
+    return :out_of_ribbon
+  }
+
   outcome = match rings {
     some(figure) => score.lead_rings(@dancer, goal, figure)
     none => score.dance_out(:walk(@dancer, stroke))
   }
 
   @feet = score.green().spots[@dancer]
-  @ahead = shorter_turn(@feet.bearing, goal.bearing)
-  @parting = stroke.at(@feet.bearing)
+  @ahead = if outcome == :out_of_ribbon { shorter_turn(@feet.bearing, goal.bearing) } else { 0 }
   outcome
 }

@@ -160,8 +160,9 @@ test "the pointer can cross the pole and come back while she's out of ribbon" {
   expect listed(dragged(path + path.reversed())).is_empty()
 }
 
-// She has no ribbon to twist inside someone, and gets by outside once the pointer has moved out.
-test "a dancer who was held up and then caught up with the pointer can be led back" {
+// She has no ribbon to twist inside someone, and could get by outside once the pointer has moved
+// out.
+test "a dancer who was held up while the pointer changed sides can be led back" {
   var score = Score(:twelve)
   for _ in 0..547 {
     score.perform(:rings(Classic.barbers_pole.figure, :counterclockwise))
@@ -401,7 +402,7 @@ fn expect_turns_to_undo(
     for spot in trip.path(score) {
       if drag.move(edit score, spot) == :out_of_ribbon {
         // Her way back begins where the pointer left her.
-        path.push(drag.parting)
+        path.push(Stroke { from: path.last(), to: spot }.at(drag.feet.bearing))
         break
       }
 
