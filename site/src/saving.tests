@@ -45,3 +45,18 @@ test "a save that can't be read gives the opening dance" {
   tab.reload()
   expect tally(tab) == "54 crossings in 9 rows"
 }
+
+test "touching the slider in a tab that was left open doesn't lose a newer dance" {
+  set_time_limit(120s)
+  idle = open_tab("/")
+  idle.set_frame_rate(1)
+  busy = bare_pole()
+  dance_for(busy, 2s)
+  busy.close()
+
+  idle.type("Place in the dance", "40")
+  idle.reload()
+  idle.click("Replay")
+  wait(20s)
+  expect tally(idle) == "18 crossings in 3 rows"
+}
