@@ -1,5 +1,7 @@
 import test_tabs { css, open_tab, wait }
-import ./helpers { bare_pole, begin_with, crossings, dance_for, drag_through, take_hold, tally }
+import ./helpers {
+  bare_pole, begin_with, crossings, dance_for, drag_through, green, take_hold, tally,
+}
 
 with test_tabs
 
@@ -59,4 +61,22 @@ test "touching the slider in a tab that was left open doesn't lose a newer dance
   idle.click("Replay")
   wait(20s)
   expect tally(idle) == "18 crossings in 3 rows"
+}
+
+test "tabs that take turns add to one dance, whether or not they're hidden in between" {
+  set_time_limit(120s)
+  is_hidden = each(false, true)
+  tabs = [open_tab("/"), open_tab("/")]
+  for tab in tabs { tab.set_frame_rate(2) }
+
+  // The first has hold of a dancer whom the new troupe hasn't got.
+  tabs[0].click("Sloe 5.11 m")
+  begin_with(tabs[1], 8)
+  for turn in 0..4 {
+    tab = tabs[turn % 2]
+    tab.show()
+    tab.press_in(green, "right")
+    expect tab.value("Place in the dance") == "{2 * turn + 2}" and tab.count(css(".dancer")) == 8
+    if is_hidden { tab.hide() } else { wait(1s) }
+  }
 }
