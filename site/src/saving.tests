@@ -80,3 +80,32 @@ test "tabs that take turns add to one dance, whether or not they're hidden in be
     if is_hidden { tab.hide() } else { wait(1s) }
   }
 }
+
+test "of two tabs that dance at once, both end up with the dance that stopped last" {
+  set_time_limit(120s)
+  (first, second) = (bare_pole(), bare_pole())
+  first.click("Dance")
+  second.press_in(green, "left")
+  wait(2s)
+  first.click("Pause")
+  wait(1s)
+  expect tally(first) == "18 crossings in 3 rows" and tally(second) == tally(first)
+}
+
+test "a dance stays on the page if another tab clears the save, or writes one that can't be read" {
+  tab = bare_pole()
+  dance_for(tab, 700ms)
+  wait(1s)
+  tab.store(:local, "dance", each(none, some("[1, 2")))
+  wait(1s)
+  expect tally(tab) == "6 crossings in 1 row"
+}
+
+test "a tab that was frozen while another saved catches up when it's shown" {
+  tab = bare_pole()
+  tab.hide()
+  tab.store(:local, "dance", `{"troupe":"eight","runs":[],"beat":0}`, is_heard: false)
+  tab.show()
+  wait(1s)
+  expect tab.count(css(".dancer")) == 8
+}

@@ -63,10 +63,16 @@ pub fn toggle(playback: Playback) {
 
 pub fn pause() { @playback = none }
 
-pub fn start_afresh(troupe: Troupe) {
+// Shows another score. That doesn't count as a change, so it isn't saved.
+pub fn open(take score: Score) {
   pause()
-  @score = Score(troupe)
+  @score = score
   @picked = none
+  @is_out_of_ribbon = false
+}
+
+pub fn start_afresh(troupe: Troupe) {
+  open(Score(troupe))
   note(:danced)
 }
 

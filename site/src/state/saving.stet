@@ -1,4 +1,4 @@
-// Keeps the dance in the browser. If several tabs are open, the one that danced last is kept.
+// Keeps the dance in the browser. If several tabs are open, they all show that one dance.
 import storage
 import ../rules/figure { Classic }
 import ../rules/notation { Notation, Run }
@@ -12,16 +12,40 @@ const opening = Notation {
   beat: 178,
 }
 
-live slot = storage.slot("dance", opening)
+live slot = storage.slot("dance", opening, on.outside_change: @is_behind = true)
 
 var changes_saved = 0
+
+// Whether another tab has saved since this one last read or saved the dance.
+var is_behind = false
 
 pub fn saved_score() -> Score { @slot.value.score() }
 
 fn save() {
   if @changes_saved == dance.changes { return }
   @changes_saved = dance.changes
+  @is_behind = false
   @slot.set(Notation.of_score(dance.score))
+}
+
+task catch_up_with_other_tabs {
+  run while @is_behind
+
+  // A long dance is slow to read, so that waits until someone is looking.
+  while not Window.is_visible() { await Window.wait_for(["visibilitychange"]) }
+
+  // What has been danced here and not yet saved is never dropped.
+  is_all_saved = @changes_saved == dance.changes and not @slot.has_failed
+  if is_all_saved and @slot.found is some(notation) { dance.open(notation.score()) }
+  @is_behind = false
+}
+
+// A tab that's frozen, or waiting behind the Back button, doesn't hear of saves.
+task look_again_on_return {
+  loop {
+    await Window.wait_for(["pageshow", "visibilitychange"])
+    if Window.is_visible() { @slot.read_again() }
+  }
 }
 
 task save_at_rest {
