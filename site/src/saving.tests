@@ -109,3 +109,14 @@ test "a tab that was frozen while another saved catches up when it's shown" {
   wait(1s)
   expect tab.count(css(".dancer")) == 8
 }
+
+test "a dance that couldn't be saved is saved on leaving, if there's room by then" {
+  tab = bare_pole()
+  tab.set_storage_full(true)
+  dance_for(tab, 700ms)
+  wait(1s)
+  expect tab.has_text(css("body"), "couldn't be saved")
+  tab.set_storage_full(false)
+  tab.reload()
+  expect tally(tab) == "6 crossings in 1 row"
+}
