@@ -1,7 +1,9 @@
-import test_tabs { css, open_tab, wait }
+import json
+import test_tabs { BrowserTab, css, open_tab, wait }
 import ./helpers {
   bare_pole, begin_with, crossings, dance_for, drag_through, green, take_hold, tally,
 }
+import ./rules/notation { Notation }
 
 with test_tabs
 
@@ -119,4 +121,30 @@ test "a dance that couldn't be saved is saved on leaving, if there's room by the
   tab.set_storage_full(false)
   tab.reload()
   expect tally(tab) == "6 crossings in 1 row"
+}
+
+fn saved_beat(tab: BrowserTab) -> Int {
+  json.decode<Notation>(tab.stored(:local, "dance") else "").beat
+}
+
+test "while there's room, the save is within five seconds of the dance, and level on leaving" {
+  set_time_limit(120s)
+  was_full = each(false, true)
+  tab = bare_pole()
+  tab.click("Dance")
+
+  // There are 30 beats a second, and the first few frames have none.
+  for second in 1..=12 {
+    wait(1s)
+    expect saved_beat(tab) >= 30 * (second - 5) - 10
+  }
+
+  tab.set_storage_full(was_full)
+  wait(1s)
+  tab.click("Pause")
+  tab.hide()
+  tab.show()
+  tab.set_storage_full(false)
+  tab.hide()
+  expect saved_beat(tab) > 380 and "{saved_beat(tab)}" == tab.value("Place in the dance")
 }
