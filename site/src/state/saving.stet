@@ -14,7 +14,10 @@ const opening = Notation {
 
 live slot = storage.slot("dance", opening, on.outside_change: @is_behind = true)
 
-var changes_saved = 0
+// The count of changes when a save was last tried.
+var changes_tried = 0
+live has_changed = @changes_tried != dance.changes
+live is_unsaved = @has_changed or @slot.has_failed
 
 // Whether another tab has saved since this one last read or saved the dance.
 var is_behind = false
@@ -22,8 +25,7 @@ var is_behind = false
 pub fn saved_score() -> Score { @slot.value.score() }
 
 fn save() {
-  if @changes_saved == dance.changes { return }
-  @changes_saved = dance.changes
+  @changes_tried = dance.changes
   @is_behind = false
   @slot.set(Notation.of_score(dance.score))
 }
@@ -35,8 +37,7 @@ task catch_up_with_other_tabs {
   while not Window.is_visible() { await Window.wait_for(["visibilitychange"]) }
 
   // What has been danced here and not yet saved is never dropped.
-  is_all_saved = @changes_saved == dance.changes and not @slot.has_failed
-  if is_all_saved and @slot.found is some(notation) { dance.open(notation.score()) }
+  if not @is_unsaved and @slot.found is some(notation) { dance.open(notation.score()) }
   @is_behind = false
 }
 
@@ -49,15 +50,25 @@ task look_again_on_return {
 }
 
 task save_at_rest {
+  run while @has_changed
   restart on dance.changes
 
   await sleep(500ms)
   save()
 }
 
+task save_on_the_move {
+  run while @has_changed
+
+  loop {
+    await sleep(5s)
+    save()
+  }
+}
+
 task save_on_leaving {
   loop {
     await Window.wait_for(["pagehide", "visibilitychange"])
-    save()
+    if @is_unsaved { save() }
   }
 }
