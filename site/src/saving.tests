@@ -148,3 +148,11 @@ test "while there's room, the save is within five seconds of the dance, and leve
   tab.hide()
   expect saved_beat(tab) > 380 and "{saved_beat(tab)}" == tab.value("Place in the dance")
 }
+
+test "a figure of one's own is still chosen after a reload" {
+  tab = bare_pole()
+  tab.type("Warm colors go over", "3")
+  dance_for(tab, 700ms)
+  tab.reload()
+  expect tab.value("Warm colors go over") == "3"
+}
