@@ -3,7 +3,10 @@ import test_tabs { BrowserTab, css, open_tab, wait }
 import ./helpers {
   bare_pole, begin_with, crossings, dance_for, drag_through, green, take_hold, tally,
 }
-import ./rules/notation { Notation }
+import ./rules/figure { Figure }
+import ./rules/notation { Notation, Run }
+import ./rules/plait { Way }
+import ./rules/score { Cue }
 
 with test_tabs
 
@@ -123,9 +126,7 @@ test "a dance that couldn't be saved is saved on leaving, if there's room by the
   expect tally(tab) == "6 crossings in 1 row"
 }
 
-fn saved_beat(tab: BrowserTab) -> Int {
-  json.decode<Notation>(tab.stored(:local, "dance") else "").beat
-}
+fn saved(tab: BrowserTab) -> Notation { json.decode<Notation>(tab.stored(:local, "dance") else "") }
 
 test "while there's room, the save is within five seconds of the dance, and level on leaving" {
   set_time_limit(120s)
@@ -136,7 +137,7 @@ test "while there's room, the save is within five seconds of the dance, and leve
   // There are 30 beats a second, and the first few frames have none.
   for second in 1..=12 {
     wait(1s)
-    expect saved_beat(tab) >= 30 * (second - 5) - 10
+    expect saved(tab).beat >= 30 * (second - 5) - 10
   }
 
   tab.set_storage_full(was_full)
@@ -146,7 +147,7 @@ test "while there's room, the save is within five seconds of the dance, and leve
   tab.show()
   tab.set_storage_full(false)
   tab.hide()
-  expect saved_beat(tab) > 380 and "{saved_beat(tab)}" == tab.value("Place in the dance")
+  expect saved(tab).beat > 380 and "{saved(tab).beat}" == tab.value("Place in the dance")
 }
 
 test "a figure of one's own is still chosen after a reload" {
@@ -155,4 +156,23 @@ test "a figure of one's own is still chosen after a reload" {
   dance_for(tab, 700ms)
   tab.reload()
   expect tab.value("Warm colors go over") == "3"
+}
+
+test "after a reload, Dance carries a figure on from any beat, and drops none of it" {
+  set_time_limit(120s)
+  (way, beat) = (each(Way.all), each(0, 30, 60))
+  cue = Cue.rings(Figure { outs: 2, ins: 3, is_in_pairs: true }, way)
+  tab = open_tab("/")
+  tab.set_frame_rate(10)
+  tab.store(:local, "dance", json.encode(Notation {
+    troupe: :eight,
+    runs: [Run { cue, beats: 60 }],
+    beat,
+  }))
+
+  tab.reload()
+  dance_for(tab, 700ms)
+  wait(1s)
+  expect saved(tab).beat > beat
+  expect saved(tab).runs == [Run { cue, beats: max(60, saved(tab).beat) }]
 }
