@@ -1,6 +1,6 @@
 // A score is the dance as the teacher led it, a beat at a time, with a place in it that can be
 // moved back and forth.
-import ./figure { Figure }
+import ./figure { Classic, Figure }
 import ./footwork { shorter_way, stride }
 import ./green { Dancer, Green, Spot, Troupe, ticks_per_turn }
 import ./performance { Performance, each_beat_leads_to_the_last, performed }
@@ -70,14 +70,17 @@ pub fn Score.latest_beats(self, is_such: fn(Cue) -> Bool) -> Int {
   @beat() - 1 - (@cues[..@beat()].find_last_where(cue => not is_such(cue)) else -1)
 }
 
-// The way that the warm ring last went.
-pub fn Score.way(self) -> Way {
-  for cue in reverse @cues[..@beat()] {
-    if cue is :rings(_, way) { return way }
+// The figure and the way that the rings dance next, or else those that they last danced.
+fn Score.ring_dance(self) -> (Figure, Way) {
+  for cue in reverse @cues[..min(@beat() + 1, @cues.size)] {
+    if cue is :rings(figure, way) { return (figure, way) }
   }
 
-  :counterclockwise
+  (Classic.grand_chain.figure, :counterclockwise)
 }
+
+pub fn Score.figure(self) -> Figure { @ring_dance().0 }
+pub fn Score.way(self) -> Way { @ring_dance().1 }
 
 pub proof fn the_plait_is_empty_at_the_beginning(score: Score) {
   require score.beat() == 0

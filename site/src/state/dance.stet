@@ -1,6 +1,6 @@
 // The dance that's on the page, and playing it in either direction.
 import ../rules/drag { Drag }
-import ../rules/figure { Classic, Figure }
+import ../rules/figure { Figure }
 import ../rules/green { Dancer, Spot, Troupe }
 import ../rules/nudge { Nudge }
 import ../rules/score { Outcome, Score }
@@ -18,7 +18,7 @@ pub table Leading | title: Str {
 }
 
 pub var score: Score = saving.saved_score()
-pub var figure = Classic.grand_chain.figure
+pub var figure : Figure = @score.figure()
 pub var playback: Playback? = none
 
 pub var leading = Leading.rings
@@ -67,6 +67,7 @@ pub fn pause() { @playback = none }
 pub fn open(take score: Score) {
   pause()
   @score = score
+  if not @score.cues.is_empty() { @figure = @score.figure() }
   @picked = none
   @is_out_of_ribbon = false
 }
