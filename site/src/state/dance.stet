@@ -18,7 +18,7 @@ pub table Leading | title: Str {
 }
 
 pub var score: Score = saving.saved_score()
-pub var figure : Figure = @score.figure()
+pub var figure: Figure = @score.figure()
 pub var playback: Playback? = none
 
 pub var leading = Leading.rings

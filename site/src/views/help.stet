@@ -18,7 +18,7 @@ pub view Help() {
         "Both ribbons get shorter, and draw their dancers in."
       </p>
       <p>
-        "To undo a crossing, pass back on the same side. "
+        "To undo a crossing, pass back on the same side, or press the opposite arrow keys. "
         "You can also pull on a ribbon to pluck it, or drag the grass to turn the pole."
       </p>
       <p>"These keys work while the green or a dancer's name has the focus."</p>
