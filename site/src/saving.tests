@@ -176,3 +176,18 @@ test "after a reload, Dance carries a figure on from any beat, and drops none of
   expect saved(tab).beat > beat
   expect saved(tab).runs == [Run { cue, beats: max(60, saved(tab).beat) }]
 }
+
+test "a failed save isn't tried again over a newer dance, and stays on its own page" {
+  set_time_limit(120s)
+  newer = `{"troupe":"eight","runs":[],"beat":0}`
+  tab = bare_pole()
+  tab.set_storage_full(true)
+  dance_for(tab, 700ms)
+  tab.hide()
+  tab.set_storage_full(false)
+  tab.store(:local, "dance", newer, is_heard: each(true, false))
+  if each(true, false) { tab.show() }
+  expect tally(tab) == "6 crossings in 1 row"
+  tab.reload()
+  expect tab.stored(:local, "dance") == newer
+}
