@@ -22,12 +22,18 @@ live is_unsaved = @has_changed or @slot.has_failed
 // Whether another tab has saved since this one last read or saved the dance.
 var is_behind = false
 
+// What the browser still held when a save last failed.
+var text_at_failure: Text? = none
+
+fn stored_text() -> Text? { Storage.get(:local, "dance") }
+
 pub fn saved_score() -> Score { @slot.value.score() }
 
 fn save() {
   @changes_tried = dance.changes
   @is_behind = false
   @slot.set(Notation.of_score(dance.score))
+  if @slot.has_failed { @text_at_failure = stored_text() }
 }
 
 task catch_up_with_other_tabs {
@@ -69,6 +75,8 @@ task save_on_the_move {
 task save_on_leaving {
   loop {
     await Window.wait_for(["pagehide", "visibilitychange"])
-    if @is_unsaved { save() }
+
+    // A save that failed is tried again, but not over a newer dance.
+    if @has_changed or (@slot.has_failed and stored_text() == @text_at_failure) { save() }
   }
 }
