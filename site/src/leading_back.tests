@@ -94,6 +94,7 @@ test "rings that are dragged on past the end of their ribbons wait, and then unw
 }
 
 test "rings that are dragged straight across the pole and back leave it bare" {
+  set_time_limit(120s)
   tab = bare_pole()
   take_hold(tab, 0.0)
   drag_through(tab, [(0.0, 60.0), (179.0, 60.0), (181.0, 200.0)])

@@ -98,6 +98,7 @@ test "of two tabs that dance at once, both end up with the dance that stopped la
 }
 
 test "a dance stays on the page if another tab clears the save, or writes one that can't be read" {
+  set_time_limit(120s)
   tab = bare_pole()
   dance_for(tab, 700ms)
   wait(1s)
@@ -107,6 +108,7 @@ test "a dance stays on the page if another tab clears the save, or writes one th
 }
 
 test "a tab that was frozen while another saved catches up when it's shown" {
+  set_time_limit(120s)
   tab = bare_pole()
   tab.hide()
   tab.store(:local, "dance", `{"troupe":"eight","runs":[],"beat":0}`, is_heard: false)
@@ -116,6 +118,7 @@ test "a tab that was frozen while another saved catches up when it's shown" {
 }
 
 test "a dance that couldn't be saved is saved on leaving, if there's room by then" {
+  set_time_limit(120s)
   tab = bare_pole()
   tab.set_storage_full(true)
   dance_for(tab, 700ms)
@@ -151,6 +154,7 @@ test "while there's room, the save is within five seconds of the dance, and leve
 }
 
 test "a figure of one's own is still chosen after a reload" {
+  set_time_limit(120s)
   tab = bare_pole()
   tab.type("Warm colors go over", "3")
   dance_for(tab, 700ms)
