@@ -1,6 +1,7 @@
 import test_tabs { css, wait }
 import ./helpers {
-  bare_pole, crossings, dance_for, drag_through, feet_of, green, is_at, take_hold, tally, waist,
+  bare_pole, crossings, dance_for, drag_round, drag_through, feet_of, green, is_at, opening_plait,
+  place, take_hold, tally, waist,
 }
 
 with test_tabs
@@ -158,4 +159,17 @@ test "a drag ends even if its picture goes away, or a dialog opens over it" {
   take_hold(tab, 0.0)
   drag_through(tab, [(30.0, 370.0)])
   expect tally(tab) == "6 crossings in 1 row"
+}
+
+test "a wobble forward keeps the dance that's being unwound, though another figure is chosen" {
+  set_time_limit(120s)
+  tab = opening_plait()
+  opening = crossings(tab)
+  tab.click("Hoops")
+  drag_round(tab, "Poppy", [180.0, 90.0, 94.0])
+  tab.pointer_up()
+  expect tally(tab) == "18 crossings in 3 rows" and place(tab) == "61 of 178"
+  tab.click("Replay")
+  wait(4s)
+  expect crossings(tab) == opening
 }

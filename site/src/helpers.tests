@@ -76,3 +76,23 @@ pub fn ribbon_middle(tab: BrowserTab) -> Point {
   path = tab.attribute(css("#green .ribbon[data-name=Primrose] path:first-child"), "d") else ""
   parse_point(path.split('L').list()[12])
 }
+
+// A first visit, which opens on a grand chain with Poppy at 270 degrees.
+pub fn opening_plait() -> BrowserTab {
+  tab = open_tab("/")
+  tab.set_frame_rate(10)
+  tab
+}
+
+// Where the slider is, and where it ends.
+pub fn place(tab: BrowserTab) -> Text {
+  "{tab.value("Place in the dance")} of {tab.attribute("Place in the dance", "max") else ""}"
+}
+
+// Presses on a dancer wherever she stands, and drags her round to each of these bearings.
+pub fn drag_round(tab: BrowserTab, name: Str, bearings: [F64]) {
+  feet = feet_of(tab, name)
+  drag_through(tab, [feet])
+  tab.pointer_down()
+  drag_through(tab, bearings.map(degrees => (degrees, feet.1)))
+}
