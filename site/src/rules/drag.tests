@@ -4,7 +4,7 @@ import ./figure { Classic, Figure }
 import ./green { Bearing, Dancer, Spot, Troupe }
 import ./notation { Notation }
 import ./plait { Crossing, Way }
-import ./score { Outcome, Score }
+import ./score { Cue, Outcome, Score }
 
 // Takes hold of a dancer, drags her through some spots, and lets go.
 fn drag_through(
@@ -524,4 +524,77 @@ test "any path from the last rows is undone through the same points" (
 ) {
   set_time_limit(120s)
   expect_undone_near_the_end(trip, figure, way, spare % 40)
+}
+
+// The rings dance a figure, and then someone may be dragged out and back.
+data Leg { figure: Figure, beats: u8, soloist: u8? }
+
+// The legs all go one way, so a drag can unwind them. Returns how many ticks a dancer has gone.
+fn dance_legs(edit score: Score, legs: [Leg], way: Way, dancer: Dancer) -> Int {
+  var ticks = 0
+  for leg in legs {
+    for _ in 0..=leg.beats % 60 {
+      before = score.green().spots[dancer].bearing
+      score.perform(:rings(leg.figure, way))
+      ticks += shorter_turn(before, score.green().spots[dancer].bearing)
+    }
+
+    soloist = (leg.soloist else continue) % score.troupe.size
+    home = copy score.green().spots[soloist]
+    drag_through(edit score, soloist, [spot_at(home.bearing + 70, 200), home])
+  }
+
+  ticks
+}
+
+test "rings that go to and fro over what they've unwound replace nothing, whatever is chosen" (
+  trip: Trip,
+  legs: [Leg; 3],
+  later: Leg?,
+  chosen: Figure,
+) {
+  var score = muddled(trip.troupe, trip.earlier), rng = random.new(trip.seed)
+  length = dance_legs(edit score, legs, trip.way, trip.dancer())
+  began = score.beat()
+  if later is some(leg) { _ = dance_legs(edit score, [leg], trip.way, trip.dancer()) }
+  score.seek(began)
+
+  (cues, home) = (copy score.cues, score.green().spots[trip.dancer()].bearing)
+  var drag = Drag(score, trip.dancer()), ticks = 0
+  for _ in 0..20 {
+    longest = [8, 100, 340][rng.below(3)]
+    ticks = (ticks + rng.between(-longest, longest)).clamp(min(0, -length), max(0, -length))
+    drag.move(edit score, spot_at(home + ticks, 300), rings: chosen)
+    expect score.cues == cues and score.beat() <= began
+
+    // They've kept up with the pointer.
+    expect shorter_turn(score.green().spots[trip.dancer()].bearing, home + ticks).abs() < 3
+  }
+}
+
+test "rings come forward by the beats that they unwound, and go on with the chosen figure" (
+  troupe: Troupe,
+  who: u8,
+  way: Way,
+  legs: [Leg; 3],
+  chosen: Figure,
+  overshoot: u8?,
+) {
+  dancer = who % troupe.size
+  var score = Score(troupe)
+  length = dance_legs(edit score, legs, way, dancer)
+  (cues, home) = (copy score.cues, score.green().spots[dancer].bearing)
+
+  // The pointer goes back to the bare pole or past it, and then on to 12 ticks past its start.
+  forward = length.sign()
+  var path = List<Spot>()
+  for ticks in 0..=length.abs() + (overshoot else 0) by 2 {
+    path.push(spot_at(home - forward * ticks, 300))
+  }
+
+  beyond = spot_at(home + forward * 12, 300)
+  drag_through(edit score, dancer, path + path.reversed() + [beyond], rings: chosen)
+  expect score.cues.size > cues.size and score.beat() == score.cues.size
+  expect score.cues == cues + List.filled(score.cues.size - cues.size, Cue.rings(chosen, way))
+  expect shorter_turn(score.green().spots[dancer].bearing, beyond.bearing).abs() < 3
 }
