@@ -1,9 +1,11 @@
 // A drag leads a dancer by the pointer, from when she's taken hold of until she's let go.
 import ./figure { Figure }
-import ./footwork { shorter_turn }
+import ./footwork { shorter_turn, shorter_way, stride }
 import ./green { Dancer, Spot, ticks_per_turn }
+import ./plait { Way }
+import ./rings { way_of }
 import ./route { Stroke, distance_round, leeway }
-import ./score { Outcome, Score }
+import ./score { Cue, Outcome, Score, most_beats_to_a_goal }
 
 // The pointer goes from one spot to another, which takes it `turn` ticks counterclockwise.
 data Move { from: Spot, to: Spot, turn: Int }
@@ -44,6 +46,9 @@ pub type Drag {
   ahead: Int = 0,
   // The pointer's leaps, from every time that she has been led alone, and from this drag.
   leaps: List<Move>,
+  // For each way, the cues up to the latest beat of that way that this drag has unwound. The score
+  // won't do, since a drag that overshoots the bare pole replaces them there.
+  unwound: Map<Way, List<Cue>> = Map(),
 }
 
 pub fn Drag.new(score: Score, dancer: Dancer) -> Drag {
@@ -67,7 +72,9 @@ pub fn Drag.move(
   rings: Figure? = none,
 ) -> ignorable Outcome {
   // A key or the rings may have moved her while she was held.
-  if score.green().spots[@dancer] != @feet { self = Drag(score, @dancer) }
+  if score.green().spots[@dancer] != @feet {
+    self = Drag { ..Drag(score, @dancer), unwound: @unwound }
+  }
 
   shortest = Move(@pointer, goal)
   if not shortest.is_leap() { return @follow(edit score, goal, rings) }
@@ -93,11 +100,53 @@ fn Drag.follow(edit self, edit score: Score, goal: Spot, rings: Figure?) -> igno
   }
 
   outcome = match rings {
-    some(figure) => score.lead_rings(@dancer, goal, figure)
+    some(figure) => @lead_rings(edit score, goal, figure)
     none => score.dance_out(:walk(@dancer, stroke))
   }
 
   @feet = score.green().spots[@dancer]
   @ahead = if outcome == :out_of_ribbon { shorter_turn(@feet.bearing, goal.bearing) } else { 0 }
   outcome
+}
+
+// Turns both rings until she's level with a spot.
+fn Drag.lead_rings(edit self, edit score: Score, goal: Spot, figure: Figure) -> Outcome {
+  (way, _) = shorter_way(score.green().spots[@dancer], goal)
+  for _ in 0..most_beats_to_a_goal {
+    (way_left, ticks_left) = shorter_way(score.green().spots[@dancer], goal)
+    if way_left != way or ticks_left < stride { return :stood_still }
+    outcome = @turn_rings(edit score, figure, way_of(@dancer, way))
+    if outcome != :danced { return outcome }
+  }
+
+  :danced
+}
+
+// The figure only counts where this drag hasn't unwound a beat.
+fn Drag.turn_rings(edit self, edit score: Score, figure: Figure, way: Way) -> Outcome {
+  if @dance_again(edit score, way) { return :danced }
+  beat = score.beat()
+  outcome = score.turn_rings(figure, way)
+  if score.beat() < beat {
+    edit unwound = @unwound.get_or_insert(way.opposite(), [])
+    if not unwound.starts_with(score.cues[..beat]) { unwound = copy score.cues[..beat] }
+  }
+
+  outcome
+}
+
+// Dances the beat that was unwound from here, if it went this way, and any solo that went with it.
+fn Drag.dance_again(self, edit score: Score, way: Way) -> Bool {
+  unwound = @unwound.get(way) else return false
+  beat = score.beat()
+  if not (unwound.get(beat) is some(:rings(_, its_way)) and its_way == way) { return false }
+  if not unwound.starts_with(score.cues[..beat]) { return false }
+
+  score.perform(unwound[beat])
+  for cue in unwound[beat + 1..] {
+    if cue is :rings(_, _) { break }
+    score.perform(cue)
+  }
+
+  true
 }

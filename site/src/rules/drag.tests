@@ -3,6 +3,7 @@ import random
 import ./figure { Classic, Figure }
 import ./green { Bearing, Dancer, Spot, Troupe }
 import ./notation { Notation }
+import ./nudge { Nudge }
 import ./plait { Crossing, Way }
 import ./score { Cue, Outcome, Score }
 
@@ -597,4 +598,20 @@ test "rings come forward by the beats that they unwound, and go on with the chos
   expect score.cues.size > cues.size and score.beat() == score.cues.size
   expect score.cues == cues + List.filled(score.cues.size - cues.size, Cue.rings(chosen, way))
   expect shorter_turn(score.green().spots[dancer].bearing, beyond.bearing).abs() < 3
+}
+
+test "a key in the middle of a drag doesn't bring in the chosen figure, but a fresh drag does" {
+  (chain, hoops) = (Classic.grand_chain.figure, Classic.hoops.figure)
+  var score = Score(:twelve)
+  drag_through(edit score, 0, circle(0, 90, 300), rings: chain)
+  cues = copy score.cues
+
+  var drag = Drag(score, 0)
+  for spot in circle(90, 30, 300) { drag.move(edit score, spot, rings: hoops) }
+  Nudge.clockwise.lead(edit score, 0, rings: hoops)
+  for spot in circle(30, 60, 300) { drag.move(edit score, spot, rings: hoops) }
+  expect score.cues == cues and score.beat() == 39
+
+  drag_through(edit score, 0, [spot_at(123, 300)], rings: hoops)
+  expect score.cues == cues[..39] + [Cue.rings(hoops, :counterclockwise)]
 }

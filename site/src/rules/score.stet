@@ -1,15 +1,13 @@
 // A score is the dance as the teacher led it, a beat at a time, with a place in it that can be
 // moved back and forth.
 import ./figure { Classic, Figure }
-import ./footwork { shorter_way, stride }
 import ./green { Dancer, Green, Spot, Troupe, ticks_per_turn }
 import ./performance { Performance, each_beat_leads_to_the_last, performed }
 import ./plait { Way }
-import ./rings
 import ./route { Stroke, distance_round, leeway }
 
 // No goal is more than half a turn away, and a dancer who can move goes at least a tick in a beat.
-const most_beats_to_a_goal = ticks_per_turn / 2
+pub const most_beats_to_a_goal = ticks_per_turn / 2
 
 // What happens in one beat. The way is the warm ring's. `solo` and `drag` only come from old saves.
 // They're walks by a key and by the pointer, on a route that ends when someone else is led.
@@ -139,24 +137,6 @@ pub fn Score.lead_one(edit self, dancer: Dancer, goal: Spot) -> ignorable Outcom
 pub fn Score.dance_out(edit self, cue: Cue) -> ignorable Outcome {
   for _ in 0..most_beats_to_a_goal {
     outcome = @perform(cue)
-    if outcome != :danced { return outcome }
-  }
-
-  :danced
-}
-
-// Turns both rings until one of their dancers is level with a spot.
-pub fn Score.lead_rings(
-  edit self,
-  dancer: Dancer,
-  goal: Spot,
-  figure: Figure,
-) -> ignorable Outcome {
-  (way, _) = shorter_way(@green().spots[dancer], goal)
-  for _ in 0..most_beats_to_a_goal {
-    (way_left, ticks_left) = shorter_way(@green().spots[dancer], goal)
-    if way_left != way or ticks_left < stride { return :stood_still }
-    outcome = @turn_rings(figure, rings.way_of(dancer, way))
     if outcome != :danced { return outcome }
   }
 
