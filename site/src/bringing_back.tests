@@ -1,5 +1,7 @@
 import test_tabs { css, wait }
-import ./helpers { crossings, drag_round, opening_plait, place, tally }
+import ./helpers {
+  crossings, dance_for, drag_round, feet_of, green, opening_plait, place, saved, tally,
+}
 
 with test_tabs
 
@@ -18,4 +20,36 @@ test "a dance that's replaced by overshooting the bare pole can be brought back"
   tab.click("Replay")
   wait(5s)
   expect crossings(tab) == opening
+}
+
+type Slip = key | drag | dance
+
+test "whatever replaces the rest of a dance, Bring back swaps the two exactly, and saves that" {
+  set_time_limit(120s)
+  (slip, leading, beat) = (each(Slip.all), each("Two rings", "One dancer"), each(0, 100))
+  tab = opening_plait()
+  tab.click("Hoops")
+  tab.click(leading)
+  tab.type("Place in the dance", "{beat}")
+  wait(1s)
+  first = (saved(tab), crossings(tab))
+
+  match slip {
+    :key => tab.press_in(green, "right")
+    :dance => dance_for(tab, 1s)
+    :drag => {
+      drag_round(tab, "Poppy", [feet_of(tab, "Poppy").0 + 40.0])
+      tab.pointer_up()
+    }
+  }
+
+  wait(1s)
+  second = (saved(tab), crossings(tab))
+  expect second.0.runs != first.0.runs
+
+  for dance in [first, second, first] {
+    tab.click("Bring back")
+    wait(1s)
+    expect (saved(tab), crossings(tab)) == dance
+  }
 }

@@ -1,6 +1,8 @@
+import json
 import test_tabs { BrowserTab, css, open_tab, wait }
 
 import ./picture/point { Point }
+import ./rules/notation { Notation }
 
 pub const green = css("#green")
 
@@ -95,4 +97,8 @@ pub fn drag_round(tab: BrowserTab, name: Str, bearings: [F64]) {
   drag_through(tab, [feet])
   tab.pointer_down()
   drag_through(tab, bearings.map(degrees => (degrees, feet.1)))
+}
+
+pub fn saved(tab: BrowserTab) -> Notation {
+  json.decode<Notation>(tab.stored(:local, "dance") else "")
 }

@@ -1,7 +1,7 @@
 import json
-import test_tabs { BrowserTab, css, open_tab, wait }
+import test_tabs { css, open_tab, wait }
 import ./helpers {
-  bare_pole, begin_with, crossings, dance_for, drag_through, green, take_hold, tally,
+  bare_pole, begin_with, crossings, dance_for, drag_through, green, saved, take_hold, tally,
 }
 import ./rules/figure { Figure }
 import ./rules/notation { Notation, Run }
@@ -128,8 +128,6 @@ test "a dance that couldn't be saved is saved on leaving, if there's room by the
   tab.reload()
   expect tally(tab) == "6 crossings in 1 row"
 }
-
-fn saved(tab: BrowserTab) -> Notation { json.decode<Notation>(tab.stored(:local, "dance") else "") }
 
 test "while there's room, the save is within five seconds of the dance, and level on leaving" {
   set_time_limit(120s)
