@@ -1,0 +1,67 @@
+// A dance whose later beats are replaced is set aside, and waits in a line to be brought back.
+import ./performance { performed }
+import ./score { Cue, Outcome, Score }
+
+const most_kept = 10
+
+pub type Aside { pub readonly line: List<Score> = [] }
+  claim @line.size <= 10
+
+pub fn Aside.new() -> Aside { Aside {} }
+
+// Dances a cue. If that replaces later beats with a passing in them, the dance is set aside.
+pub fn Aside.perform(edit self, edit score: Score, cue: Cue) -> ignorable Outcome {
+  require cue.suits(score.troupe)
+
+  claim if not (old score.cues).is_prefix_of(score.cues) and weaves_later(old score) {
+    @line == [old score] + (old @line)[..min(old @line.size, 9)]
+  } else {
+    @line == old @line
+  }
+
+  // A long dance is slow to copy.
+  if (score.cues.get(score.beat()) else cue) == cue { return score.perform(cue) }
+
+  before = copy score
+  outcome = score.perform(cue)
+  if outcome == :danced and has_a_passing_to_come(before) { @keep(before) }
+  outcome
+}
+
+// The plait at some later beat isn't what it is now.
+spec fn weaves_later(score: Score) -> Bool {
+  any beat in score.beat() + 1..=score.cues.size {
+    performed(score.troupe, score.cues[..beat])?.trail.green.plait != score.green().plait
+  }
+}
+
+// Two passings can't cancel within a beat, since nobody turns round in one.
+fn has_a_passing_to_come(score: Score) -> Bool {
+  claim result == weaves_later(score)
+
+  var ahead = copy score
+  for beat in score.beat() + 1..=score.cues.size {
+    ahead.seek(beat)
+    if ahead.green().plait != score.green().plait { return true }
+  }
+
+  false
+}
+
+// Puts a dance first in line.
+pub fn Aside.keep(edit self, take score: Score) {
+  @line.insert(0, score)
+  @line.truncate(most_kept)
+}
+
+// Changes a dance for the first in line, and sends it to the back.
+pub fn Aside.swap(edit self, take score: Score) -> Score {
+  require not @line.is_empty()
+
+  // No dance is lost or altered.
+  claim [result] + @line == old @line + [old score]
+
+  first = @line.remove(0)
+  @line.push(score)
+  first
+}

@@ -1,0 +1,62 @@
+import ./figure { Classic }
+import ./green { Spot }
+import ./route { Stroke }
+
+const chain = Cue.rings(Classic.grand_chain.figure, :counterclockwise)
+const hoops = Cue.rings(Classic.hoops.figure, :counterclockwise)
+
+fn chain_of(beats: Int) -> Score {
+  var score = Score(:twelve)
+  for _ in 0..beats { score.perform(chain) }
+  score
+}
+
+fn walk_to(to: Spot) -> Cue { :walk(0, Stroke { from: none, to }) }
+
+test "a dance is set aside up to the beat of its last passing, and not after" {
+  // The rings first pass in their tenth beat.
+  (beat, is_kept) = each((0, true), (9, true), (10, false), (15, false))
+  var score = chain_of(15), aside = Aside()
+  score.seek(beat)
+  before = copy score
+  aside.perform(edit score, hoops)
+  expect score.cues == before.cues[..beat] + [hoops]
+  expect aside.line == (if is_kept { [before] } else { [] })
+}
+
+test "a cue that's next anyway, or that moves nobody, sets nothing aside" {
+  var score = chain_of(15), aside = Aside()
+  score.seek(5)
+  expect aside.perform(edit score, chain) == :danced
+  expect aside.perform(edit score, walk_to(score.green().spots[0])) == :stood_still
+  expect aside.line.is_empty()
+}
+
+test "later beats count even if they take their own crossing out again" {
+  var score = Score(:twelve), aside = Aside()
+  for bearing in [90, 0] {
+    while score.perform(walk_to(Spot { bearing, radius: 250 })) == :danced {}
+  }
+
+  expect score.green().plait.crossings.is_empty()
+  score.seek(0)
+  before = copy score
+  aside.perform(edit score, hoops)
+  expect aside.line == [before]
+}
+
+test "the line has the ten newest, and swapping goes round them all" {
+  var score = chain_of(300), aside = Aside()
+  for turn in 0..11 {
+    score.seek(220 - 20 * turn)
+    aside.perform(edit score, hoops)
+  }
+
+  var sizes = List<Int>()
+  for _ in 0..12 {
+    score = aside.swap(score)
+    sizes.push(score.cues.size)
+  }
+
+  expect sizes == [41, 61, 81, 101, 121, 141, 161, 181, 201, 221, 21, 41]
+}
