@@ -8,6 +8,7 @@ import ./views/help { Help }
 import ./views/inspector { Inspector }
 import ./views/leading { LeadingChoice }
 import ./views/new_dance { NewDance }
+import ./views/notices { Notices }
 import ./views/stage { Stage }
 
 with Speaker = WebAudio {}
@@ -29,6 +30,7 @@ view Page() {
       </button>
       <Help/>
     </header>
+    <Notices/>
     <LeadingChoice/>
     <Controls/>
     <Inspector/>

@@ -28,6 +28,7 @@ test "whatever replaces the rest of a dance, Bring back swaps the two exactly, a
   set_time_limit(120s)
   (slip, leading, beat) = (each(Slip.all), each("Two rings", "One dancer"), each(0, 100))
   tab = opening_plait()
+  tab.set_frame_rate(4)
   tab.click("Hoops")
   tab.click(leading)
   tab.type("Place in the dance", "{beat}")

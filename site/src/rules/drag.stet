@@ -1,4 +1,5 @@
 // A drag leads a dancer by the pointer, from when she's taken hold of until she's let go.
+import ./aside { Aside }
 import ./figure { Figure }
 import ./footwork { shorter_turn, shorter_way, stride }
 import ./green { Dancer, Spot, ticks_per_turn }
@@ -49,6 +50,7 @@ pub type Drag {
   // For each way, the cues up to the latest beat of that way that this drag has unwound. The score
   // won't do, since a drag that overshoots the bare pole replaces them there.
   unwound: Map<Way, List<Cue>> = Map(),
+  has_set_aside: Bool = false,
 }
 
 pub fn Drag.new(score: Score, dancer: Dancer) -> Drag {
@@ -68,26 +70,36 @@ pub fn Drag.new(score: Score, dancer: Dancer) -> Drag {
 pub fn Drag.move(
   edit self,
   edit score: Score,
+  edit aside: Aside,
   goal: Spot,
   rings: Figure? = none,
 ) -> ignorable Outcome {
   // A key or the rings may have moved her while she was held.
   if score.green().spots[@dancer] != @feet {
-    self = Drag { ..Drag(score, @dancer), unwound: @unwound }
+    self = Drag { ..Drag(score, @dancer), unwound: @unwound, has_set_aside: @has_set_aside }
   }
 
   shortest = Move(@pointer, goal)
-  if not shortest.is_leap() { return @follow(edit score, goal, rings) }
+  if not shortest.is_leap() { return @follow(edit score, edit aside, goal, rings) }
   leap = shortest.like(@leaps)
   @leaps.push(leap)
 
   // She only walks by the shorter way, so the longer one takes two moves. So does any leap of the
   // rings, which can stop a tick or two from the pointer, where the other way may be the shorter.
-  if leap != shortest or rings is not none { @follow(edit score, leap.halfway(), rings) }
-  @follow(edit score, goal, rings)
+  if leap != shortest or rings is not none {
+    @follow(edit score, edit aside, leap.halfway(), rings)
+  }
+
+  @follow(edit score, edit aside, goal, rings)
 }
 
-fn Drag.follow(edit self, edit score: Score, goal: Spot, rings: Figure?) -> ignorable Outcome {
+fn Drag.follow(
+  edit self,
+  edit score: Score,
+  edit aside: Aside,
+  goal: Spot,
+  rings: Figure?,
+) -> ignorable Outcome {
   stroke = Stroke { from: @pointer, to: goal }
   ahead = @ahead + shorter_turn(@pointer.bearing, goal.bearing)
   @pointer = goal
@@ -99,9 +111,16 @@ fn Drag.follow(edit self, edit score: Score, goal: Spot, rings: Figure?) -> igno
     return :out_of_ribbon
   }
 
+  var replaced = Aside()
   outcome = match rings {
-    some(figure) => @lead_rings(edit score, goal, figure)
-    none => score.dance_out(:walk(@dancer, stroke))
+    some(figure) => @lead_rings(edit score, edit replaced, goal, figure)
+    none => score.dance_out(edit replaced, :walk(@dancer, stroke))
+  }
+
+  // A drag sets aside only the first dance that it replaces, since it has made any others itself.
+  if not @has_set_aside and replaced.line.last() is some(first) {
+    aside.keep(first)
+    @has_set_aside = true
   }
 
   @feet = score.green().spots[@dancer]
@@ -110,12 +129,18 @@ fn Drag.follow(edit self, edit score: Score, goal: Spot, rings: Figure?) -> igno
 }
 
 // Turns both rings until she's level with a spot.
-fn Drag.lead_rings(edit self, edit score: Score, goal: Spot, figure: Figure) -> Outcome {
+fn Drag.lead_rings(
+  edit self,
+  edit score: Score,
+  edit aside: Aside,
+  goal: Spot,
+  figure: Figure,
+) -> Outcome {
   (way, _) = shorter_way(score.green().spots[@dancer], goal)
   for _ in 0..most_beats_to_a_goal {
     (way_left, ticks_left) = shorter_way(score.green().spots[@dancer], goal)
     if way_left != way or ticks_left < stride { return :stood_still }
-    outcome = @turn_rings(edit score, figure, way_of(@dancer, way))
+    outcome = @turn_rings(edit score, edit aside, figure, way_of(@dancer, way))
     if outcome != :danced { return outcome }
   }
 
@@ -123,10 +148,16 @@ fn Drag.lead_rings(edit self, edit score: Score, goal: Spot, figure: Figure) -> 
 }
 
 // The figure only counts where this drag hasn't unwound a beat.
-fn Drag.turn_rings(edit self, edit score: Score, figure: Figure, way: Way) -> Outcome {
-  if @dance_again(edit score, way) { return :danced }
+fn Drag.turn_rings(
+  edit self,
+  edit score: Score,
+  edit aside: Aside,
+  figure: Figure,
+  way: Way,
+) -> Outcome {
+  if @dance_again(edit score, edit aside, way) { return :danced }
   beat = score.beat()
-  outcome = score.turn_rings(figure, way)
+  outcome = score.turn_rings(edit aside, figure, way)
   if score.beat() < beat {
     edit unwound = @unwound.get_or_insert(way.opposite(), [])
     if not unwound.starts_with(score.cues[..beat]) { unwound = copy score.cues[..beat] }
@@ -136,16 +167,16 @@ fn Drag.turn_rings(edit self, edit score: Score, figure: Figure, way: Way) -> Ou
 }
 
 // Dances the beat that was unwound from here, if it went this way, and any solo that went with it.
-fn Drag.dance_again(self, edit score: Score, way: Way) -> Bool {
+fn Drag.dance_again(self, edit score: Score, edit aside: Aside, way: Way) -> Bool {
   unwound = @unwound.get(way) else return false
   beat = score.beat()
   if not (unwound.get(beat) is some(:rings(_, its_way)) and its_way == way) { return false }
   if not unwound.starts_with(score.cues[..beat]) { return false }
 
-  score.perform(unwound[beat])
+  aside.perform(edit score, unwound[beat])
   for cue in unwound[beat + 1..] {
     if cue is :rings(_, _) { break }
-    score.perform(cue)
+    aside.perform(edit score, cue)
   }
 
   true

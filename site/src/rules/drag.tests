@@ -14,8 +14,11 @@ fn drag_through(
   path: [Spot],
   rings: Figure? = none,
 ) -> ignorable Outcome {
-  var outcome = Outcome.stood_still, drag = Drag(score, dancer)
-  for spot in path { outcome = drag.move(edit score, spot, rings: rings) }
+  var outcome = Outcome.stood_still, drag = Drag(score, dancer), aside = Aside()
+  for spot in path {
+    outcome = drag.move(edit score, edit aside, spot, rings: rings)
+  }
+
   outcome
 }
 
@@ -82,10 +85,10 @@ test "a dancer who was left behind can be taken up where she stands, and led bac
 }
 
 test "a dancer who's moved by a key while she's held goes on following the pointer" {
-  var score = Score(:twelve), drag = Drag(score, 0)
-  for spot in circle(0, 50, 280) { drag.move(edit score, spot) }
-  score.lead_one(0, spot_at(106, 280))
-  for spot in circle(50, 0, 280) { drag.move(edit score, spot) }
+  var score = Score(:twelve), drag = Drag(score, 0), aside = Aside()
+  for spot in circle(0, 50, 280) { drag.move(edit score, edit aside, spot) }
+  score.lead_one(edit aside, 0, spot_at(106, 280))
+  for spot in circle(50, 0, 280) { drag.move(edit score, edit aside, spot) }
   expect score.green().spots[0] == spot_at(0, 280) and listed(score).is_empty()
 }
 
@@ -200,13 +203,13 @@ test "she can be led back from any beat that the slider has gone to" {
 
 // Drags used to be saved as these cues too.
 test "a key's cues go by where the dancers stand, but a drag can retrace them" {
-  var score = Score(:twelve)
-  for spot in circle(0, 720, 300) { score.dance_out(:solo(0, spot)) }
+  var score = Score(:twelve), aside = Aside()
+  for spot in circle(0, 720, 300) { score.dance_out(edit aside, :solo(0, spot)) }
   var by_pointer = reloaded(score)
   drag_through(edit by_pointer, 0, circle(720, 0, 300))
   expect listed(by_pointer).is_empty()
 
-  for spot in circle(720, 0, 300) { score.lead_one(0, spot) }
+  for spot in circle(720, 0, 300) { score.lead_one(edit aside, 0, spot) }
   expect listed(reloaded(score))[10..14] == ["11/0", "0/11", "0/10", "9/0"]
 }
 
@@ -268,10 +271,13 @@ test "a return within 20 cm of any path undoes its crossings, last first" (
 ) {
   start = muddled(trip.troupe, trip.earlier)
   path = trip.path(start)
-  var score = copy start, rng = random.new(trip.seed)
+  var score = copy start, rng = random.new(trip.seed), aside = Aside()
   var drag = Drag(score, trip.dancer())
   var has_kept_up = true
-  for spot in path { has_kept_up = drag.move(edit score, spot) != :out_of_ribbon }
+  for spot in path {
+    has_kept_up = drag.move(edit score, edit aside, spot) != :out_of_ribbon
+  }
+
   (turned, changes) = (score.beat(), changes_since(score, start.beat()))
   if is_reloaded { score = reloaded(score) }
 
@@ -283,7 +289,7 @@ test "a return within 20 cm of any path undoes its crossings, last first" (
     for edit spot in back { spot.radius += rng.below(41) - 20 }
   }
 
-  for spot in back { drag.move(edit score, spot) }
+  for spot in back { drag.move(edit score, edit aside, spot) }
   expect score.green().plait == start.green().plait
   expect changes_since(score, turned) == changes.reversed()
 }
@@ -314,7 +320,7 @@ test "a path from before someone else's crossing doesn't draw her off her latest
 
 test "a path that goes to and fro is undone through the same points" (trip: Trip) {
   start = muddled(trip.troupe, trip.earlier)
-  var score = copy start, rng = random.new(trip.seed)
+  var score = copy start, rng = random.new(trip.seed), aside = Aside()
   (longest, swerve) = ([10, 40, 200][rng.below(3)], [10, 40, 300][rng.below(3)])
   var path: List<Spot> = [start.green().spots[trip.dancer()]]
   var drag = Drag(score, trip.dancer())
@@ -325,10 +331,10 @@ test "a path that goes to and fro is undone through the same points" (trip: Trip
     path.push(spot_at(ticks, (path[at].radius + rng.between(-swerve, swerve)).clamp(70, 600)))
 
     // A pointer that goes to and fro without her isn't on a path by which she came.
-    if drag.move(edit score, path[at + 1]) == :out_of_ribbon { break }
+    if drag.move(edit score, edit aside, path[at + 1]) == :out_of_ribbon { break }
   }
 
-  for spot in path.reversed() { drag.move(edit score, spot) }
+  for spot in path.reversed() { drag.move(edit score, edit aside, spot) }
   expect score.green().plait == start.green().plait
   expect reloaded(score) == score
 }
@@ -338,12 +344,12 @@ test "on the way out, a drag takes just the steps that lead to each of its spots
   others = trip.earlier.filter(
     it => not (it is :solo(who, _, _) and who % trip.troupe.size == trip.dancer())
   )
-  var score = muddled(trip.troupe, others)
+  var score = muddled(trip.troupe, others), aside = Aside()
   for way in Way.all { score.perform(:rings(Classic.grand_chain.figure, way)) }
   var plain = copy score, drag = Drag(score, trip.dancer())
   for spot in trip.path(score) {
-    outcome = drag.move(edit score, spot)
-    expect outcome == plain.lead_one(trip.dancer(), spot)
+    outcome = drag.move(edit score, edit aside, spot)
+    expect outcome == plain.lead_one(edit aside, trip.dancer(), spot)
     expect score.green() == plain.green() and score.beat() == plain.beat()
     if outcome == :out_of_ribbon { break }
   }
@@ -357,7 +363,7 @@ test "rings that are dragged back along any path are within a beat of where they
   seed: u32,
 ) {
   dancer = who % troupe.size
-  var score = Score(troupe), rng = random.new(seed)
+  var score = Score(troupe), rng = random.new(seed), aside = Aside()
   drift = rng.between(-150, 150)
   var path: List<Spot> = [score.green().spots[dancer]]
   for at in 0..rng.below(60) {
@@ -367,12 +373,12 @@ test "rings that are dragged back along any path are within a beat of where they
 
   var drag = Drag(score, dancer), places = List<Int>()
   for spot in path {
-    drag.move(edit score, spot, rings: figure)
+    drag.move(edit score, edit aside, spot, rings: figure)
     places.push(score.beat() * score.way().sign())
   }
 
   for at, spot in reverse path {
-    drag.move(edit score, spot, rings: figure)
+    drag.move(edit score, edit aside, spot, rings: figure)
     expect (score.beat() * score.way().sign() - places[at]).abs() <= 1
   }
 
@@ -393,7 +399,7 @@ fn expect_turns_to_undo(
   turns: [(u8, Way, u32)],
   is_reloaded: Bool,
 ) {
-  var score = muddled(troupe, earlier)
+  var score = muddled(troupe, earlier), aside = Aside()
   var legs = List<(Dancer, List<Spot>, List<Text>)>()
   for (who, way, seed) in turns {
     // There are few enough of them that someone has a second turn.
@@ -401,7 +407,7 @@ fn expect_turns_to_undo(
     before = listed(score)
     var drag = Drag(score, trip.dancer()), path = List<Spot>()
     for spot in trip.path(score) {
-      if drag.move(edit score, spot) == :out_of_ribbon {
+      if drag.move(edit score, edit aside, spot) == :out_of_ribbon {
         // Her way back begins where the pointer left her.
         path.push(Stroke { from: path.last(), to: spot }.at(drag.feet.bearing))
         break
@@ -457,7 +463,7 @@ test "rings go back through the plaits that they wove, once a later solo is undo
   way: Way,
   beats: u8,
 ) {
-  var score = muddled(trip.troupe, trip.earlier), plaits = List<List<Text>>()
+  var score = muddled(trip.troupe, trip.earlier), plaits = List<List<Text>>(), aside = Aside()
   for _ in 0..beats {
     before = listed(score)
     if score.perform(:rings(figure, way)) == :danced { plaits.push(before) }
@@ -475,21 +481,21 @@ test "rings go back through the plaits that they wove, once a later solo is undo
   expect listed(score) == woven
 
   for before in reverse plaits {
-    score.turn_rings(figure, way.opposite())
+    score.turn_rings(edit aside, figure, way.opposite())
     expect listed(score) == before
   }
 }
 
 test "rings that turn back keep a solo that hasn't been undone" {
-  var score = Score(:twelve)
+  var score = Score(:twelve), aside = Aside()
   for _ in 0..4 {
-    score.turn_rings(Classic.grand_chain.figure, :counterclockwise)
+    score.turn_rings(edit aside, Classic.grand_chain.figure, :counterclockwise)
   }
 
   // She ends up somewhere else with no crossing, or at home with a twist.
   drag_through(edit score, 0, each(circle(6, -4, 370), circle(6, 36, 200) + circle(36, 6, 450)))
   beat = score.beat()
-  score.turn_rings(Classic.grand_chain.figure, :clockwise)
+  score.turn_rings(edit aside, Classic.grand_chain.figure, :clockwise)
   expect score.beat() == beat + 1
 }
 
@@ -554,7 +560,7 @@ test "rings that go to and fro over what they've unwound replace nothing, whatev
   later: Leg?,
   chosen: Figure,
 ) {
-  var score = muddled(trip.troupe, trip.earlier), rng = random.new(trip.seed)
+  var score = muddled(trip.troupe, trip.earlier), rng = random.new(trip.seed), aside = Aside()
   length = dance_legs(edit score, legs, trip.way, trip.dancer())
   began = score.beat()
   if later is some(leg) { _ = dance_legs(edit score, [leg], trip.way, trip.dancer()) }
@@ -565,8 +571,8 @@ test "rings that go to and fro over what they've unwound replace nothing, whatev
   for _ in 0..20 {
     longest = [8, 100, 340][rng.below(3)]
     ticks = (ticks + rng.between(-longest, longest)).clamp(min(0, -length), max(0, -length))
-    drag.move(edit score, spot_at(home + ticks, 300), rings: chosen)
-    expect score.cues == cues and score.beat() <= began
+    drag.move(edit score, edit aside, spot_at(home + ticks, 300), rings: chosen)
+    expect score.cues == cues and score.beat() <= began and aside.line.is_empty()
 
     // They've kept up with the pointer.
     expect shorter_turn(score.green().spots[trip.dancer()].bearing, home + ticks).abs() < 3
@@ -602,16 +608,54 @@ test "rings come forward by the beats that they unwound, and go on with the chos
 
 test "a key in the middle of a drag doesn't bring in the chosen figure, but a fresh drag does" {
   (chain, hoops) = (Classic.grand_chain.figure, Classic.hoops.figure)
-  var score = Score(:twelve)
+  var score = Score(:twelve), aside = Aside()
   drag_through(edit score, 0, circle(0, 90, 300), rings: chain)
   cues = copy score.cues
 
   var drag = Drag(score, 0)
-  for spot in circle(90, 30, 300) { drag.move(edit score, spot, rings: hoops) }
-  Nudge.clockwise.lead(edit score, 0, rings: hoops)
-  for spot in circle(30, 60, 300) { drag.move(edit score, spot, rings: hoops) }
+  for spot in circle(90, 30, 300) { drag.move(edit score, edit aside, spot, rings: hoops) }
+  Nudge.clockwise.lead(edit score, edit aside, 0, rings: hoops)
+  for spot in circle(30, 60, 300) { drag.move(edit score, edit aside, spot, rings: hoops) }
   expect score.cues == cues and score.beat() == 39
 
   drag_through(edit score, 0, [spot_at(123, 300)], rings: hoops)
   expect score.cues == cues[..39] + [Cue.rings(hoops, :counterclockwise)]
+}
+
+// What a change should set aside, going by the dances before and after it.
+fn lost_dance(take before: Score, after: Score) -> Score? {
+  before.seek(before.cues.common_prefix(after.cues).size)
+  var whole = copy before
+  whole.seek(whole.cues.size)
+  if changes_since(whole, before.beat()).is_empty() { none } else { before }
+}
+
+test "a key sets aside any dance that it replaces, and a drag only its first, among those keys" (
+  trip: Trip,
+  later: Leg,
+  rings: Figure?,
+) {
+  set_time_limit(120s)
+  var score = muddled(trip.troupe, trip.earlier), rng = random.new(trip.seed)
+  _ = dance_legs(edit score, [later], trip.way, trip.dancer())
+  score.seek(rng.below(score.beat() + 1))
+
+  var drag = Drag(score, trip.dancer()), aside = Aside()
+  var expected = List<Score>(), has_set_aside = false
+  for _ in 0..8 {
+    (before, is_a_key) = (copy score, rng.chance(0.25))
+    if is_a_key {
+      Nudge.all[rng.below(4)].lead(edit score, edit aside, trip.dancer(), rings: rings)
+    } else {
+      ticks = score.green().spots[trip.dancer()].bearing + rng.between(-200, 200)
+      drag.move(edit score, edit aside, spot_at(ticks, 300), rings: rings)
+    }
+
+    if (is_a_key or not has_set_aside) and lost_dance(before, score) is some(dance) {
+      expected.insert(0, dance)
+      has_set_aside = has_set_aside or not is_a_key
+    }
+
+    expect aside.line == expected
+  }
 }

@@ -1,4 +1,5 @@
 // A nudge leads a dancer a little way, as an arrow key does. The opposite nudge takes it back.
+import ./aside { Aside }
 import ./figure { Figure }
 import ./green { Dancer, Spot, ticks_per_turn }
 import ./plait { Way }
@@ -33,22 +34,26 @@ fn Nudge.goal_from(self, spot: Spot) -> Spot {
 pub fn Nudge.lead(
   self,
   edit score: Score,
+  edit aside: Aside,
   dancer: Dancer,
   rings: Figure? = none,
 ) -> ignorable Outcome {
   if rings is some(figure) and @ticks != 0 {
     her_way: Way = if @ticks > 0 { :counterclockwise } else { :clockwise }
-    return nudge_rings(edit score, figure, way_of(dancer, her_way))
+    return nudge_rings(edit score, edit aside, figure, way_of(dancer, her_way))
   }
 
   if @opposite().take_back(edit score, dancer) { return :danced }
-  score.lead_one(dancer, @goal_from(score.green().spots[dancer]))
+  score.lead_one(edit aside, dancer, @goal_from(score.green().spots[dancer]))
 }
 
 // The rings go to their next even beat, so they stop at the same places in both directions.
-fn nudge_rings(edit score: Score, figure: Figure, way: Way) -> Outcome {
-  if score.latest_beats(cue => cue is :rings(_, _)) % 2 == 0 { score.turn_rings(figure, way) }
-  score.turn_rings(figure, way)
+fn nudge_rings(edit score: Score, edit aside: Aside, figure: Figure, way: Way) -> Outcome {
+  if score.latest_beats(cue => cue is :rings(_, _)) % 2 == 0 {
+    score.turn_rings(edit aside, figure, way)
+  }
+
+  score.turn_rings(edit aside, figure, way)
 }
 
 // Unwinds the latest beats, if they were this nudge of hers. Walking her back wouldn't do, since

@@ -1,5 +1,6 @@
 // A score is the dance as the teacher led it, a beat at a time, with a place in it that can be
 // moved back and forth.
+import ./aside { Aside }
 import ./figure { Classic, Figure }
 import ./green { Dancer, Green, Spot, Troupe, ticks_per_turn }
 import ./performance { Performance, each_beat_leads_to_the_last, performed }
@@ -129,14 +130,19 @@ pub fn Score.perform(edit self, cue: Cue) -> ignorable Outcome {
 }
 
 // Walks one dancer as near to a spot as she can get.
-pub fn Score.lead_one(edit self, dancer: Dancer, goal: Spot) -> ignorable Outcome {
-  @dance_out(:walk(dancer, Stroke { from: none, to: goal }))
+pub fn Score.lead_one(
+  edit self,
+  edit aside: Aside,
+  dancer: Dancer,
+  goal: Spot,
+) -> ignorable Outcome {
+  @dance_out(edit aside, :walk(dancer, Stroke { from: none, to: goal }))
 }
 
 // Repeats a soloist's cue until she comes to rest.
-pub fn Score.dance_out(edit self, cue: Cue) -> ignorable Outcome {
+pub fn Score.dance_out(edit self, edit aside: Aside, cue: Cue) -> ignorable Outcome {
   for _ in 0..most_beats_to_a_goal {
-    outcome = @perform(cue)
+    outcome = aside.perform(edit self, cue)
     if outcome != :danced { return outcome }
   }
 
@@ -144,7 +150,12 @@ pub fn Score.dance_out(edit self, cue: Cue) -> ignorable Outcome {
 }
 
 // Rings that turn back retrace their last beat, and don't add a new one.
-pub fn Score.turn_rings(edit self, figure: Figure, way: Way) -> ignorable Outcome {
+pub fn Score.turn_rings(
+  edit self,
+  edit aside: Aside,
+  figure: Figure,
+  way: Way,
+) -> ignorable Outcome {
   // Drags that have been led back don't stand in the way. Keys unwind their own beats.
   if @cues[..@beat()].find_last_where(cue => cue.stroke()?.from is none) is some(last)
       and @cues[last] is :rings(_, last_way)
@@ -154,7 +165,7 @@ pub fn Score.turn_rings(edit self, figure: Figure, way: Way) -> ignorable Outcom
     return :danced
   }
 
-  @perform(:rings(figure, way))
+  aside.perform(edit self, :rings(figure, way))
 }
 
 // The plait is as it was at an earlier beat, and everyone is about as far round as she was then.

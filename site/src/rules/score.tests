@@ -6,7 +6,8 @@ import ./notation { Notation }
 const chain = Classic.grand_chain.figure
 
 fn Score.walk(edit self, dancer: Dancer, bearing: Bearing, radius: Int) -> ignorable Outcome {
-  outcome = @lead_one(dancer, Spot { bearing, radius })
+  var aside = Aside()
+  outcome = @lead_one(edit aside, dancer, Spot { bearing, radius })
 
   // She has to come to rest, and not dither until the beats run out.
   expect outcome != :danced
@@ -14,7 +15,8 @@ fn Score.walk(edit self, dancer: Dancer, bearing: Bearing, radius: Int) -> ignor
 }
 
 fn Score.turn(edit self, beats: Int, way: Way, figure: Figure = chain) {
-  for _ in 0..beats { @turn_rings(figure, way) }
+  var aside = Aside()
+  for _ in 0..beats { @turn_rings(edit aside, figure, way) }
 }
 
 fn Score.listed(self) -> Text {

@@ -1,4 +1,5 @@
 // The dance that's on the page, and playing it in either direction.
+import ../rules/aside { Aside }
 import ../rules/drag { Drag }
 import ../rules/figure { Figure }
 import ../rules/green { Dancer, Spot, Troupe }
@@ -20,6 +21,10 @@ pub table Leading | title: Str {
 pub var score: Score = saving.saved_score()
 pub var figure: Figure = @score.figure()
 pub var playback: Playback? = none
+
+// These belong to this tab, and aren't saved.
+var aside = Aside()
+pub live dances_aside = @aside.line.size
 
 pub var leading = Leading.rings
 live figure_to_lead: Figure? = if @leading == :rings { @figure } else { none }
@@ -44,12 +49,12 @@ pub fn pick(dancer: Dancer) { @picked = dancer }
 
 pub fn lead(dancer: Dancer, nudge: Nudge) {
   take_by_the_hand(dancer)
-  note(nudge.lead(edit @score, dancer, rings: @figure_to_lead))
+  note(nudge.lead(edit @score, edit @aside, dancer, rings: @figure_to_lead))
 }
 
 pub fn follow_pointer(edit drag: Drag, goal: Spot) {
   take_by_the_hand(drag.dancer)
-  note(drag.move(edit @score, goal, rings: @figure_to_lead))
+  note(drag.move(edit @score, edit @aside, goal, rings: @figure_to_lead))
 }
 
 pub fn take_by_the_hand(dancer: Dancer) {
@@ -74,6 +79,15 @@ pub fn open(take score: Score) {
 
 pub fn start_afresh(troupe: Troupe) {
   open(Score(troupe))
+  @aside = Aside()
+  note(:danced)
+}
+
+pub fn bring_back() {
+  open(@aside.swap(@score))
+
+  // Unlike a new dance, even a bare pole has the figure that it would after a reload.
+  choose(@score.figure())
   note(:danced)
 }
 
@@ -108,7 +122,7 @@ task play {
 // Returns whether there may be more to play.
 fn play_beat(playing: Playback) -> Bool {
   match playing {
-    :dancing => note(@score.perform(:rings(@figure, @score.way())))
+    :dancing => note(@aside.perform(edit @score, :rings(@figure, @score.way())))
     :replaying => {
       seek(@score.beat() + 1)
       @can_replay

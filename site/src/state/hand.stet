@@ -64,7 +64,7 @@ pub fn release(event: PointerEvent) {
   if @grip?.pointer == event.id { let_go() }
 }
 
-fn let_go() {
+pub fn let_go() {
   if @hold is some(:ribbon(ribbon, _)) {
     motion.pluck(ribbon)
     music.pluck(ribbon)

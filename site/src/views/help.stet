@@ -21,6 +21,10 @@ pub view Help() {
         "To undo a crossing, pass back on the same side, or press the opposite arrow keys. "
         "You can also pull on a ribbon to pluck it, or drag the grass to turn the pole."
       </p>
+      <p>
+        "Dancing something new from the middle replaces the rest. "
+        "If that had a passing in it, the old dance is set aside in this tab, and Bring back opens it again."
+      </p>
       <p>"These keys work while the green or a dancer's name has the focus."</p>
       <shortcuts.Sheet commands={keys.commands}/>
       <footer><button class="primary" on.click={@is_open = false}>"Close"</button></footer>

@@ -18,7 +18,9 @@ pub view NewDance() {
   if @is_asking {
     <dialog.Dialog aria-label="Begin a new dance" on.close={@is_asking = false}>
       <h2>"Begin a new dance"</h2>
-      <p>"This clears the pole, and forgets the dance so far. How many are dancing?"</p>
+      <p>
+        "This clears the pole, and forgets the dance so far and any that are set aside. How many are dancing?"
+      </p>
       <div class="row">
         for troupe in Troupe.all {
           <button on.click={begin(troupe)}>"{troupe.size} dancers"</button>
