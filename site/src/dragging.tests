@@ -169,6 +169,7 @@ test "a wobble forward keeps the dance that's being unwound, though another figu
   drag_round(tab, "Poppy", [180.0, 90.0, 94.0])
   tab.pointer_up()
   expect tally(tab) == "18 crossings in 3 rows" and place(tab) == "61 of 178"
+  expect not tab.is_visible("Bring back")
   tab.click("Replay")
   wait(4s)
   expect crossings(tab) == opening
