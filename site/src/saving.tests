@@ -1,7 +1,8 @@
 import json
 import test_tabs { css, open_tab, wait }
 import ./helpers {
-  bare_pole, begin_with, crossings, dance_for, drag_through, green, saved, take_hold, tally,
+  bare_pole, begin_with, crossings, dance_for, drag_through, green, opening_plait, saved, take_hold,
+  tally,
 }
 import ./rules/figure { Figure }
 import ./rules/notation { Notation, Run }
@@ -192,4 +193,20 @@ test "a failed save isn't tried again over a newer dance, and stays on its own p
   expect tally(tab) == "6 crossings in 1 row"
   tab.reload()
   expect tab.stored(:local, "dance") == newer
+}
+
+const unread = "The saved dance couldn't be read."
+
+test "the page says that a save couldn't be read, until a key changes the dance" {
+  set_time_limit(120s)
+  tab = opening_plait()
+  expect not tab.is_visible(unread)
+  tab.store(:local, "dance", "[1, 2")
+  tab.reload()
+  expect tally(tab) == "54 crossings in 9 rows" and tab.is_visible(unread)
+
+  tab.press_in(green, "right")
+  expect not tab.is_visible(unread)
+  wait(1s)
+  expect tab.stored(:local, "dance.unread") == "[1, 2"
 }
