@@ -1,8 +1,8 @@
 import json
 import test_tabs { css, open_tab, wait }
 import ./helpers {
-  bare_pole, begin_with, crossings, dance_for, drag_through, green, opening_plait, saved, take_hold,
-  tally,
+  bare_pole, begin_with, crossings, dance_for, drag_round, drag_through, green, opening_plait,
+  place, saved, take_hold, tally,
 }
 import ./rules/figure { Figure }
 import ./rules/notation { Notation, Run }
@@ -209,4 +209,50 @@ test "the page says that a save couldn't be read, until a key changes the dance"
   expect not tab.is_visible(unread)
   wait(1s)
   expect tab.stored(:local, "dance.unread") == "[1, 2"
+}
+
+const unreadable_saves: List<Text> = [
+  "",
+  "null",
+  `{"troupe":"twenty","runs":[],"beat":0}`,
+  `{"troupe":"eight","runs":[{"cue":{"a_later_kind":[0]},"beats":1}],"beat":1}`,
+]
+
+test "any save that can't be read is announced, whether it's found on opening or comes later" {
+  set_time_limit(120s)
+  (text, is_reloaded) = (each(unreadable_saves), each(true, false))
+  tab = opening_plait()
+  tab.store(:local, "dance", text)
+  if is_reloaded { tab.reload() }
+  wait(1s)
+  expect tab.is_visible(unread) and tab.stored(:local, "dance") == text
+}
+
+type Change = slider | unwind | dance | new_dance | other_tab
+
+test "an unread save is announced through anything that leaves the dance alone, and no longer" {
+  set_time_limit(120s)
+  tab = opening_plait()
+  tab.store(:local, "dance", "[1, 2")
+  tab.reload()
+  for control in ["Hoops", "One dancer", "Iris 5.11 m"] { tab.click(control) }
+
+  // Taking hold of a dancer moves nobody, and nor does a drag of the rings straight outward.
+  tab.click("Two rings")
+  drag_round(tab, "Poppy", [])
+  drag_through(tab, [(270.0, 450.0)])
+  tab.pointer_up()
+  wait(1s)
+  expect place(tab) == "178 of 178" and tab.is_visible(unread)
+
+  match each(Change.all) {
+    :slider => tab.type("Place in the dance", "177")
+    :unwind => tab.click("Unwind")
+    :dance => tab.click("Dance")
+    :new_dance => begin_with(tab, 12)
+    :other_tab => tab.store(:local, "dance", `{"troupe":"eight","runs":[],"beat":0}`)
+  }
+
+  wait(500ms)
+  expect not tab.is_visible(unread)
 }
