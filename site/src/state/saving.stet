@@ -25,6 +25,11 @@ var is_behind = false
 // What the browser still held when a save last failed.
 var text_at_failure: Text? = none
 
+// The dance that's shown in place of a save that couldn't be read, until it changes. The count of
+// changes won't tell when that is, since it counts a touch that moves nobody.
+var stand_in: Notation? = none
+pub live could_not_read = @stand_in is not none
+
 fn stored_text() -> Text? { Storage.get(:local, "dance") }
 
 pub fn saved_score() -> Score { @slot.value.score() }
@@ -34,6 +39,18 @@ fn save() {
   @is_behind = false
   @slot.set(Notation.of_score(dance.score))
   if @slot.has_failed { @text_at_failure = stored_text() }
+}
+
+task stand_in_for_an_unreadable_save {
+  run while @slot.is_unreadable
+
+  @stand_in = Notation.of_score(dance.score)
+}
+
+task stop_standing_in {
+  run while @stand_in is some(shown) and shown != Notation.of_score(dance.score)
+
+  @stand_in = none
 }
 
 task catch_up_with_other_tabs {

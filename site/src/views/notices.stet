@@ -2,6 +2,7 @@
 import icons { Icon }
 import ../state/dance
 import ../state/hand
+import ../state/saving
 
 pub view Notices() {
   fn bring_back() {
@@ -11,6 +12,7 @@ pub view Notices() {
   }
 
   <div class="notices" role="status">
+    if saving.could_not_read { <p class="notice">"The saved dance couldn't be read."</p> }
     if dance.dances_aside > 0 {
       <p class="notice">
         <span>"{dance.dances_aside.with_noun("dance", "dances")} set aside"</span>
