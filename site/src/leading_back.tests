@@ -1,4 +1,4 @@
-import test_tabs { BrowserTab, css, open_tab }
+import test_tabs { BrowserTab, css, open_tab, wait }
 import ./helpers { bare_pole, crossings, drag_through, feet_of, take_hold, tally }
 
 with test_tabs
@@ -80,6 +80,22 @@ test "coming back clearly on the other side twists the two ribbons" {
   tab = holding_poppy()
   drag_through(tab, [(0.0, 280.0), (50.0, 280.0), (50.0, 430.0), (0.0, 430.0)])
   expect listed(tab) == ["Row 1 Iris over Poppy", "Row 2 Poppy over Iris"]
+}
+
+test "away from her earlier path, she passes on whichever side she's on" {
+  set_time_limit(120s)
+  tab = holding_poppy()
+  drag_through(tab, [(0.0, 280.0), (50.0, 280.0), (0.0, 280.0)])
+  tab.pointer_up()
+  take_hold(tab, 180.0)
+  drag_through(tab, [(180.0, 280.0), (230.0, 280.0)])
+  tab.pointer_up()
+  wait(1s)
+
+  drag_through(tab, [feet_of(tab, "Poppy")])
+  tab.pointer_down()
+  drag_through(tab, [(0.0, 430.0), (50.0, 430.0)])
+  expect listed(tab) == ["Row 1 Poppy over Iris", "Row 1 Sky over Amber"]
 }
 
 test "rings that are dragged on past the end of their ribbons wait, and then unweave to nothing" {

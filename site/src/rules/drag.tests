@@ -230,16 +230,17 @@ fn changes_since(take score: Score, first: Int) -> List<Crossing> {
 
 type Earlier = rings(u8, Way, Figure) | solo(u8, Bearing, u8)
 
+fn lead_on(edit score: Score, lead: Earlier) {
+  match lead {
+    :rings(beats, way, figure) => for _ in 0..beats { score.perform(:rings(figure, way)) }
+    :solo(who, bearing, radius) =>
+      drag_through(edit score, who % score.troupe.size, [spot_at(bearing, 50 + Int(radius) * 2)])
+  }
+}
+
 fn muddled(troupe: Troupe, earlier: [Earlier]) -> Score {
   var score = Score(troupe)
-  for lead in earlier {
-    match lead {
-      :rings(beats, way, figure) => for _ in 0..beats { score.perform(:rings(figure, way)) }
-      :solo(dancer, bearing, radius) =>
-        drag_through(edit score, dancer % troupe.size, [spot_at(bearing, 50 + Int(radius) * 2)])
-    }
-  }
-
+  for lead in earlier { lead_on(edit score, lead) }
   score
 }
 
@@ -339,20 +340,91 @@ test "a path that goes to and fro is undone through the same points" (trip: Trip
   expect reloaded(score) == score
 }
 
-test "on the way out, a drag takes just the steps that lead to each of its spots" (trip: Trip) {
-  // She hasn't been led alone before, so she has no route to retrace.
-  others = trip.earlier.filter(
-    it => not (it is :solo(who, _, _) and who % trip.troupe.size == trip.dancer())
-  )
-  var score = muddled(trip.troupe, others), aside = Aside()
-  for way in Way.all { score.perform(:rings(Classic.grand_chain.figure, way)) }
-  var plain = copy score, drag = Drag(score, trip.dancer())
+// For each bearing, the least and the most radius at which she has been led alone. That takes in
+// both the pointer and her feet.
+fn paths_of(take score: Score, dancer: Dancer) -> Map<Int, (Int, Int)> {
+  var paths = Map<Int, (Int, Int)>()
+  for beat in reverse 0..score.beat() {
+    (cue, after) = (copy score.cues[beat], copy score.green().spots[dancer])
+    score.seek(beat)
+    if cue.soloist() != dancer { continue }
+    (stroke, before) = (cue.stroke() else continue, score.green().spots[dancer])
+    for ticks in -3..=3 {
+      bearing = (before.bearing + ticks).floor_mod(720)
+      edit span = paths.get_or_insert(bearing, (before.radius, before.radius))
+      for radius in [before.radius, after.radius, stroke.at(bearing).radius] {
+        span = (min(span.0, radius), max(span.1, radius))
+      }
+    }
+  }
+
+  paths
+}
+
+// A stroke keeps more than 25 cm from those paths. She steps round someone who's 8 ticks off, so it
+// counts as that much longer.
+fn is_away_from(paths: Map<Int, (Int, Int)>, from: Spot, to: Spot) -> Bool {
+  turn = shorter_turn(from.bearing, to.bearing)
+  for along in min(0, turn) - 8..=max(0, turn) + 8 {
+    spot = Stroke { from, to }.at((from.bearing + along).floor_mod(720))
+
+    // There are 115 ticks to a radian.
+    most_ticks = 26 * 115 / spot.radius
+    for ticks in -most_ticks..=most_ticks {
+      (least, most) = paths.get((spot.bearing + ticks).floor_mod(720)) else continue
+      if least - 25 <= spot.radius <= most + 25 { return false }
+    }
+  }
+
+  true
+}
+
+// A key's cues go by whichever side she's on, so they're what a drag is compared with.
+fn expect_plain_steps_away_from_her_paths(take score: Score, trip: Trip) {
+  paths = paths_of(score, trip.dancer())
+  var drag = Drag(score, trip.dancer()), aside = Aside()
   for spot in trip.path(score) {
+    is_away = is_away_from(paths, drag.pointer, spot)
+    var plain = copy score
     outcome = drag.move(edit score, edit aside, spot)
-    expect outcome == plain.lead_one(edit aside, trip.dancer(), spot)
-    expect score.green() == plain.green() and score.beat() == plain.beat()
+    if is_away {
+      expect outcome == plain.lead_one(edit aside, trip.dancer(), spot)
+      expect score.green() == plain.green() and score.beat() == plain.beat()
+    }
+
     if outcome == :out_of_ribbon { break }
   }
+}
+
+test "on the way out, a drag takes just the steps that lead to each of its spots" (trip: Trip) {
+  var score = muddled(trip.troupe, trip.earlier)
+  for way in Way.all { score.perform(:rings(Classic.grand_chain.figure, way)) }
+  expect_plain_steps_away_from_her_paths(score, trip)
+}
+
+// She goes by her neighbors at a steady radius and may come back, so she meets them again on a
+// plait that she knows.
+test "after a solo of her own, a drag away from its path passes on whichever side she's on" (
+  trip: Trip,
+  way: Way,
+  radius: u8,
+  comes_back: Bool,
+  meanwhile: Earlier?,
+) {
+  set_time_limit(120s)
+  var score = muddled(trip.troupe, trip.earlier)
+  home = score.green().spots[trip.dancer()].bearing / 2
+  out = circle(home, home + 100 * way.sign(), 100 + Int(radius) * 3 / 2)
+  drag_through(edit score, trip.dancer(), if comes_back { out + out.reversed() } else { out })
+  if meanwhile is some(lead) { lead_on(edit score, lead) }
+  expect_plain_steps_away_from_her_paths(score, trip)
+}
+
+test "her own earlier solo, on the other side of someone, doesn't draw her to that side" {
+  var score = dragged(circle(0, 50, 280) + circle(50, 0, 280))
+  drag_through(edit score, 6, circle(180, 230, 280))
+  drag_through(edit score, 0, circle(0, 50, 430))
+  expect listed(score) == ["0/1", "7/6"]
 }
 
 // The path may cross the pole, and go on for laps after the ribbons have run out.
