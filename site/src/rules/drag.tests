@@ -427,6 +427,13 @@ test "her own earlier solo, on the other side of someone, doesn't draw her to th
   expect listed(score) == ["0/1", "7/6"]
 }
 
+test "she comes back on the side that she's on, though the rings have carried her on a beat" {
+  var score = dragged([spot_at(0, 280), spot_at(62, 280)])
+  score.perform(:rings(Classic.grand_chain.figure, :counterclockwise))
+  drag_through(edit score, 0, [spot_at(score.green().spots[0].bearing, 430), spot_at(20, 430)])
+  expect listed(score) == ["1/0", "0/1"]
+}
+
 // The path may cross the pole, and go on for laps after the ribbons have run out.
 test "rings that are dragged back along any path are within a beat of where they were" (
   troupe: Troupe,
