@@ -380,15 +380,15 @@ fn is_away_from(paths: Map<Int, (Int, Int)>, from: Spot, to: Spot) -> Bool {
 }
 
 // A key's cues go by whichever side she's on, so they're what a drag is compared with.
-fn expect_plain_steps_away_from_her_paths(take score: Score, trip: Trip) {
-  paths = paths_of(score, trip.dancer())
-  var drag = Drag(score, trip.dancer()), aside = Aside()
-  for spot in trip.path(score) {
+fn expect_plain_steps_away_from_her_paths(take score: Score, dancer: Dancer, path: [Spot]) {
+  paths = paths_of(score, dancer)
+  var drag = Drag(score, dancer), aside = Aside()
+  for spot in path {
     is_away = is_away_from(paths, drag.pointer, spot)
     var plain = copy score
     outcome = drag.move(edit score, edit aside, spot)
     if is_away {
-      expect outcome == plain.lead_one(edit aside, trip.dancer(), spot)
+      expect outcome == plain.lead_one(edit aside, dancer, spot)
       expect score.green() == plain.green() and score.beat() == plain.beat()
     }
 
@@ -399,7 +399,7 @@ fn expect_plain_steps_away_from_her_paths(take score: Score, trip: Trip) {
 test "on the way out, a drag takes just the steps that lead to each of its spots" (trip: Trip) {
   var score = muddled(trip.troupe, trip.earlier)
   for way in Way.all { score.perform(:rings(Classic.grand_chain.figure, way)) }
-  expect_plain_steps_away_from_her_paths(score, trip)
+  expect_plain_steps_away_from_her_paths(score, trip.dancer(), trip.path(score))
 }
 
 // She goes by her neighbors at a steady radius and may come back, so she meets them again on a
@@ -417,7 +417,7 @@ test "after a solo of her own, a drag away from its path passes on whichever sid
   out = circle(home, home + 100 * way.sign(), 100 + Int(radius) * 3 / 2)
   drag_through(edit score, trip.dancer(), if comes_back { out + out.reversed() } else { out })
   if meanwhile is some(lead) { lead_on(edit score, lead) }
-  expect_plain_steps_away_from_her_paths(score, trip)
+  expect_plain_steps_away_from_her_paths(score, trip.dancer(), trip.path(score))
 }
 
 test "her own earlier solo, on the other side of someone, doesn't draw her to that side" {
@@ -432,6 +432,27 @@ test "she comes back on the side that she's on, though the rings have carried he
   score.perform(:rings(Classic.grand_chain.figure, :counterclockwise))
   drag_through(edit score, 0, [spot_at(score.green().spots[0].bearing, 430), spot_at(20, 430)])
   expect listed(score) == ["1/0", "0/1"]
+}
+
+test "however she's carried on between two drags, that's no part of her path" (
+  troupe: Troupe,
+  way: Way,
+  radii: (u8, u8),
+  beyond: u8,
+  carried: [(Way, Figure)?; 3],
+) {
+  (first, second) = (100 + Int(radii.0) * 37 % 350, 450 - Int(radii.1) * 37 % 350)
+
+  // She's let go just after passing a neighbor, and steps in or out before she comes back.
+  var score = Score(troupe)
+  stop = way.sign() * (720 / troupe.size + Int(beyond % 8))
+  drag_through(edit score, 0, [spot_at(0, first), spot_at(stop, first)])
+  for beat in carried {
+    if beat is some((rings_way, figure)) { score.perform(:rings(figure, rings_way)) }
+  }
+
+  back = [spot_at(score.green().spots[0].bearing, second), spot_at(0, second)]
+  expect_plain_steps_away_from_her_paths(score, 0, back)
 }
 
 // The path may cross the pole, and go on for laps after the ribbons have run out.
