@@ -84,6 +84,22 @@ fn Save.scribble(edit self) {
   }
 }
 
+// The first dancer stops by the second, and the rings carry her on. Then she's led back, or onward
+// and back, at another radius.
+fn Save.carry_on(edit self, kind: Str) {
+  (stop, radius) = (720 / @dancers + @within(8), 150 + @rng.below(300))
+  @add_stroke(0, spot(0, radius), spot(stop, radius), 50)
+  @turn_rings(3)
+
+  other_radius = 150 + @rng.below(300)
+  var from = spot(stop, radius)
+  for ticks in [stop + @within(6), stop + @within(20), 0] {
+    to = spot(ticks, other_radius + @within(60))
+    @add(kind, "0,\{\"from\":{from},\"to\":{to}\}", 50)
+    from = to
+  }
+}
+
 fn Save.opened(self) -> Score {
   troupe = ["eight", "twelve", "sixteen"][@dancers / 4 - 2]
   text = "\{\"troupe\":\"{troupe}\",\"runs\":[{@runs.join(",")}],\"beat\":1000000\}"
@@ -173,4 +189,15 @@ test "saved walks keep their routes while others dance, as they always did" {
   })
 
   expect sum == 1_888_768_956
+}
+
+test "a saved walk joins her route across a gap as it always did, and a saved rejoin doesn't" {
+  set_time_limit(120s)
+  (kind, expected) = each(("walk", 2_193_047_139), ("rejoin", 1_063_970_010))
+  sum = fingerprint(150, (edit save) => {
+    save.has_walks = true
+    save.carry_on(kind)
+  })
+
+  expect sum == expected
 }

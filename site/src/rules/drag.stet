@@ -114,7 +114,7 @@ fn Drag.follow(
   var replaced = Aside()
   outcome = match rings {
     some(figure) => @lead_rings(edit score, edit replaced, goal, figure)
-    none => score.dance_out(edit replaced, :walk(@dancer, stroke))
+    none => score.dance_out(edit replaced, score.cue_to_walk(@dancer, stroke))
   }
 
   // A drag sets aside only the first dance that it replaces, since it has made any others itself.

@@ -396,10 +396,25 @@ fn expect_plain_steps_away_from_her_paths(take score: Score, dancer: Dancer, pat
   }
 }
 
-test "on the way out, a drag takes just the steps that lead to each of its spots" (trip: Trip) {
+fn expect_plain_steps_on_the_way_out(trip: Trip) {
   var score = muddled(trip.troupe, trip.earlier)
   for way in Way.all { score.perform(:rings(Classic.grand_chain.figure, way)) }
   expect_plain_steps_away_from_her_paths(score, trip.dancer(), trip.path(score))
+}
+
+test "on the way out, a drag takes just the steps that lead to each of its spots" (trip: Trip) {
+  expect_plain_steps_on_the_way_out(trip)
+}
+
+test "where the rings have carried her doesn't hold her to the side that she has just passed on" {
+  earlier: [Earlier; 3] = [:solo(0, 0, 0), :solo(0, 0, 0), :solo(4, 0, 0)]
+  expect_plain_steps_on_the_way_out(Trip {
+    troupe: :twelve,
+    earlier,
+    who: 4,
+    way: :counterclockwise,
+    seed: 2,
+  })
 }
 
 // She goes by her neighbors at a steady radius and may come back, so she meets them again on a

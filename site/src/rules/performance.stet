@@ -62,7 +62,7 @@ pub fn Performance.follow(edit self, cue: Cue) -> Outcome {
 
 // The part that a cue carries on, if it doesn't begin a new one.
 fn Performance.part_for(self, cue: Cue) -> Size? {
-  if cue is :walk(dancer, _) { return @part_to_take_up(dancer) }
+  if cue is :walk(dancer, _) | :rejoin(dancer, _) { return @part_to_take_up(dancer) }
   if @parts.last() is some(part) and part.soloist == cue.soloist() { @parts.size - 1 } else { none }
 }
 
@@ -78,6 +78,12 @@ fn Performance.part_to_take_up(self, dancer: Dancer) -> Size? {
   }
 
   found
+}
+
+// Whether others have carried her off the end of the route that she'd take up.
+pub fn Performance.is_off_her_route(self, dancer: Dancer) -> Bool {
+  at = @part_to_take_up(dancer) else return false
+  @parts[at].route.has_a_gap_to(@trail.green.spots[dancer].bearing)
 }
 
 // What these cues do from a bare pole, or none if any of them isn't danced.
@@ -113,6 +119,8 @@ fn dance_beat(edit trail: Trail, edit route: Route, cue: Cue) -> Bool {
     :solo(dancer, to) => solo.walk_beat(edit trail, edit route, dancer, Stroke { from: none, to })
     :drag(dancer, from, to) => solo.walk_beat(edit trail, edit route, dancer, Stroke { from, to })
     :walk(dancer, stroke) => solo.walk_beat(edit trail, edit route, dancer, stroke)
+    :rejoin(dancer, stroke) =>
+      solo.walk_beat(edit trail, edit route, dancer, stroke, leaves_a_gap: true)
   }
 }
 

@@ -28,8 +28,8 @@ pub fn Stroke.at(self, bearing: Bearing) -> Spot {
 }
 
 // The pointer asked for `spot`, and her feet were `radius` from the pole. `step` is how many steps
-// the whole dance had by then.
-data Waypoint { step: Size, spot: Spot, radius: Int }
+// the whole dance had by then. There's a gap before it if she wasn't led here from the last one.
+data Waypoint { step: Size, spot: Spot, radius: Int, is_after_a_gap: Bool }
 
 // She went by another dancer, and that changed the plait.
 pub data Meeting {
@@ -68,8 +68,19 @@ pub spec fn Route.continues(self, earlier: Route, count: Int) -> Bool {
     }
 }
 
-pub fn Route.add_waypoint(edit self, step: Size, spot: Spot, radius: Int) {
-  @waypoints.push(Waypoint { step, spot, radius })
+pub fn Route.add_waypoint(
+  edit self,
+  step: Size,
+  spot: Spot,
+  radius: Int,
+  is_after_a_gap: Bool = false,
+) {
+  @waypoints.push(Waypoint { step, spot, radius, is_after_a_gap })
+}
+
+// Whether she has been carried round to this bearing from where the route leaves off.
+pub fn Route.has_a_gap_to(self, bearing: Bearing) -> Bool {
+  @waypoints.last() is some(last) and last.spot.bearing != bearing
 }
 
 // Notes that she passed someone as she came to the latest waypoint.
@@ -168,12 +179,13 @@ fn Route.is_on_path(self, passed: Passed, spot: Spot) -> Bool {
 }
 
 // Follows the waypoints forward or backward from a passing, to the first that's farthest along
-// `way`. So a passing's path ends where she turned round, and has no part of her return in it.
+// `way`. So a passing's path ends where she turned round, and has no part of her return in it. It
+// ends at a gap too.
 fn Route.end_of_leg(self, start: Int, direction: Int, way: Way) -> Int {
   var end = start, farthest = 0, at = start + direction
   while 0 <= at < @waypoints.size and farthest < passing_ticks {
     ticks = shorter_turn(@waypoints[start].spot.bearing, @waypoints[at].spot.bearing) * way.sign()
-    if ticks <= 0 { break }
+    if ticks <= 0 or @waypoints[max(at, at - direction)].is_after_a_gap { break }
     if ticks > farthest { (end, farthest) = (at, ticks) }
     at += direction
   }

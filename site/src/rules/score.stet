@@ -12,16 +12,18 @@ pub const most_beats_to_a_goal = ticks_per_turn / 2
 
 // What happens in one beat. The way is the warm ring's. `solo` and `drag` only come from old saves.
 // They're walks by a key and by the pointer, on a route that ends when someone else is led.
+// `rejoin` is a walk that leaves a gap in her route, if she has been carried off the end of it.
 pub type Cue =
   | rings(Figure, Way)
   | solo(Dancer, Spot)
   | drag(Dancer, Spot, Spot)
   | walk(Dancer, Stroke)
+  | rejoin(Dancer, Stroke)
 
 pub fn Cue.soloist(self) -> Dancer? {
   match self {
     :rings(_, _) => none
-    :solo(dancer, _) | :drag(dancer, _, _) | :walk(dancer, _) => dancer
+    :solo(dancer, _) | :drag(dancer, _, _) | :walk(dancer, _) | :rejoin(dancer, _) => dancer
   }
 }
 
@@ -31,7 +33,7 @@ pub fn Cue.stroke(self) -> Stroke? {
     :rings(_, _) => none
     :solo(_, to) => Stroke { from: none, to }
     :drag(_, from, to) => Stroke { from, to }
-    :walk(_, stroke) => stroke
+    :walk(_, stroke) | :rejoin(_, stroke) => stroke
   }
 }
 
@@ -136,7 +138,15 @@ pub fn Score.lead_one(
   dancer: Dancer,
   goal: Spot,
 ) -> ignorable Outcome {
-  @dance_out(edit aside, :walk(dancer, Stroke { from: none, to: goal }))
+  @dance_out(edit aside, @cue_to_walk(dancer, Stroke { from: none, to: goal }))
+}
+
+pub fn Score.cue_to_walk(self, dancer: Dancer, stroke: Stroke) -> Cue {
+  if @performance.is_off_her_route(dancer) {
+    :rejoin(dancer, stroke)
+  } else {
+    :walk(dancer, stroke)
+  }
 }
 
 // Repeats a soloist's cue until she comes to rest.

@@ -11,7 +11,13 @@ const courtesy_ticks = 8
 
 // Walks one beat toward the end of a stroke, by the shorter way round. Returns false if a ribbon is
 // too short to let her past someone.
-pub fn walk_beat(edit trail: Trail, edit route: Route, dancer: Dancer, stroke: Stroke) -> Bool {
+pub fn walk_beat(
+  edit trail: Trail,
+  edit route: Route,
+  dancer: Dancer,
+  stroke: Stroke,
+  leaves_a_gap: Bool = false,
+) -> Bool {
   claim trail.continues(old trail)
   claim route.continues(old route, old trail.steps.size)
   claim if result
@@ -21,7 +27,13 @@ pub fn walk_beat(edit trail: Trail, edit route: Route, dancer: Dancer, stroke: S
   }
 
   here = copy trail.green.spots[dancer]
-  route.add_waypoint(trail.steps.size, stroke.at(here.bearing), here.radius)
+  is_after_a_gap = leaves_a_gap and route.has_a_gap_to(here.bearing)
+  route.add_waypoint(
+    trail.steps.size,
+    stroke.at(here.bearing),
+    here.radius,
+    is_after_a_gap: is_after_a_gap,
+  )
   (way, ticks) = shorter_way(here, stroke.to)
   beats_left = max(1, ticks.ceil_div(stride))
   wanted = stroke.to.radius.clamp(0, ribbon_length)
