@@ -19,6 +19,11 @@ pub fn Aside.perform(edit self, edit score: Score, cue: Cue) -> ignorable Outcom
     @line == old @line
   }
 
+  // The line never stands in the way of the dance.
+  spec so_far = (old score.cues)[..old score.beat()] + [cue]
+  claim (result == :danced) == (performed(old score.troupe, so_far) is not none)
+  claim if result == :danced { score.cues[..score.beat()] == so_far } else { score == old score }
+
   // A long dance is slow to copy.
   if (score.cues.get(score.beat()) else cue) == cue { return score.perform(cue) }
 
