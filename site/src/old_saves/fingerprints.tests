@@ -34,9 +34,13 @@ fn spot(ticks: Int, radius: Int) -> Text {
   json.fill(`{"bearing":?,"radius":?}`, ticks.floor_mod(720), radius)
 }
 
-fn Save.turn_rings(edit self, most_beats: Int) {
+fn Save.figure(edit self) -> Text {
   (outs, ins, is_in_pairs) = (1 + @rng.below(4), @rng.below(5), @rng.below(2) == 0)
-  figure = json.fill(`{"outs":?,"ins":?,"is_in_pairs":?}`, outs, ins, is_in_pairs)
+  json.fill(`{"outs":?,"ins":?,"is_in_pairs":?}`, outs, ins, is_in_pairs)
+}
+
+fn Save.turn_rings(edit self, most_beats: Int) {
+  figure = @figure()
   way = if @rng.below(3) == 0 { "clockwise" } else { "counterclockwise" }
   @add("rings", "{figure},\"{way}\"", 1 + @rng.below(most_beats))
 }
@@ -200,4 +204,18 @@ test "a saved walk joins her route across a gap as it always did, and a saved re
   })
 
   expect sum == expected
+}
+
+test "saved parts of a plan count as they always did, and so do the figures after them" {
+  set_time_limit(120s)
+  sum = fingerprint(24, (edit save) => {
+    for _ in 0..5 {
+      (figure, rows_before, beats) = (save.figure(), save.rng.below(39), 1 + save.rng.below(200))
+      save.add("planned", "{figure},{rows_before}", beats)
+    }
+
+    save.turn_rings(200)
+  })
+
+  expect sum == 3_801_073_647
 }

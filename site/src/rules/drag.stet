@@ -170,12 +170,12 @@ fn Drag.turn_rings(
 fn Drag.dance_again(self, edit score: Score, edit aside: Aside, way: Way) -> Bool {
   unwound = @unwound.get(way) else return false
   beat = score.beat()
-  if not (unwound.get(beat) is some(:rings(_, its_way)) and its_way == way) { return false }
+  if unwound.get(beat)?.ring_dance()?.1 != way { return false }
   if not unwound.starts_with(score.cues[..beat]) { return false }
 
   aside.perform(edit score, unwound[beat])
   for cue in unwound[beat + 1..] {
-    if cue is :rings(_, _) { break }
+    if cue.soloist() is none { break }
     aside.perform(edit score, cue)
   }
 

@@ -116,6 +116,8 @@ pub proof fn each_beat_leads_to_the_last(troupe: Troupe, cues: [Cue], beat: Int)
 fn dance_beat(edit trail: Trail, edit route: Route, cue: Cue) -> Bool {
   match cue {
     :rings(figure, way) => rings.dance_beat(edit trail, figure, way)
+    :planned(figure, rows_before) =>
+      rings.dance_beat(edit trail, figure, :counterclockwise, rows_before: rows_before)
     :solo(dancer, to) => solo.walk_beat(edit trail, edit route, dancer, Stroke { from: none, to })
     :drag(dancer, from, to) => solo.walk_beat(edit trail, edit route, dancer, Stroke { from, to })
     :walk(dancer, stroke) => solo.walk_beat(edit trail, edit route, dancer, stroke)

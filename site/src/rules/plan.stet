@@ -1,6 +1,9 @@
 // A plan is a dance in parts, each of them a figure for so many rows.
 import json { Json }
 import ./figure { Figure }
+import ./footwork { stride }
+import ./green { Troupe, ticks_per_turn }
+import ./score { Cue, Score }
 
 // The ribbons leave no room to pass after this many.
 pub const most_rows = 39
@@ -89,4 +92,33 @@ pub fn Plan.move(edit self, from: Size, to: Size) {
 
   part = @parts.remove(from)
   @parts.insert(to, part)
+}
+
+// The whole dance from a bare pole, with its place at the end.
+pub fn Plan.score(self, troupe: Troupe) -> Score {
+  claim result.troupe == troupe and result.beat() == result.cues.size
+  claim every cue in result.cues { cue is :planned(_, _) }
+
+  // This is checked as it runs.
+  claim result.green().plait.rows() == @rows()
+
+  // The rings meet all round the pole at once, so a row is woven in a single beat.
+  var score = Score(troupe), rows = 0
+  for part in @parts {
+    cue = Cue.planned(part.figure, rows)
+    rows += part.rows
+    while score.green().plait.rows() < rows { dance(edit score, cue) }
+  }
+
+  // They go on until they're evenly spaced again, halfway to the next passing.
+  if copy score.cues.last() is some(cue) {
+    for _ in 0..ticks_per_turn / troupe.size / (2 * stride) { dance(edit score, cue) }
+  }
+
+  if score.green().plait.rows() != @rows() { panic("a dance didn't weave its plan's rows") }
+  score
+}
+
+fn dance(edit score: Score, cue: Cue) {
+  if score.perform(cue) != :danced { panic("a planned beat couldn't be danced") }
 }

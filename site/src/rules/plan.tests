@@ -1,4 +1,7 @@
 import ./figure { Classic }
+import ./green { Green }
+import ./notation { Notation }
+import ./plait { Crossing }
 
 const chain = Classic.grand_chain.figure
 const hoops = Classic.hoops.figure
@@ -73,4 +76,74 @@ test "a saved plan that breaks a rule can't be read" {
   expect saved_as([(0, 30), (1, 10)]) is none
   expect saved_as([(0, 0)]) is none
   expect saved_as([(0, 3), (0, 5)]) is none
+}
+
+// The plait as a teacher would work it out on paper, reading each part's sentence from its start.
+fn on_paper(plan: Plan, dancers: Size) -> List<Crossing> {
+  var crossings = List<Crossing>(), row = 0
+  for part in plan.parts {
+    width = if part.figure.is_in_pairs { 2 } else { 1 }
+    sides = "o".repeat(part.figure.outs * width) + "u".repeat(part.figure.ins * width)
+    for passing in 0..part.rows {
+      row += 1
+      for warm in 0..dancers by 2 {
+        cool = (warm + 2 * row - 1) % dancers
+
+        // The second of a pair is one call on.
+        crossings.push(
+          if sides[(passing + warm / 2 % width) % sides.size] == 'o' {
+            Crossing { row, over: warm, under: cool, way: :counterclockwise }
+          } else {
+            Crossing { row, over: cool, under: warm, way: :clockwise }
+          }
+        )
+      }
+    }
+  }
+
+  crossings.sorted_by(crossing => (crossing.row, crossing.over))
+}
+
+pub type FewRows = Int where 1 <= it <= 12
+
+pub fn plan_from(parts: [(Figure, FewRows)]) -> Plan {
+  plan_of(parts.map(((figure, rows)) => (figure, Int(rows))))
+}
+
+test "a planned dance weaves the plan's rows, each part counted afresh, and unwinds to nothing" (
+  troupe: Troupe,
+  parts: List<(Figure, FewRows)>,
+) {
+  set_time_limit(120s)
+  plan = plan_from(parts)
+  var score = plan.score(troupe)
+  expect score.green().plait.crossings == on_paper(plan, troupe.size)
+  expect json.decode<Notation>(json.encode(Notation.of_score(score))).score() == score
+
+  score.seek(0)
+  expect score.green() == Green(troupe)
+}
+
+test "every figure counts afresh in parts of one row or of many, down to the last row" {
+  set_time_limit(120s)
+  figure = Figure { outs: each(1..5), ins: each(0..5), is_in_pairs: each(false, true) }
+  for troupe in Troupe.all {
+    for plan in [plan_of(List.filled(39, (figure, 1))), plan_of([(hoops, 7), (figure, 32)])] {
+      expect plan.score(troupe).green().plait.crossings == on_paper(plan, troupe.size)
+    }
+  }
+}
+
+test "a planned dance of any length ends clear of its last passing, and before another" {
+  set_time_limit(120s)
+  (troupe, rows) = (each(Troupe.all), each(1..40))
+  green = copy plan_of([(hoops, rows)]).score(troupe).green()
+  expect green.plait.crossings.size == rows * troupe.size / 2
+
+  // Nobody is within half of an even gap of anybody else.
+  for dancer, spot in green.spots {
+    for other in green.spots[..dancer] {
+      expect footwork.shorter_turn(spot.bearing, other.bearing).abs() > 360 / troupe.size
+    }
+  }
 }

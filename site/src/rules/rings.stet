@@ -10,6 +10,8 @@ const lane_gap = 80
 
 pub type Ring = warm | cool
 
+data Count { figure: Figure, rows_before: Int }
+
 // The two rings alternate round the circle at the start.
 pub fn ring_of(dancer: Dancer) -> Ring {
   if dancer % 2 == 0 { :warm } else { :cool }
@@ -21,19 +23,20 @@ pub fn way_of(dancer: Dancer, warm_way: Way) -> Way {
 }
 
 // Everyone dances one beat. If anyone has too little ribbon, nobody moves, and this returns false.
-pub fn dance_beat(edit trail: Trail, figure: Figure, warm_way: Way) -> Bool {
+// The figure's count leaves out the `rows_before` that were woven before it began.
+pub fn dance_beat(edit trail: Trail, figure: Figure, warm_way: Way, rows_before: Int = 0) -> Bool {
   claim if result { trail.continues(old trail) } else { trail == old trail }
 
   (before, mark) = (copy trail.green, trail.steps.size)
-  count = before.spots.size
-  for dancer in 0..count { steer(edit trail, dancer, way_of(dancer, warm_way), figure) }
+  (size, count) = (before.spots.size, Count { figure, rows_before })
+  for dancer in 0..size { steer(edit trail, dancer, way_of(dancer, warm_way), count) }
 
   // One whole ring moves and then the other, which keeps each evenly spaced.
   for first in 0..2 {
-    for dancer in first..count by 2 {
+    for dancer in first..size by 2 {
       way = way_of(dancer, warm_way)
       for _ in 0..pace(before, dancer, way) {
-        if advance(edit trail, dancer, way, figure) { continue }
+        if advance(edit trail, dancer, way, count) { continue }
         trail.retrace_to(mark)
         return false
       }
@@ -62,12 +65,12 @@ fn pace(green: Green, dancer: Dancer, way: Way) -> Int {
 }
 
 // Moves a dancer in or out, so that she's in her lane just as she meets her next partner.
-fn steer(edit trail: Trail, dancer: Dancer, way: Way, figure: Figure) {
+fn steer(edit trail: Trail, dancer: Dancer, way: Way, count: Count) {
   claim trail.continues(old trail)
 
   green = trail.green
   (partner, gap) = next_of(ring_of(dancer + 1), green, dancer, way)
-  is_outside = goes_outside(green, dancer, partner, way, figure)
+  is_outside = goes_outside(green, dancer, partner, way, count)
   reach = footwork.reach_for(green, footwork.passing_for(dancer, partner, way, is_outside))
 
   // The outer lane is a little within reach, which leaves the ribbons slack.
@@ -78,9 +81,9 @@ fn steer(edit trail: Trail, dancer: Dancer, way: Way, figure: Figure) {
 }
 
 // Two dancers unpick their crossing if they can, whichever figure laid it.
-fn goes_outside(green: Green, dancer: Dancer, partner: Dancer, way: Way, figure: Figure) -> Bool {
+fn goes_outside(green: Green, dancer: Dancer, partner: Dancer, way: Way, count: Count) -> Bool {
   if ring_of(dancer) == :cool {
-    return not goes_outside(green, partner, dancer, way.opposite(), figure)
+    return not goes_outside(green, partner, dancer, way.opposite(), count)
   }
 
   for is_outside in [true, false] {
@@ -89,16 +92,16 @@ fn goes_outside(green: Green, dancer: Dancer, partner: Dancer, way: Way, figure:
   }
 
   passed = green.plait.shift(dancer) - (if way == :clockwise { 1 } else { 0 })
-  figure.is_warm_outside(dancer / 2, passed)
+  count.figure.is_warm_outside(dancer / 2, passed - count.rows_before)
 }
 
 // Goes one tick, or waits behind a dancer of her own ring.
-fn advance(edit trail: Trail, dancer: Dancer, way: Way, figure: Figure) -> Bool {
+fn advance(edit trail: Trail, dancer: Dancer, way: Way, count: Count) -> Bool {
   claim result or footwork.is_at_the_last_row(trail.green, dancer, way)
   claim trail.continues(old trail)
 
   other = trail.green.just_ahead(dancer, way) else return trail.attempt(:round(dancer, way))
   if ring_of(other) == ring_of(dancer) { return true }
-  is_outside = goes_outside(trail.green, dancer, other, way, figure)
+  is_outside = goes_outside(trail.green, dancer, other, way, count)
   footwork.pass(edit trail, dancer, other, way, is_outside)
 }

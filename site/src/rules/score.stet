@@ -5,24 +5,38 @@ import ./figure { Classic, Figure }
 import ./green { Dancer, Green, Spot, Troupe, ticks_per_turn }
 import ./performance { Performance, each_beat_leads_to_the_last, performed }
 import ./plait { Way }
+import ./plan { most_rows }
 import ./route { Stroke, distance_round, leeway }
 
 // No goal is more than half a turn away, and a dancer who can move goes at least a tick in a beat.
 pub const most_beats_to_a_goal = ticks_per_turn / 2
 
+pub type RowsBefore = Int where 0 <= it < most_rows
+
 // What happens in one beat. The way is the warm ring's. `solo` and `drag` only come from old saves.
 // They're walks by a key and by the pointer, on a route that ends when someone else is led.
 // `rejoin` is a walk that leaves a gap in her route, if she has been carried off the end of it.
+// `planned` is the rings going counterclockwise in a part of a plan, which has a count of its own.
 pub type Cue =
   | rings(Figure, Way)
   | solo(Dancer, Spot)
   | drag(Dancer, Spot, Spot)
   | walk(Dancer, Stroke)
   | rejoin(Dancer, Stroke)
+  | planned(Figure, RowsBefore)
+
+// The figure and the way, if it's the rings that dance.
+pub fn Cue.ring_dance(self) -> (Figure, Way)? {
+  match self {
+    :rings(figure, way) => (figure, way)
+    :planned(figure, _) => (figure, :counterclockwise)
+    :solo(_, _) | :drag(_, _, _) | :walk(_, _) | :rejoin(_, _) => none
+  }
+}
 
 pub fn Cue.soloist(self) -> Dancer? {
   match self {
-    :rings(_, _) => none
+    :rings(_, _) | :planned(_, _) => none
     :solo(dancer, _) | :drag(dancer, _, _) | :walk(dancer, _) | :rejoin(dancer, _) => dancer
   }
 }
@@ -30,7 +44,7 @@ pub fn Cue.soloist(self) -> Dancer? {
 // Where the soloist is asked to go.
 pub fn Cue.stroke(self) -> Stroke? {
   match self {
-    :rings(_, _) => none
+    :rings(_, _) | :planned(_, _) => none
     :solo(_, to) => Stroke { from: none, to }
     :drag(_, from, to) => Stroke { from, to }
     :walk(_, stroke) | :rejoin(_, stroke) => stroke
@@ -74,7 +88,7 @@ pub fn Score.latest_beats(self, is_such: fn(Cue) -> Bool) -> Int {
 // The figure and the way that the rings dance next, or else those that they last danced.
 fn Score.ring_dance(self) -> (Figure, Way) {
   for cue in reverse @cues[..min(@beat() + 1, @cues.size)] {
-    if cue is :rings(figure, way) { return (figure, way) }
+    if cue.ring_dance() is some(dance) { return dance }
   }
 
   (Classic.grand_chain.figure, :counterclockwise)
@@ -168,7 +182,7 @@ pub fn Score.turn_rings(
 ) -> ignorable Outcome {
   // Drags that have been led back don't stand in the way. Keys unwind their own beats.
   if @cues[..@beat()].find_last_where(cue => cue.stroke()?.from is none) is some(last)
-      and @cues[last] is :rings(_, last_way)
+      and @cues[last].ring_dance() is some((_, last_way))
       and last_way != way
       and @is_back_at(last + 1) {
     @seek(last)
