@@ -14,7 +14,9 @@ body { background: var(--paper) }
 
 main {
   display: grid;
-  grid-template: "stage inspector" minmax(0, 1fr) "controls inspector" auto / minmax(0, 1fr) 21rem;
+  grid-template:
+    "planner stage inspector" minmax(0, 1fr)
+    "planner controls inspector" auto / 20.5rem minmax(0, 1fr) 21rem;
   height: 100dvh;
   min-height: 36rem;
 }
@@ -39,10 +41,20 @@ main > header > button:not(:hover) { background: none }
 h2, h3 { font-family: var(--font-heading) }
 h1 { margin: 0 auto 0 0; font-size: clamp(1.25rem, 2.4vw, 1.9rem); font-style: italic }
 
+/* With no room beside the green, the plan goes below it, and its heading just shows. */
+@media (max-width: 78rem) {
+  main {
+    grid-template:
+      "stage inspector" max(27rem, 100dvh - 12.5rem)
+      "controls inspector" auto
+      "planner planner" auto / minmax(0, 1fr) 21rem;
+    height: auto;
+  }
+}
+
 @media (max-width: 56rem) {
   main {
-    grid-template: "stage" min(100vw, 80dvh) "leading" auto "controls" auto "inspector" auto / minmax(0, 1fr);
-    height: auto;
+    grid-template: "stage" min(100vw, 80dvh) "leading" auto "controls" auto "planner" auto "inspector" auto / minmax(0, 1fr);
   }
 
   main > header { padding: 0.4rem 0.75rem }

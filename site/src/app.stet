@@ -9,6 +9,7 @@ import ./views/inspector { Inspector }
 import ./views/leading { LeadingChoice }
 import ./views/new_dance { NewDance }
 import ./views/notices { Notices }
+import ./views/planner { Planner }
 import ./views/stage { Stage }
 
 with Speaker = WebAudio {}
@@ -33,6 +34,7 @@ view Page() {
     <Notices/>
     <LeadingChoice/>
     <Controls/>
+    <Planner/>
     <Inspector/>
   </main>
 }

@@ -1,5 +1,5 @@
 import json
-import test_tabs { BrowserTab, css, open_tab, wait }
+import test_tabs { BrowserTab, css, open_tab, role, wait }
 
 import ./picture/point { Point }
 import ./rules/notation { Notation }
@@ -101,4 +101,34 @@ pub fn drag_round(tab: BrowserTab, name: Str, bearings: [F64]) {
 
 pub fn saved(tab: BrowserTab) -> Notation {
   json.decode<Notation>(tab.stored(:local, "dance") else "")
+}
+
+// Adds parts to the plan, each of them a classic figure's title and its rows.
+pub fn add_parts(tab: BrowserTab, parts: [(Text, Int)]) {
+  for (figure, rows) in parts {
+    tab.click(role(:button, figure))
+    tab.click("Add a part")
+    give_rows(tab, tab.count(css(".planner li")), "{rows}")
+  }
+}
+
+pub fn give_rows(tab: BrowserTab, part: Int, typed: Str) {
+  tab.type("Rows of part {part}", typed)
+  tab.press("enter")
+}
+
+// A first visit, with the May plan made.
+pub fn may_plan() -> BrowserTab {
+  tab = opening_plait()
+  add_parts(tab, [("Grand chain", 3), ("Hoops", 5)])
+  tab
+}
+
+// The plan's parts as their fields show them, such as "Hoops 5".
+pub fn parts(tab: BrowserTab) -> List<Text> {
+  List.filled_by(tab.count(css(".planner li")), at => {
+    chosen = tab.value("Figure of part {at + 1}")
+    figure = tab.texts(css(".planner option[value='{chosen}']"))[0]
+    "{figure} {tab.value("Rows of part {at + 1}")}"
+  })
 }

@@ -14,6 +14,8 @@ pub type Rows = Int where 1 <= it <= most_rows
 // A part keeps its id when it's changed or moved.
 pub data Part { key id: Int, figure: Figure, rows: Rows }
 
+pub fn Part.title(self) -> Text { "{@figure.title()}, {@rows.with_noun("row", "rows")}" }
+
 pub type Refusal = not_whole | too_few | too_many(room: Int) | full
 
 pub type Plan { pub readonly parts: List<Part> }

@@ -3,7 +3,7 @@ aside {
   display: flex;
   flex-direction: column;
   gap: 0.6rem;
-  min-height: 0;
+  contain: size;
   padding: 1rem 1.1rem 0.85rem;
   border-left: 1px solid var(--border);
 }

@@ -1,7 +1,8 @@
-// What the page has to say about dances that aren't on it.
+// What the page has to say about dances and plans that aren't on it.
 import icons { Icon }
 import ../state/dance
 import ../state/hand
+import ../state/planning
 import ../state/saving
 
 pub view Notices() {
@@ -13,6 +14,7 @@ pub view Notices() {
 
   <div class="notices" role="status">
     if saving.could_not_read { <p class="notice">"The saved dance couldn't be read."</p> }
+    if planning.could_not_read { <p class="notice">"The saved plan couldn't be read."</p> }
     if dance.dances_aside > 0 {
       <p class="notice">
         <span>"{dance.dances_aside.with_noun("dance", "dances")} set aside"</span>

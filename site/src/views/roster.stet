@@ -24,6 +24,8 @@ view Entry(dancer: Size, left: Int) {
       style.background-color={@member.color}
       style.border-color={@member.shade}
     ></span>
-    <span class="muted">"{(F64(left) / 100.0).to_fixed(2)} m"</span>
+    <span class="muted">{meters(left)}</span>
   </button>
 }
+
+pub fn meters(centimeters: Int) -> Text { "{(F64(centimeters) / 100.0).to_fixed(2)} m" }
