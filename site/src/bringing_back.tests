@@ -1,7 +1,7 @@
 import test_tabs { BrowserTab, becomes_true, css, open_blank_tab, wait }
 import ./helpers {
   bare_pole, begin_with, crossings, dance_for, drag_round, drag_through, feet_of, green,
-  opening_plait, place, saved, tally,
+  notices, opening_plait, place, saved, tally,
 }
 
 with test_tabs
@@ -71,8 +71,6 @@ fn places_brought_back(tab: BrowserTab, presses: Int) -> List<Text> {
 
   places
 }
-
-fn notices(tab: BrowserTab) -> List<Text> { tab.texts(css(".notice span")) }
 
 test "pressing on comes round to each dance again, until a new one is begun" {
   set_time_limit(120s)

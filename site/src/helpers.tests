@@ -1,5 +1,5 @@
 import json
-import test_tabs { BrowserTab, css, open_tab, role, wait }
+import test_tabs { BrowserTab, becomes_true, css, open_tab, role, wait }
 
 import ./picture/point { Point }
 import ./rules/notation { Notation }
@@ -131,4 +131,17 @@ pub fn parts(tab: BrowserTab) -> List<Text> {
     figure = tab.texts(css(".planner option[value='{chosen}']"))[0]
     "{figure} {tab.value("Rows of part {at + 1}")}"
   })
+}
+
+// Presses Dance the plan or Replay, and waits for the dancers to stop.
+pub fn play_out(tab: BrowserTab, button: Str) {
+  tab.click(button)
+  expect becomes_true(20s, () => not tab.is_visible("Pause"))
+}
+
+pub fn notices(tab: BrowserTab) -> List<Text> { tab.texts(css(".notice span")) }
+
+// The classic figure that's chosen, if any.
+pub fn chosen(tab: BrowserTab) -> Text {
+  tab.texts(css(".controls .segmented [aria-pressed=true]")).join("")
 }

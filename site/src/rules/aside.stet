@@ -53,6 +53,43 @@ fn has_a_passing_to_come(score: Score) -> Bool {
   false
 }
 
+// Changes a dance for another. It's set aside, unless it has no passing or is that very dance.
+pub fn Aside.replace(edit self, edit score: Score, take next: Score) {
+  claim score == old next
+
+  spec is_the_same = old (score.troupe == next.troupe and score.cues == next.cues)
+  claim if weaves(old score) and not is_the_same {
+    @line == [old score] + (old @line)[..min(old @line.size, 9)]
+  } else {
+    @line == old @line
+  }
+
+  if (score.troupe != next.troupe or score.cues != next.cues) and has_a_passing(score) {
+    @keep(score)
+  }
+
+  score = next
+}
+
+// Something is woven at some beat, even if it's taken out again.
+spec fn weaves(score: Score) -> Bool {
+  any beat in 0..=score.cues.size {
+    performed(score.troupe, score.cues[..beat]) is some(then)
+      and not then.trail.green.plait.crossings.is_empty()
+  }
+}
+
+fn has_a_passing(score: Score) -> Bool {
+  claim result == weaves(score)
+
+  // A long dance is slow to unwind.
+  if not score.green().plait.crossings.is_empty() { return true }
+
+  var unwound = copy score
+  unwound.seek(0)
+  has_a_passing_to_come(unwound)
+}
+
 // Puts a dance first in line.
 pub fn Aside.keep(edit self, take score: Score) {
   @line.insert(0, score)

@@ -60,3 +60,23 @@ test "the line has the ten newest, and swapping goes round them all" {
 
   expect sizes == [41, 61, 81, 101, 121, 141, 161, 181, 201, 221, 21, 41]
 }
+
+test "a dance that's changed for another is set aside if it has a passing at any beat" {
+  (length, beat, is_kept) = each((9, 9, false), (10, 0, true), (10, 10, true), (0, 0, false))
+  var score = chain_of(length), aside = Aside()
+  score.seek(beat)
+  before = copy score
+  aside.replace(edit score, chain_of(30))
+  expect score == chain_of(30) and aside.line == (if is_kept { [before] } else { [] })
+}
+
+test "the very same dance isn't set aside, whatever its place, but another troupe's is" {
+  var score = chain_of(30), aside = Aside(), eight = Score(:eight)
+  score.seek(12)
+  aside.replace(edit score, chain_of(30))
+  expect aside.line.is_empty() and score.beat() == 30
+
+  for _ in 0..30 { eight.perform(chain) }
+  aside.replace(edit score, eight)
+  expect aside.line == [chain_of(30)]
+}

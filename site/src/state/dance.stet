@@ -4,6 +4,7 @@ import ../rules/drag { Drag }
 import ../rules/figure { Figure }
 import ../rules/green { Dancer, Spot, Troupe }
 import ../rules/nudge { Nudge }
+import ../rules/plan { Plan }
 import ../rules/score { Outcome, Score }
 import ./saving
 
@@ -81,6 +82,15 @@ pub fn start_afresh(troupe: Troupe) {
   open(Score(troupe))
   @aside = Aside()
   note(:danced)
+}
+
+pub fn dance_plan(plan: Plan) {
+  var planned = plan.score(@score.troupe)
+  planned.seek(0)
+  @aside.replace(edit @score, planned)
+  open(@score)
+  note(:danced)
+  @playback = :replaying
 }
 
 pub fn bring_back() {

@@ -5,12 +5,22 @@ import ../rules/figure { Classic, Figure }
 import ../rules/plan { Part, Refusal, most_rows }
 import ../rules/tether
 import ../state/dance
+import ../state/hand
 import ../state/planning
 import ./roster { meters }
 
 pub view Planner() {
   live parts = planning.plan.parts
   live rows = planning.plan.rows()
+
+  fn dance_plan() {
+    // A drag that went on would stop this dance, or replace it.
+    hand.let_go()
+    dance.dance_plan(planning.plan)
+
+    // On a small screen, the green is above the plan and out of sight.
+    Window.scroll_into_view("green")
+  }
 
   <section class="planner" aria-labelledby="plan-title" tabindex="-1">
     <header>
@@ -40,6 +50,11 @@ pub view Planner() {
     <p class="refusal danger" role="status">
       if planning.refusal is some(refusal) { {reason(refusal)} }
     </p>
+    <footer>
+      <button disabled={@parts.is_empty()} on.click={dance_plan()}>
+        <Icon name={icons.play}/>"Dance the plan"
+      </button>
+    </footer>
   </section>
 }
 
