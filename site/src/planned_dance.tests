@@ -1,7 +1,7 @@
 import test_tabs { css, open_blank_tab, wait }
 import ./helpers {
-  add_parts, begin_with, chosen, crossings, dance_for, drag_round, drag_through, green, may_plan,
-  notices, opening_plait, parts, place, play_out, tally,
+  add_parts, begin_with, chosen, crossings, drag_round, drag_through, green, may_plan, notices,
+  opening_plait, parts, place, play_out, tally,
 }
 
 with test_tabs
@@ -17,7 +17,7 @@ test "the May plan is recorded at once, played, and stops by itself, with the ol
 
   for _ in 0..2 {
     play_out(tab, "Dance the plan")
-    expect tally(tab) == "48 crossings in 8 rows"
+    expect tally(tab) == "48 crossings in 8 rows" and chosen(tab) == "Hoops"
     expect crossings(tab).has("Row 4 Poppy over Sky") and notices(tab) == ["1 dance set aside"]
   }
 

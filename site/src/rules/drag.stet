@@ -40,6 +40,8 @@ fn Move.like(self, leaps: [Move]) -> Move {
 
 pub type Drag {
   pub readonly dancer: Dancer,
+  // The figure that the rings go on with, unless she's alone. Each part of a plan changes it.
+  pub readonly rings: Figure? = none,
   // Where it last asked her to be, and where that left her.
   pointer: Spot,
   feet: Spot,
@@ -50,6 +52,8 @@ pub type Drag {
   // For each way, the cues up to the latest beat of that way that this drag has unwound. The score
   // won't do, since a drag that overshoots the bare pole replaces them there.
   unwound: Map<Way, List<Cue>> = Map(),
+  // The planned dance that it has replaced by overshooting the bare pole.
+  overshot: Score? = none,
   has_set_aside: Bool = false,
 }
 
@@ -76,30 +80,28 @@ pub fn Drag.move(
 ) -> ignorable Outcome {
   // A key or the rings may have moved her while she was held.
   if score.green().spots[@dancer] != @feet {
-    self = Drag { ..Drag(score, @dancer), unwound: @unwound, has_set_aside: @has_set_aside }
+    self = Drag {
+      ..Drag(score, @dancer),
+      unwound: @unwound,
+      overshot: @overshot,
+      has_set_aside: @has_set_aside,
+    }
   }
 
+  @rings = rings
   shortest = Move(@pointer, goal)
-  if not shortest.is_leap() { return @follow(edit score, edit aside, goal, rings) }
+  if not shortest.is_leap() { return @follow(edit score, edit aside, goal) }
   leap = shortest.like(@leaps)
   @leaps.push(leap)
 
   // She only walks by the shorter way, so the longer one takes two moves. So does any leap of the
   // rings, which can stop a tick or two from the pointer, where the other way may be the shorter.
-  if leap != shortest or rings is not none {
-    @follow(edit score, edit aside, leap.halfway(), rings)
-  }
+  if leap != shortest or rings is not none { @follow(edit score, edit aside, leap.halfway()) }
 
-  @follow(edit score, edit aside, goal, rings)
+  @follow(edit score, edit aside, goal)
 }
 
-fn Drag.follow(
-  edit self,
-  edit score: Score,
-  edit aside: Aside,
-  goal: Spot,
-  rings: Figure?,
-) -> ignorable Outcome {
+fn Drag.follow(edit self, edit score: Score, edit aside: Aside, goal: Spot) -> ignorable Outcome {
   stroke = Stroke { from: @pointer, to: goal }
   ahead = @ahead + shorter_turn(@pointer.bearing, goal.bearing)
   @pointer = goal
@@ -112,7 +114,7 @@ fn Drag.follow(
   }
 
   var replaced = Aside()
-  outcome = match rings {
+  outcome = match @rings {
     some(figure) => @lead_rings(edit score, edit replaced, goal, figure)
     none => score.dance_out(edit replaced, score.cue_to_walk(@dancer, stroke))
   }
@@ -134,14 +136,18 @@ fn Drag.lead_rings(
   edit score: Score,
   edit aside: Aside,
   goal: Spot,
-  figure: Figure,
+  chosen: Figure,
 ) -> Outcome {
+  var figure = chosen
   (way, _) = shorter_way(score.green().spots[@dancer], goal)
   for _ in 0..most_beats_to_a_goal {
     (way_left, ticks_left) = shorter_way(score.green().spots[@dancer], goal)
     if way_left != way or ticks_left < stride { return :stood_still }
+    from = score.beat()
     outcome = @turn_rings(edit score, edit aside, figure, way_of(@dancer, way))
     if outcome != :danced { return outcome }
+    figure = score.figure_after(from, figure)
+    @rings = figure
   }
 
   :danced
@@ -155,6 +161,7 @@ fn Drag.turn_rings(
   figure: Figure,
   way: Way,
 ) -> Outcome {
+  if score.beat() == 0 { @leave_the_bare_pole(edit score, edit aside, way) }
   if @dance_again(edit score, edit aside, way) { return :danced }
   beat = score.beat()
   outcome = score.turn_rings(edit aside, figure, way)
@@ -164,6 +171,14 @@ fn Drag.turn_rings(
   }
 
   outcome
+}
+
+// Coming forward takes up the whole of a planned dance again, or its later parts would be missed.
+fn Drag.leave_the_bare_pole(edit self, edit score: Score, edit aside: Aside, way: Way) {
+  match way {
+    :clockwise => if score.is_planned(0) { @overshot = score }
+    :counterclockwise => if @overshot.take() is some(planned) { aside.replace(edit score, planned) }
+  }
 }
 
 // Dances the beat that was unwound from here, if it went this way, and any solo that went with it.

@@ -49,11 +49,12 @@ pub fn Nudge.lead(
 
 // The rings go to their next even beat, so they stop at the same places in both directions.
 fn nudge_rings(edit score: Score, edit aside: Aside, figure: Figure, way: Way) -> Outcome {
+  from = score.beat()
   if score.latest_beats(cue => cue.soloist() is none) % 2 == 0 {
     score.turn_rings(edit aside, figure, way)
   }
 
-  score.turn_rings(edit aside, figure, way)
+  score.turn_rings(edit aside, score.figure_after(from, figure), way)
 }
 
 // Unwinds the latest beats, if they were this nudge of hers. Walking her back wouldn't do, since

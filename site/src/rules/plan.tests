@@ -1,6 +1,10 @@
+import random
+import ./aside { Aside }
+import ./drag { Drag }
 import ./figure { Classic }
-import ./green { Green }
+import ./green { Green, Spot }
 import ./notation { Notation }
+import ./nudge { Nudge }
 import ./plait { Crossing }
 
 const chain = Classic.grand_chain.figure
@@ -146,4 +150,101 @@ test "a planned dance of any length ends clear of its last passing, and before a
       expect footwork.shorter_turn(spot.bearing, other.bearing).abs() > 360 / troupe.size
     }
   }
+}
+
+// The figure of the part that has this row, or the last part's for any row past the end.
+fn figure_of_row(plan: Plan, row: Int) -> Figure {
+  figures = plan.parts.flat_map(part => List.filled(part.rows, part.figure))
+  figures[min(row, figures.size) - 1]
+}
+
+// The plan as it would be if its last part went on to the end of the ribbons.
+fn carried_on(take plan: Plan) -> Plan {
+  last = plan.parts.size - 1
+  plan.set_rows(last, plan.parts[last].rows + 39 - plan.rows())
+  plan
+}
+
+test "any keys and drags keep to the plan, with the next passing's figure, and on past its end" (
+  troupe: Troupe,
+  parts: [(Figure, FewRows); 3],
+  seed: u32,
+) {
+  set_time_limit(120s)
+  plan = plan_from(parts)
+  var score = plan.score(troupe), rng = random.new(seed), aside = Aside()
+  (planned, pattern) = (copy score.cues, on_paper(carried_on(plan), troupe.size))
+  score.seek(rng.below(planned.size + 1))
+  var figure = score.figure(), drag = Drag(score, 0)
+  for _ in 0..30 {
+    // None of these goes back past the bare pole.
+    from = score.beat()
+    if rng.chance(0.5) {
+      nudge: Nudge = if from > 0 and rng.chance(0.3) { :clockwise } else { :counterclockwise }
+      nudge.lead(edit score, edit aside, 0, rings: figure)
+      figure = score.figure_after(from, figure)
+    } else {
+      if rng.chance(0.5) { drag = Drag(score, 0) }
+      drag.move(
+        edit score,
+        edit aside,
+        ahead(score, rng.between(-min(3 * from, 250), 340)),
+        rings: figure,
+      )
+      figure = drag.rings else panic("she was led alone")
+    }
+
+    rows = score.green().plait.rows()
+    expect score.cues.starts_with(planned) and aside.line.is_empty()
+    expect score.green().plait.crossings == pattern[..rows * troupe.size / 2]
+    expect figure == figure_of_row(plan, rows + 1)
+  }
+}
+
+// The spot that's so many ticks counterclockwise of the first dancer.
+fn ahead(score: Score, ticks: Int) -> Spot {
+  Spot { bearing: (score.green().spots[0].bearing + ticks).floor_mod(720), radius: 300 }
+}
+
+const may = plan_of([(chain, 3), (hoops, 5)])
+
+test "a drag that overshoots the bare pole and comes forward has all the parts still to come" {
+  var score = may.score(:twelve), aside = Aside()
+  planned = copy score.cues
+  score.seek(each(0, 20, 70))
+  var figure = score.figure(), drag = Drag(score, 0)
+  for bearing in [10, each(715, 600), 30] {
+    drag.move(edit score, edit aside, Spot { bearing, radius: 300 }, rings: figure)
+    figure = drag.rings else panic("she was led alone")
+    expect figure == chain
+  }
+
+  expect score.cues == planned and score.beat() == 10
+  expect aside.line.map(it => (it.cues, it.beat())) == [(planned, 0)]
+}
+
+test "another figure replaces the rest of a plan, and counts from the top of the pole" {
+  // The third row is woven in beat 50, so Grand chain is another figure from then on.
+  (beat, figure) = each((20, hoops), (50, chain), (159, chain))
+  var score = may.score(:twelve), aside = Aside()
+  score.seek(beat)
+  before = copy score
+  for _ in 0..3 { score.turn_rings(edit aside, figure, :counterclockwise) }
+  expect score.cues == before.cues[..beat] + List.filled(3, Cue.rings(figure, :counterclockwise))
+  expect aside.line == (if beat < 159 { [before] } else { [] })
+}
+
+test "keys come forward out of the planned beats into what replaced the rest, and keep that too" {
+  var score = may.score(:twelve), aside = Aside(), figure = chain
+  score.seek(each(20, 21))
+  for _ in 0..30 { score.perform(:rings(hoops, :counterclockwise)) }
+  cues = copy score.cues
+  score.seek(10)
+  for _ in 0..10 {
+    from = score.beat()
+    Nudge.counterclockwise.lead(edit score, edit aside, 0, rings: figure)
+    figure = score.figure_after(from, figure)
+  }
+
+  expect score.cues == cues and score.beat() == 30 and figure == hoops
 }

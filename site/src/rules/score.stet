@@ -97,6 +97,27 @@ fn Score.ring_dance(self) -> (Figure, Way) {
 pub fn Score.figure(self) -> Figure { @ring_dance().0 }
 pub fn Score.way(self) -> Way { @ring_dance().1 }
 
+// Whether the dance has this beat, counting from 0, and it's in a part of a plan.
+pub fn Score.is_planned(self, beat: Int) -> Bool { @cues.get(beat) is some(:planned(_, _)) }
+
+// The figure that's chosen once the dance has moved here from another beat. It only changes among
+// planned beats, which always come first in a dance.
+pub fn Score.figure_after(self, from: Size, chosen: Figure) -> Figure {
+  is_in_the_plan = @is_planned(min(from, @beat())) or @is_planned(@beat() - 1)
+  if is_in_the_plan and from != @beat() { @figure() } else { chosen }
+}
+
+// What the rings dance from here. With a part's own figure they keep its count, even past its end.
+pub fn Score.cue_for_rings(self, figure: Figure, way: Way) -> Cue {
+  claim result.ring_dance() == (figure, way)
+
+  beat = @beat()
+  if @cues.get(beat)?.ring_dance() == (figure, way) { return @cues[beat] }
+  is_past_the_end = @is_planned(beat - 1) and not @is_planned(beat)
+  if is_past_the_end and @cues[beat - 1].ring_dance() == (figure, way) { return @cues[beat - 1] }
+  :rings(figure, way)
+}
+
 pub proof fn the_plait_is_empty_at_the_beginning(score: Score) {
   require score.beat() == 0
 
@@ -180,6 +201,12 @@ pub fn Score.turn_rings(
   figure: Figure,
   way: Way,
 ) -> ignorable Outcome {
+  // Going forward through a plan with the dance's own figure replaces nothing.
+  claim if old (every beat in 0..=@beat() { @is_planned(beat) })
+      and (figure, way) == old (@figure(), @way()) {
+    @beat() == old @beat() + 1 and @cues == old @cues and aside.line == old aside.line
+  }
+
   // Drags that have been led back don't stand in the way. Keys unwind their own beats.
   if @cues[..@beat()].find_last_where(cue => cue.stroke()?.from is none) is some(last)
       and @cues[last].ring_dance() is some((_, last_way))
@@ -189,7 +216,7 @@ pub fn Score.turn_rings(
     return :danced
   }
 
-  aside.perform(edit self, :rings(figure, way))
+  aside.perform(edit self, @cue_for_rings(figure, way))
 }
 
 // The plait is as it was at an earlier beat, and everyone is about as far round as she was then.

@@ -50,13 +50,18 @@ pub fn pick(dancer: Dancer) { @picked = dancer }
 
 pub fn lead(dancer: Dancer, nudge: Nudge) {
   take_by_the_hand(dancer)
+  from = @score.beat()
   note(nudge.lead(edit @score, edit @aside, dancer, rings: @figure_to_lead))
+  keep_to_the_plan(from)
 }
 
 pub fn follow_pointer(edit drag: Drag, goal: Spot) {
   take_by_the_hand(drag.dancer)
   note(drag.move(edit @score, edit @aside, goal, rings: @figure_to_lead))
+  if drag.rings is some(next) { choose(next) }
 }
+
+fn keep_to_the_plan(from: Size) { choose(@score.figure_after(from, @figure)) }
 
 pub fn take_by_the_hand(dancer: Dancer) {
   pause()
@@ -102,8 +107,10 @@ pub fn bring_back() {
 }
 
 pub fn seek(beat: Int) {
+  from = @score.beat()
   @score.seek(beat)
   note(:danced)
+  keep_to_the_plan(from)
 }
 
 // Every change to the score ends here. Returns whether anyone moved.
@@ -132,7 +139,12 @@ task play {
 // Returns whether there may be more to play.
 fn play_beat(playing: Playback) -> Bool {
   match playing {
-    :dancing => note(@aside.perform(edit @score, :rings(@figure, @score.way())))
+    :dancing => {
+      (from, cue) = (@score.beat(), @score.cue_for_rings(@figure, @score.way()))
+      outcome = @aside.perform(edit @score, cue)
+      keep_to_the_plan(from)
+      note(outcome)
+    }
     :replaying => {
       seek(@score.beat() + 1)
       @can_replay
