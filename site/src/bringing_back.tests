@@ -1,7 +1,7 @@
 import test_tabs { BrowserTab, becomes_true, css, open_blank_tab, wait }
 import ./helpers {
-  bare_pole, begin_with, crossings, dance_for, drag_round, drag_through, feet_of, green,
-  notices, opening_plait, place, saved, tally,
+  bare_pole, begin_with, crossings, dance_for, drag_round, drag_through, feet_of, green, notices,
+  opening_plait, place, saved, tally,
 }
 
 with test_tabs

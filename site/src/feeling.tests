@@ -1,6 +1,6 @@
 import test_tabs { BrowserTab, becomes_true, wait }
 import ./helpers {
-  chosen, crossings, drag_round, green, may_plan, notices, place, play_out, saved, tally,
+  card, chosen, crossings, drag_round, green, may_plan, notices, place, play_out, saved, tally,
 }
 
 with test_tabs
@@ -87,6 +87,10 @@ test "a planned dance is kept through an edit of the plan, a reload, and another
   tab.reload()
   play_out(tab, "Replay")
   expect woven.size == 48 and crossings(tab) == woven
+  tab.click("Calls")
+  expect card(tab, "Poppy")[3]
+    == "outside Iris, outside Brook, outside Violet, inside Sky, inside Ivy"
+  tab.click("Close")
 
   tab.type("Place in the dance", "20")
   tab.click("Barber's pole")

@@ -145,3 +145,8 @@ pub fn notices(tab: BrowserTab) -> List<Text> { tab.texts(css(".notice span")) }
 pub fn chosen(tab: BrowserTab) -> Text {
   tab.texts(css(".controls .segmented [aria-pressed=true]")).join("")
 }
+
+// The lines of a dancer's card on the sheet of calls.
+pub fn card(tab: BrowserTab, name: Str) -> List<Text> {
+  tab.texts(css("article[data-name={name}] :is(h3, p, dt, dd)"))
+}

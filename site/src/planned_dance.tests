@@ -46,13 +46,13 @@ test "the longest plan leaves every ribbon 1.81 m" {
   expect tab.texts(css(".roster .muted")) == List.filled(16, "1.81 m")
 }
 
-test "a planned dance outlasts its plan, which can't be danced once it's empty" {
+test "a planned dance outlasts its plan, which has no dance or calls once it's empty" {
   set_time_limit(120s)
   tab = may_plan()
   play_out(tab, "Dance the plan")
   woven = crossings(tab)
   for _ in 0..2 { tab.click("Remove part 1") }
-  expect tab.is_disabled("Dance the plan")
+  expect tab.is_disabled("Dance the plan") and tab.is_disabled("Calls")
   expect woven.size == 48 and crossings(tab) == woven
 
   play_out(tab, "Unwind")

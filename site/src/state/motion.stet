@@ -18,7 +18,7 @@ pub var turn: F64 = nudge
 pub live ribbons = dance.green.spots.size
 live plait = dance.green.plait
 pub live pieces = sleeve.pieces_of(@plait, @ribbons)
-pub live woven_ends = sleeve.ends_of(@pieces, @ribbons)
+live woven_ends = sleeve.ends_of(@pieces, @ribbons)
 
 live tops = @woven_ends.map(end => end.wrapped(@ribbons, @turn))
 

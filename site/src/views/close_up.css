@@ -10,7 +10,7 @@
 .linen { background: var(--linen) }
 
 /* While the plait is short, the picture runs on to the bottom of its frame. */
-svg { display: block; width: 100%; max-width: 23rem; min-height: 100%; margin-inline: auto }
+svg, .flat { display: block; width: 100%; max-width: 23rem; min-height: 100%; margin-inline: auto }
 
 #close-up { overflow: visible; cursor: ew-resize; touch-action: pan-y; user-select: none }
 .turner { display: flex; align-items: center; justify-content: space-between; margin-block: -0.25rem }

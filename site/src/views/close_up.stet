@@ -1,18 +1,12 @@
 // Two large pictures of the sleeve. Each grows with the plait, and keeps its newest row in view.
 import icons { Icon }
-import ../picture/cast
-import ../picture/point { Point }
-import ../picture/sleeve
 import ../rules/tether { pole_height, row_height }
 import ../state/dance
 import ../state/hand
 import ../state/motion
+import ./flat_sleeve { FlatSleeve }
 import ./pole { Crown, Pole }
 import ./ribbon { Ribbon }
-import ./weave { Weave }
-
-// The size of a square of the sleeve's grid, when it's laid flat.
-const square = 12.0
 
 live rows = dance.green.plait.rows()
 
@@ -51,9 +45,6 @@ pub view CloseUp() {
 }
 
 pub view LaidFlat() {
-  live pieces =
-    sleeve.laid_flat(motion.pieces, motion.ribbons).map(it => it.moved(point => point * square))
-
   <div
     class="frame linen"
     tabindex="0"
@@ -61,26 +52,12 @@ pub view LaidFlat() {
     aria-label="The sleeve, laid flat"
     follow={@rows}
   >
-    <svg
+    <FlatSleeve
       id="flat"
-      preserveAspectRatio="xMidYMin"
-      viewBox="{-square / 2.0} 0 {F64(motion.ribbons) * square} {F64(@rows + 3) * square}"
-    >
-      for number, end in motion.woven_ends key number {
-        <LooseEnd number={number} end={end.middle}/>
-      }
-      <Weave pieces={@pieces}/>
-    </svg>
+      class="flat"
+      pieces={motion.pieces}
+      ribbons={motion.ribbons}
+      rows={@rows}
+    />
   </div>
-}
-
-view LooseEnd(number: Size, end: Point) {
-  live top = Point { x: end.x.floor_mod(F64(motion.ribbons)), y: end.y } * square
-
-  <path
-    d="M{@top.svg()}m-5 -5v31l5-4l5 4v-31z"
-    fill={cast.member(number).color}
-    stroke={cast.member(number).shade}
-    stroke-width="0.5"
-  />
 }

@@ -28,8 +28,7 @@ p { margin: 0; font-size: 0.875rem }
 /* A field is refused as it's left, so the room is kept, or a button would move as it's pressed. */
 .refusal { flex: none; min-height: 2lh }
 
-footer { display: flex; gap: 0.6rem }
-footer button { flex: auto }
+footer { display: grid; grid-template-columns: auto auto; gap: 0.6rem }
 
 @media (max-width: 78rem) {
   .planner { padding-inline: max(0.75rem, 50% - 16rem); border-top: 1px solid var(--border); border-right: 0 }

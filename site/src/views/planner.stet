@@ -7,6 +7,7 @@ import ../rules/tether
 import ../state/dance
 import ../state/hand
 import ../state/planning
+import ./call_sheet { Calls }
 import ./roster { meters }
 
 pub view Planner() {
@@ -54,6 +55,7 @@ pub view Planner() {
       <button disabled={@parts.is_empty()} on.click={dance_plan()}>
         <Icon name={icons.play}/>"Dance the plan"
       </button>
+      <Calls/>
     </footer>
   </section>
 }

@@ -1,0 +1,101 @@
+import test_tabs { css, open_blank_tab, role, wait }
+import ./helpers { add_parts, begin_with, card, may_plan, opening_plait, place, tally }
+
+with test_tabs
+
+test "the sheet has the parts, the finished sleeve and a card each, and doesn't touch the dance" {
+  set_time_limit(120s)
+  tab = may_plan()
+  tab.click("Calls")
+  expect tab.texts(css(".overview li")) == ["Grand chain, 3 rows", "Hoops, 5 rows"]
+  expect tab.count(css("article")) == 12
+  expect card(tab, "Poppy") == [
+    "Poppy",
+    "Red ribbon, counterclockwise",
+    "Grand chain, 3 rows",
+    "outside Iris, inside Brook, outside Violet",
+    "Hoops, 5 rows",
+    "outside Sky, outside Ivy, outside Sloe, inside Iris, inside Brook",
+  ]
+
+  expect card(tab, "Iris") == [
+    "Iris",
+    "Blue ribbon, clockwise",
+    "Grand chain, 3 rows",
+    "inside Poppy, outside Ruby, inside Daisy",
+    "Hoops, 5 rows",
+    "inside Amber, inside Rose, inside Primrose, outside Poppy, outside Ruby",
+  ]
+
+  // After eight rows, Poppy's loose end hangs in place 8. On the pole, it's in place 9.
+  expect (tab.attribute(css(".sleeve > path:first-child"), "d") else "").starts_with("M96.0 96.0")
+  expect tab.attribute(css("article[data-name=Iris] path"), "fill") == "#2f5fc4"
+
+  tab.click("Close")
+  wait(1s)
+  expect tally(tab) == "54 crossings in 9 rows" and place(tab) == "178 of 178"
+  expect tab.stored(:local, "dance") is none
+}
+
+test "the calls are for the present troupe, and the second of a pair has her own" {
+  set_time_limit(120s)
+  tab = opening_plait()
+  begin_with(tab, 8)
+  add_parts(tab, [("Barber's pole", 1), ("Basket", 4)])
+  tab.click("Calls")
+  expect tab.count(css("article")) == 8
+  expect card(tab, "Poppy")[2..] == [
+    "Barber's pole, 1 row",
+    "outside Iris",
+    "Basket, 4 rows",
+    "outside Brook, outside Violet, inside Sky, inside Iris",
+  ]
+
+  expect card(tab, "Primrose")[5] == "outside Violet, inside Sky, inside Iris, outside Brook"
+}
+
+test "two parts of one figure aren't called like one part of their length" {
+  set_time_limit(120s)
+  tab = opening_plait()
+  begin_with(tab, 8)
+  add_parts(tab, [("Hoops", 2), ("Hoops", 4)])
+  tab.click("Calls")
+  expect card(tab, "Poppy")[2..] == [
+    "Hoops, 2 rows",
+    "outside Iris, outside Brook",
+    "Hoops, 4 rows",
+    "outside Violet, outside Sky, outside Iris, inside Brook",
+  ]
+
+  tab.click("Close")
+  for _ in 0..2 { tab.click("Remove part 1") }
+  tab.click("Add a part")
+  tab.click("Calls")
+  expect card(tab, "Poppy")[3]
+    == "outside Iris, outside Brook, outside Violet, inside Sky, inside Iris, inside Brook"
+}
+
+test "an open sheet follows another tab's troupe and plan, and closes if the plan is emptied" {
+  set_time_limit(120s)
+  (tab, other) = (may_plan(), opening_plait())
+  tab.click("Calls")
+  begin_with(other, 8)
+  other.type("Figure of part 1", "Over 2, under 1, in pairs")
+  expect tab.count(css("article")) == 8
+  expect card(tab, "Poppy")[2..4]
+    == ["Over 2, under 1, in pairs, 3 rows", "outside Iris, outside Brook, outside Violet"]
+
+  for _ in 0..2 { other.click("Remove part 1") }
+  expect tab.count(role(:dialog)) == 0
+}
+
+test "the sheet fits a phone" {
+  set_time_limit(120s)
+  tab = open_blank_tab()
+  tab.resize(360, 740)
+  tab.visit("/")
+  tab.set_frame_rate(10)
+  add_parts(tab, [("Hoops", 39)])
+  tab.click("Calls")
+  expect not tab.overflows_horizontally(role(:dialog))
+}

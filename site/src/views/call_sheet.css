@@ -1,0 +1,22 @@
+@media screen {
+  .calls { width: 52rem }
+}
+
+header { display: flex; flex-wrap: wrap; align-items: center; gap: 0.25rem 0.6rem }
+h2 { margin: 0 auto 0 0; font-size: 1.5rem; font-style: italic }
+h3 { margin: 0; font-size: 1.25rem }
+p, dl, dt, dd { margin: 0; color: var(--foreground) }
+
+.overview { display: flex; flex-wrap: wrap; align-items: start; justify-content: space-between; gap: 1rem }
+.overview > div { flex: 1 1 16rem }
+.overview ol { margin: 0.5rem 0 0; padding-inline-start: 2rem }
+.overview li { margin: 0 }
+.sleeve { max-width: 100% }
+
+article { padding: 0.6rem 0.85rem; border: 1px solid var(--border); border-radius: var(--radius) }
+.swatch { width: 2.2rem }
+
+/* In columns, even a card with 39 parts fits on a page. */
+dl.is-long { columns: 13rem }
+dl > div { padding-top: 0.35rem; break-inside: avoid }
+dt { font-size: 0.8125rem; font-weight: 700 }
