@@ -59,3 +59,9 @@ h1 { margin: 0 auto 0 0; font-size: clamp(1.25rem, 2.4vw, 1.9rem); font-style: i
 
   main > header { padding: 0.4rem 0.75rem }
 }
+
+/* The sheet of calls is printed alone, on white. */
+@media print {
+  :root:has(.calls), body:has(.calls) { color-scheme: light; background: white }
+  body:has(.calls) :not(.calls, .calls *, :has(.calls)) { display: none }
+}

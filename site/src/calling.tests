@@ -1,4 +1,7 @@
-import test_tabs { css, open_blank_tab, role, wait }
+import json
+import test_tabs { BrowserTab, css, open_blank_tab, role, wait }
+import ./rules/figure { Figure }
+import ./rules/plan { plan_of }
 import ./helpers { add_parts, begin_with, card, may_plan, opening_plait, place, tally }
 
 with test_tabs
@@ -98,4 +101,46 @@ test "the sheet fits a phone" {
   add_parts(tab, [("Hoops", 39)])
   tab.click("Calls")
   expect not tab.overflows_horizontally(role(:dialog))
+}
+
+// What an A4 sheet and a Letter one both have room for, in pixels.
+const paper_width = 718
+const paper_height = 980
+
+const controls = css("button, input, select, #green, h1")
+
+fn print_calls(tab: BrowserTab) {
+  begin_with(tab, 16)
+  tab.click("Calls")
+  tab.click("Print")
+  expect tab.is_visible(controls)
+  tab.resize(paper_width, paper_height)
+  tab.set_printing(true)
+}
+
+test "a printout has sixteen whole cards of 39 calls, and none of the controls" {
+  set_time_limit(120s)
+  tab = opening_plait()
+  add_parts(tab, [("Grand chain", 30)])
+  for _ in 0..2 { tab.click("Add a part") }
+  print_calls(tab)
+
+  calls = tab.texts(css("article dl")).map(text => text.split_text("side ").list().size - 1)
+  expect calls == List.filled(16, 39)
+  expect not tab.is_visible(controls) and tab.is_visible(css(".sleeve"))
+
+  // No box that scrolls has cut off the last card.
+  (sheet, last) = (tab.bounding_box(role(:dialog)), tab.bounding_box(css("article:last-of-type")))
+  expect last.y + last.height <= sheet.y + sheet.height
+  expect not tab.overflows_horizontally(css("html"))
+}
+
+test "even a card with 39 parts fits on a page" {
+  set_time_limit(120s)
+  tab = opening_plait()
+  longest = Figure { outs: 4, ins: 4, is_in_pairs: true }
+  tab.store(:local, "plan", json.encode(plan_of(List.filled(39, (longest, 1)))))
+  print_calls(tab)
+  cards = tab.bounding_boxes(css("article"))
+  expect cards.size == 16 and cards.all(box => box.height < F64(paper_height))
 }

@@ -32,6 +32,9 @@ pub view Calls() {
     <dialog.Dialog class="calls" aria-labelledby="calls-title" on.close={@is_open = false}>
       <header>
         <h2 id="calls-title" tabindex="-1" autofocus>"Calls for {@troupe.size} dancers"</h2>
+        <button class="primary" on.click={Window.print()}>
+          <Icon name={icons.printer}/>"Print"
+        </button>
         <button class="ghost" on.click={@is_open = false}>"Close"</button>
       </header>
       <CallSheet plan={planning.plan} troupe={@troupe}/>

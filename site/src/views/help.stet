@@ -25,6 +25,10 @@ pub view Help() {
         "Dancing something new from the middle replaces the rest. "
         "If that had a passing in it, the old dance is set aside in this tab, and Bring back opens it again."
       </p>
+      <p>
+        "The plan is a dance in parts, and each part starts its count afresh. "
+        "After Dance the plan, you can unwind it and lead the rings through it yourself. Calls has a card to print for each dancer."
+      </p>
       <p>"These keys work while the green or a dancer's name has the focus."</p>
       <shortcuts.Sheet commands={keys.commands}/>
       <footer><button class="primary" on.click={@is_open = false}>"Close"</button></footer>
