@@ -1,5 +1,5 @@
 // A dance whose later beats are replaced is set aside, and waits in a line to be brought back.
-import ./performance { performed }
+import ./performance { each_beat_leads_to_the_last, performed }
 import ./score { Cue, Outcome, Score }
 
 const most_kept = 10
@@ -87,6 +87,14 @@ fn has_a_passing(score: Score) -> Bool {
 
   var unwound = copy score
   unwound.seek(0)
+
+  // From a bare pole, any change is something woven.
+  prove every beat in 0..=score.cues.size {
+    performed(score.troupe, score.cues[..beat]) is not none
+  } by {
+    each_beat_leads_to_the_last(score.troupe, score.cues, beat)
+  }
+
   has_a_passing_to_come(unwound)
 }
 

@@ -41,7 +41,10 @@ fn card_for(dancer: Dancer, plan: Plan, plait: Plait) -> List<Verse> {
   if calls.size != plan.rows() { panic("a dancer didn't pass once in each row") }
 
   var card = List<Verse>(), done = 0
-  for part in plan.parts {
+  for at, part in plan.parts {
+    invariant done == plan.parts[..at].sum(it => it.rows)
+    invariant card.flat_map(verse => verse.calls) == calls[..done]
+
     card.push(Verse { part, calls: calls[done..done + part.rows] })
     done += part.rows
   }

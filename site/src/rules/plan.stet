@@ -124,3 +124,7 @@ pub fn Plan.score(self, troupe: Troupe) -> Score {
 fn dance(edit score: Score, cue: Cue) {
   if score.perform(cue) != :danced { panic("a planned beat couldn't be danced") }
 }
+
+pub proof fn a_saved_plan_reads_back(plan: Plan) {
+  claim json.try_decode<Plan>(json.encode(plan)) == plan
+}
