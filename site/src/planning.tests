@@ -1,7 +1,10 @@
+import json
 import test_tabs { BrowserTab, css, open_blank_tab, wait }
 import ./helpers {
   add_parts, begin_with, dance_for, give_rows, may_plan, opening_plait, parts, place, tally,
 }
+import ./rules/figure { Classic }
+import ./rules/plan { plan_of }
 
 with test_tabs
 
@@ -159,4 +162,19 @@ test "a dance that can't be read costs no plan" {
   tab.store(:local, "dance", "[1, 2")
   tab.reload()
   expect parts(tab) == ["Grand chain 3", "Hoops 5"] and not tab.is_visible(unread)
+}
+
+test "in a long plan, a new part is brought into view, and removing one scrolls nowhere" {
+  set_time_limit(120s)
+  tab = opening_plait()
+  tab.resize(1280, 600)
+  tab.store(:local, "plan", json.encode(plan_of(List.filled(20, (Classic.hoops.figure, 1)))))
+  tab.click("Add a part")
+  expect is_in_view(tab, 21) and not is_in_view(tab, 1)
+  tab.click("Remove part 2")
+  expect is_in_view(tab, 2) and not is_in_view(tab, 20)
+}
+
+fn is_in_view(tab: BrowserTab, part: Int) -> Bool {
+  tab.bounding_box("Rows of part {part}").overlaps(tab.bounding_box(css(".scroller")))
 }

@@ -14,6 +14,11 @@ pub view Planner() {
   live parts = planning.plan.parts
   live rows = planning.plan.rows()
 
+  fn add_part() {
+    planning.add(dance.figure)
+    if planning.refusal is none { Window.scroll_into_view("part-{planning.plan.parts.size}") }
+  }
+
   fn dance_plan() {
     // A drag that went on would stop this dance, or replace it.
     hand.let_go()
@@ -30,8 +35,8 @@ pub view Planner() {
         "{@rows.with_noun("row", "rows")}, {meters(tether.ribbon_left(@rows))} of ribbon left"
       </p>
     </header>
-    <button on.click={planning.add(dance.figure)}><Icon name={icons.plus}/>"Add a part"</button>
-    <div class="scroller" follow={@parts.size}>
+    <button on.click={add_part()}><Icon name={icons.plus}/>"Add a part"</button>
+    <div class="scroller">
       if @parts.is_empty() {
         <p class="empty">"No parts yet. Choose a figure below the green, and add it."</p>
       }
@@ -66,7 +71,7 @@ view Fields(at: Size, part: Part) {
   live name = "part {at + 1}"
   live chosen: Int = figures.find(part.figure) else panic("a figure isn't offered")
 
-  <div class="fields">
+  <div class="fields" id="part-{at + 1}">
     <select
       aria-label="Figure of {@name}"
       value={@chosen}
