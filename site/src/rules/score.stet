@@ -110,6 +110,9 @@ pub fn Score.figure_after(self, from: Size, chosen: Figure) -> Figure {
 // What the rings dance from here. With a part's own figure they keep its count, even past its end.
 pub fn Score.cue_for_rings(self, figure: Figure, way: Way) -> Cue {
   claim result.ring_dance() == (figure, way)
+  claim if @is_planned(@beat()) and (figure, way) == (@figure(), @way()) {
+    result == @cues[@beat()]
+  }
 
   beat = @beat()
   if @cues.get(beat)?.ring_dance() == (figure, way) { return @cues[beat] }
