@@ -228,7 +228,7 @@ fn changes_since(take score: Score, first: Int) -> List<Crossing> {
   changes
 }
 
-type Earlier = rings(u8, Way, Figure) | solo(u8, Bearing, u8)
+pub type Earlier = rings(u8, Way, Figure) | solo(u8, Bearing, u8)
 
 fn lead_on(edit score: Score, lead: Earlier) {
   match lead {
@@ -238,7 +238,7 @@ fn lead_on(edit score: Score, lead: Earlier) {
   }
 }
 
-fn muddled(troupe: Troupe, earlier: [Earlier]) -> Score {
+pub fn muddled(troupe: Troupe, earlier: [Earlier]) -> Score {
   var score = Score(troupe)
   for lead in earlier { lead_on(edit score, lead) }
   score

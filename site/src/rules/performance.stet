@@ -5,10 +5,11 @@ import ./rings
 import ./route { Route, Stroke }
 import ./score { Cue, Outcome }
 import ./solo
+import ./together
 import ./trail { Trail }
 
 // A part of the dance breaks off when someone else is led, and its soloist can take it up again
-// once their crossings are undone. The rings have no soloist, and leave no route.
+// once their crossings are undone. Dancers who move together have no soloist, and leave no route.
 data Part { first_step: Size, soloist: Dancer?, route: Route = Route() }
 
 pub type Performance { pub readonly trail: Trail, parts: List<Part> = [] }
@@ -123,6 +124,10 @@ fn dance_beat(edit trail: Trail, edit route: Route, cue: Cue) -> Bool {
     :walk(dancer, stroke) => solo.walk_beat(edit trail, edit route, dancer, stroke)
     :rejoin(dancer, stroke) =>
       solo.walk_beat(edit trail, edit route, dancer, stroke, leaves_a_gap: true)
+    :all(direction) => {
+      together.walk_beat(edit trail, direction)
+      true
+    }
   }
 }
 

@@ -7,6 +7,7 @@ import ./performance { Performance, each_beat_leads_to_the_last, performed }
 import ./plait { Way }
 import ./plan { most_rows }
 import ./route { Stroke, distance_round, leeway }
+import ./together { Direction }
 
 // No goal is more than half a turn away, and a dancer who can move goes at least a tick in a beat.
 pub const most_beats_to_a_goal = ticks_per_turn / 2
@@ -17,6 +18,7 @@ pub type RowsBefore = Int where 0 <= it < most_rows
 // They're walks by a key and by the pointer, on a route that ends when someone else is led.
 // `rejoin` is a walk that leaves a gap in her route, if she has been carried off the end of it.
 // `planned` is the rings going counterclockwise in a part of a plan, which has a count of its own.
+// `all` is All in or All out.
 pub type Cue =
   | rings(Figure, Way)
   | solo(Dancer, Spot)
@@ -24,19 +26,20 @@ pub type Cue =
   | walk(Dancer, Stroke)
   | rejoin(Dancer, Stroke)
   | planned(Figure, RowsBefore)
+  | all(Direction)
 
 // The figure and the way, if it's the rings that dance.
 pub fn Cue.ring_dance(self) -> (Figure, Way)? {
   match self {
     :rings(figure, way) => (figure, way)
     :planned(figure, _) => (figure, :counterclockwise)
-    :solo(_, _) | :drag(_, _, _) | :walk(_, _) | :rejoin(_, _) => none
+    :solo(_, _) | :drag(_, _, _) | :walk(_, _) | :rejoin(_, _) | :all(_) => none
   }
 }
 
 pub fn Cue.soloist(self) -> Dancer? {
   match self {
-    :rings(_, _) | :planned(_, _) => none
+    :rings(_, _) | :planned(_, _) | :all(_) => none
     :solo(dancer, _) | :drag(dancer, _, _) | :walk(dancer, _) | :rejoin(dancer, _) => dancer
   }
 }
@@ -44,7 +47,7 @@ pub fn Cue.soloist(self) -> Dancer? {
 // Where the soloist is asked to go.
 pub fn Cue.stroke(self) -> Stroke? {
   match self {
-    :rings(_, _) | :planned(_, _) => none
+    :rings(_, _) | :planned(_, _) | :all(_) => none
     :solo(_, to) => Stroke { from: none, to }
     :drag(_, from, to) => Stroke { from, to }
     :walk(_, stroke) | :rejoin(_, stroke) => stroke

@@ -1,0 +1,107 @@
+import json
+import ./aside { Aside }
+import ./drag { Earlier, muddled }
+import ./figure { Classic }
+import ./green { Green, Spot, Troupe }
+import ./notation { Notation }
+import ./score { Cue, Score }
+
+const chain = Classic.grand_chain.figure
+
+fn chain_of(beats: Int) -> Score {
+  var score = Score(:twelve)
+  for _ in 0..beats { score.perform(:rings(chain, :counterclockwise)) }
+  score
+}
+
+// Returns how many beats it took them to come to rest.
+pub fn walk_all(edit score: Score, direction: Direction) -> ignorable Int {
+  var aside = Aside()
+  from = score.beat()
+  expect score.dance_out(edit aside, :all(direction)) == :stood_still
+  score.beat() - from
+}
+
+fn radii(score: Score) -> List<Int> { score.green().spots.map(spot => spot.radius) }
+
+test "everyone stops at the circle, and whoever is past it stays where she is" {
+  var score = Score(:eight), aside = Aside()
+  for dancer, radius in [100, 149, 150, 151, 419, 420, 421, 456] {
+    score.lead_one(edit aside, dancer, Spot { ..score.green().spots[dancer], radius })
+  }
+
+  (direction, expected) = each(
+    (Direction.inward, [100, 149, 150, 150, 150, 150, 150, 150]),
+    (Direction.outward, [420, 420, 420, 420, 420, 420, 421, 456]),
+  )
+
+  walk_all(edit score, direction)
+  expect radii(score) == expected
+}
+
+test "from the fifth row on, All out stops at the end of the ribbons" {
+  (rows, radius) = each((4, 420), (5, 418), (9, 387), (39, 155))
+  var score = chain_of(rows * 20 - 5)
+  expect score.green().plait.rows() == rows
+  walk_all(edit score, :outward)
+  expect radii(score) == List.filled(12, radius)
+}
+
+test "a short ribbon holds back only its own dancer" {
+  var score = Score(:eight), aside = Aside()
+
+  // She passes the next five, and each is tied a row lower than the last.
+  for bearing in [0, 250, 480] { score.lead_one(edit aside, 0, Spot { bearing, radius: 200 }) }
+  walk_all(edit score, :outward)
+  expect radii(score) == [418, 420, 420, 420, 420, 418, 420, 420]
+}
+
+test "after any dance, walks move dancers only in and out, and unwind and reload like any beats" (
+  troupe: Troupe,
+  earlier: [Earlier; 3],
+  directions: [Direction; 3],
+) {
+  var score = muddled(troupe, earlier)
+  for direction in directions {
+    before = copy score.green()
+    expect walk_all(edit score, direction) <= 64
+    expect score.green().plait == before.plait
+    for dancer, spot in before.spots {
+      radius = match direction {
+        :inward => min(spot.radius, 150)
+        :outward => max(spot.radius, min(420, before.reach(dancer)))
+      }
+
+      expect score.green().spots[dancer] == Spot { bearing: spot.bearing, radius }
+    }
+  }
+
+  expect json.decode<Notation>(json.encode(Notation.of_score(score))).score() == score
+  score.seek(0)
+  expect score.green() == Green(troupe)
+}
+
+test "a walk replaces the rest, unless nobody would move or it was next anyway" {
+  var score = Score(:twelve), aside = Aside()
+  beats = walk_all(edit score, :inward)
+  for _ in 0..20 { score.perform(:rings(chain, :counterclockwise)) }
+  cues = copy score.cues
+  for beat in [0, beats] {
+    score.seek(beat)
+    score.dance_out(edit aside, :all(:inward))
+    expect score.cues == cues and score.beat() == beats and aside.line.is_empty()
+  }
+
+  before = copy score
+  score.dance_out(edit aside, :all(:outward))
+  expect score.cues == cues[..beats] + List.filled(54, Cue.all(:outward))
+  expect aside.line == [before]
+}
+
+test "the rings weave the same plait after a walk at any beat, even in the middle of a passing" {
+  (beat, direction) = (each(0..22), each(Direction.all))
+  var score = chain_of(beat)
+  walk_all(edit score, direction)
+  for _ in beat..60 { score.perform(:rings(chain, :counterclockwise)) }
+  expect score.green().plait == chain_of(60).green().plait
+}
