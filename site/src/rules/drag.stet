@@ -181,7 +181,8 @@ fn Drag.leave_the_bare_pole(edit self, edit score: Score, edit aside: Aside, way
   }
 }
 
-// Dances the beat that was unwound from here, if it went this way, and any solo that went with it.
+// Dances the beat that was unwound from here, if it went this way, and any solo or walk that was
+// unwound with it.
 fn Drag.dance_again(self, edit score: Score, edit aside: Aside, way: Way) -> Bool {
   unwound = @unwound.get(way) else return false
   beat = score.beat()
@@ -190,7 +191,7 @@ fn Drag.dance_again(self, edit score: Score, edit aside: Aside, way: Way) -> Boo
 
   aside.perform(edit score, unwound[beat])
   for cue in unwound[beat + 1..] {
-    if cue.soloist() is none { break }
+    if cue.ring_dance() is not none { break }
     aside.perform(edit score, cue)
   }
 

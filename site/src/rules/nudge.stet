@@ -50,7 +50,7 @@ pub fn Nudge.lead(
 // The rings go to their next even beat, so they stop at the same places in both directions.
 fn nudge_rings(edit score: Score, edit aside: Aside, figure: Figure, way: Way) -> Outcome {
   from = score.beat()
-  if score.latest_beats(cue => cue.soloist() is none) % 2 == 0 {
+  if score.latest_beats(cue => cue.ring_dance() is not none) % 2 == 0 {
     score.turn_rings(edit aside, figure, way)
   }
 

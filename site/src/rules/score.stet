@@ -54,6 +54,10 @@ pub fn Cue.stroke(self) -> Stroke? {
   }
 }
 
+// All in, All out and drags that have been led back don't stand in the way of rings that turn back.
+// Keys unwind their own beats.
+fn Cue.may_unwind_with_the_rings(self) -> Bool { self is :all(_) or @stroke()?.from is not none }
+
 pub fn Cue.suits(self, troupe: Troupe) -> Bool { (@soloist() else 0) < troupe.size }
 
 pub type Outcome = danced | stood_still | out_of_ribbon
@@ -88,9 +92,12 @@ pub fn Score.latest_beats(self, is_such: fn(Cue) -> Bool) -> Int {
   @beat() - 1 - (@cues[..@beat()].find_last_where(cue => not is_such(cue)) else -1)
 }
 
-// The figure and the way that the rings dance next, or else those that they last danced.
+// The figure and the way that the rings dance next, or else those that they last danced. All in
+// and All out don't count as coming next.
 fn Score.ring_dance(self) -> (Figure, Way) {
-  for cue in reverse @cues[..min(@beat() + 1, @cues.size)] {
+  next = @cues[@beat()..].first_where(cue => cue is not :all(_))
+  if next?.ring_dance() is some(dance) { return dance }
+  for cue in reverse @cues[..@beat()] {
     if cue.ring_dance() is some(dance) { return dance }
   }
 
@@ -213,8 +220,7 @@ pub fn Score.turn_rings(
     @beat() == old @beat() + 1 and @cues == old @cues and aside.line == old aside.line
   }
 
-  // Drags that have been led back don't stand in the way. Keys unwind their own beats.
-  if @cues[..@beat()].find_last_where(cue => cue.stroke()?.from is none) is some(last)
+  if @cues[..@beat()].find_last_where(cue => not cue.may_unwind_with_the_rings()) is some(last)
       and @cues[last].ring_dance() is some((_, last_way))
       and last_way != way
       and @is_back_at(last + 1) {

@@ -1,9 +1,11 @@
 import json
 import ./aside { Aside }
-import ./drag { Earlier, muddled }
-import ./figure { Classic }
+import ./drag { Drag, Earlier, muddled }
+import ./figure { Classic, Figure }
 import ./green { Green, Spot, Troupe }
 import ./notation { Notation }
+import ./nudge { Nudge }
+import ./plait { Way }
 import ./score { Cue, Score }
 
 const chain = Classic.grand_chain.figure
@@ -104,4 +106,61 @@ test "the rings weave the same plait after a walk at any beat, even in the middl
   walk_all(edit score, direction)
   for _ in beat..60 { score.perform(:rings(chain, :counterclockwise)) }
   expect score.green().plait == chain_of(60).green().plait
+}
+
+test "rings that turn back go through a walk to the plaits that they wove, and replace nothing" (
+  troupe: Troupe,
+  earlier: [Earlier; 3],
+  legs: [(u8, Direction); 3],
+  figure: Figure,
+  way: Way,
+) {
+  var score = muddled(troupe, earlier), greens = List<Green>(), aside = Aside()
+  for (beats, direction) in legs {
+    for _ in 0..beats % 50 {
+      before = copy score.green()
+      if score.perform(:rings(figure, way)) == :danced { greens.push(before) }
+    }
+
+    walk_all(edit score, direction)
+  }
+
+  cues = copy score.cues
+  for before in reverse greens {
+    score.turn_rings(edit aside, figure, way.opposite())
+    expect score.green() == before and score.cues == cues
+  }
+}
+
+test "a drag that has unwound a walk comes forward through it again" {
+  var score = chain_of(20), aside = Aside()
+  walk_all(edit score, :inward)
+  for _ in 0..each(0, 20) { score.perform(:rings(chain, :counterclockwise)) }
+  before = copy score
+  (start, hoops) = (before.green().spots[0], Classic.hoops.figure)
+  var drag = Drag(score, 0)
+  drag.move(edit score, edit aside, Spot { ..start, bearing: 9 }, rings: hoops)
+  expect score.beat() == 3
+  drag.move(edit score, edit aside, start, rings: hoops)
+  expect score == before and aside.line.is_empty()
+}
+
+test "after a walk of any length, the opposite key takes the rings back to where it ended" {
+  var score = chain_of(each(20, 21)), aside = Aside()
+  for _ in 0..each(1, 2) { score.perform(:all(:inward)) }
+  before = copy score.green()
+  for nudge in [Nudge.counterclockwise, Nudge.clockwise] {
+    nudge.lead(edit score, edit aside, 0, rings: chain)
+  }
+
+  expect score.green() == before
+}
+
+test "a dance that opens with a walk has the figure that comes after it" {
+  var score = Score(:twelve)
+  walk_all(edit score, :inward)
+  walk_all(edit score, :outward)
+  score.perform(:rings(Classic.hoops.figure, :clockwise))
+  score.seek(each(0, 50, 98, 99))
+  expect (score.figure(), score.way()) == (Classic.hoops.figure, Way.clockwise)
 }
