@@ -104,6 +104,20 @@ fn Save.carry_on(edit self, kind: Str) {
   }
 }
 
+// The first dancer stops by the second, and everyone walks in or out, or part of the way. Then
+// she's led on and back.
+fn Save.walk_together(edit self) {
+  stop = 720 / @dancers + @within(8)
+  var from = spot(0, 370)
+  for ticks in [stop, stop + 20, 0] {
+    to = spot(ticks, 100 + @rng.below(350))
+    @add("rejoin", "0,\{\"from\":{from},\"to\":{to}\}", 50)
+    from = to
+    direction = if @rng.below(2) == 0 { "inward" } else { "outward" }
+    @runs.push(json.fill(`{"cue":{"all":?},"beats":?}`, direction, 1 + @rng.below(80)))
+  }
+}
+
 fn Save.opened(self) -> Score {
   troupe = ["eight", "twelve", "sixteen"][@dancers / 4 - 2]
   text = "\{\"troupe\":\"{troupe}\",\"runs\":[{@runs.join(",")}],\"beat\":1000000\}"
@@ -218,4 +232,16 @@ test "saved parts of a plan count as they always did, and so do the figures afte
   })
 
   expect sum == 3_801_073_647
+}
+
+test "All in and All out walk as they always did, and so do the solos and figures among them" {
+  set_time_limit(120s)
+  sum = fingerprint(60, (edit save) => {
+    for _ in 0..3 {
+      save.walk_together()
+      save.turn_rings(200)
+    }
+  })
+
+  expect sum == 3_332_233_034
 }

@@ -6,6 +6,7 @@ import ./notation { Notation }
 import ./nudge { Nudge }
 import ./plait { Crossing, Way }
 import ./score { Cue, Outcome, Score }
+import ./together { Direction, walk_all }
 
 // Takes hold of a dancer, drags her through some spots, and lets go.
 fn drag_through(
@@ -468,6 +469,32 @@ test "however she's carried on between two drags, that's no part of her path" (
 
   back = [spot_at(score.green().spots[0].bearing, second), spot_at(0, second)]
   expect_plain_steps_away_from_her_paths(score, 0, back)
+}
+
+test "All in and All out are no part of her path, wherever by a neighbor she was let go" {
+  (direction, before, after) = each((Direction.inward, 300, 100), (Direction.outward, 200, 450))
+  var score = Score(:twelve)
+  stop = each(52..68)
+  drag_through(edit score, 0, [spot_at(0, before), spot_at(stop, before)])
+  walk_all(edit score, direction)
+  drag_through(edit score, 0, [spot_at(stop, after), spot_at(90, after)])
+
+  // She comes back across the line that she walked with the others, and passes as a key would.
+  var plain = copy score, aside = Aside()
+  back = [90, 0].map(ticks => spot_at(ticks, (before + after) / 2))
+  for spot in back { plain.lead_one(edit aside, 0, spot) }
+  drag_through(edit score, 0, back)
+  expect listed(score) == listed(plain)
+}
+
+test "she can be led back along her path after All in or All out" {
+  (radius, direction) = (each(250, 430), each(Direction.all))
+  path = circle(0, each(40, 400), radius)
+  var score = dragged(path)
+  walk_all(edit score, direction)
+  score = reloaded(score)
+  drag_through(edit score, 0, path.reversed())
+  expect listed(score).is_empty()
 }
 
 // The path may cross the pole, and go on for laps after the ribbons have run out.

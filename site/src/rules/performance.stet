@@ -5,7 +5,7 @@ import ./rings
 import ./route { Route, Stroke }
 import ./score { Cue, Outcome }
 import ./solo
-import ./together
+import ./together { Direction }
 import ./trail { Trail }
 
 // A part of the dance breaks off when someone else is led, and its soloist can take it up again
@@ -55,10 +55,20 @@ pub fn Performance.follow(edit self, cue: Cue) -> Outcome {
     @parts.push(Part { first_step: mark, soloist: cue.soloist() })
   }
 
+  if cue is :all(direction) { @break_off_routes(direction) }
   has_ribbon = dance_beat(edit @trail, edit @parts[at].route, cue)
   if has_ribbon and @trail.steps.size > mark { return :danced }
   @retrace_to(mark)
   if has_ribbon { :stood_still } else { :out_of_ribbon }
+}
+
+// All in and All out are no part of the route of anyone who walks.
+fn Performance.break_off_routes(edit self, direction: Direction) {
+  for edit part in @parts {
+    if part.soloist is some(dancer) and together.would_move(@trail.green, dancer, direction) {
+      part.route.break_off(@trail.steps.size)
+    }
+  }
 }
 
 // The part that a cue carries on, if it doesn't begin a new one.

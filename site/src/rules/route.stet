@@ -78,6 +78,12 @@ pub fn Route.add_waypoint(
   @waypoints.push(Waypoint { step, spot, radius, is_after_a_gap })
 }
 
+// Leaves a gap after the latest waypoint, since she has been carried straight in or out from it.
+pub fn Route.break_off(edit self, step: Size) {
+  last = copy @waypoints.last() else return
+  if not last.is_after_a_gap { @add_waypoint(step, last.spot, last.radius, is_after_a_gap: true) }
+}
+
 // Whether she has been carried round to this bearing from where the route leaves off.
 pub fn Route.has_a_gap_to(self, bearing: Bearing) -> Bool {
   @waypoints.last() is some(last) and last.spot.bearing != bearing
