@@ -12,6 +12,8 @@ pub table Playback | beats_per_second: F64 {
   dancing          | 30.0
   replaying        | 45.0
   unwinding        | 60.0
+  all_in           | 30.0
+  all_out          | 30.0
 }
 
 pub table Leading | title: Str {
@@ -70,6 +72,11 @@ pub fn take_by_the_hand(dancer: Dancer) {
 
 pub fn toggle(playback: Playback) {
   @playback = if @playback == playback { none } else { playback }
+}
+
+// The first beat is danced at once, so that nothing plays if nobody would move.
+pub fn walk_or_pause(walk: Playback) {
+  @playback = if @playback != walk and play_beat(walk) { walk } else { none }
 }
 
 pub fn pause() { @playback = none }
@@ -153,5 +160,7 @@ fn play_beat(playing: Playback) -> Bool {
       seek(@score.beat() - 1)
       @can_unwind
     }
+    :all_in => note(@aside.perform(edit @score, :all(:inward)))
+    :all_out => note(@aside.perform(edit @score, :all(:outward)))
   }
 }

@@ -2,10 +2,15 @@
 import icons { Icon }
 import ../rules/figure { Classic, Figure, Ins, Outs }
 import ../state/dance { Playback }
+import ../state/hand
 
 pub view Controls() {
   <section class="controls" aria-label="The dance">
     <div class="line"><Classics/><Counts/></div>
+    <div class="line walks">
+      <WalkButton walk={:all_in} label="All in" icon={icons.shrink}/>
+      <WalkButton walk={:all_out} label="All out" icon={icons.expand}/>
+    </div>
     <div class="line timeline">
       <PlayButton
         playback={:unwinding}
@@ -38,12 +43,26 @@ pub view Controls() {
 
 view PlayButton(playback: Playback, label: Str, icon: icons.Drawing, ...button) {
   <button on.click={dance.toggle(playback)} ...>
-    if dance.playback == playback {
-      <Icon name={icons.pause}/>"Pause"
-    } else {
-      <Icon name={icon}/>{label}
-    }
+    <LabelOrPause playback={playback} label={label} icon={icon}/>
   </button>
+}
+
+view WalkButton(walk: Playback, label: Str, icon: icons.Drawing) {
+  fn press() {
+    // A drag that went on would stop the walk.
+    hand.let_go()
+    dance.walk_or_pause(walk)
+  }
+
+  <button on.click={press()}><LabelOrPause playback={walk} label={label} icon={icon}/></button>
+}
+
+view LabelOrPause(playback: Playback, label: Str, icon: icons.Drawing) {
+  if dance.playback == playback {
+    <Icon name={icons.pause}/>"Pause"
+  } else {
+    <Icon name={icon}/>{label}
+  }
 }
 
 view Classics() {

@@ -22,6 +22,9 @@ pub view Help() {
         "You can also pull on a ribbon to pluck it, or drag the grass to turn the pole."
       </p>
       <p>
+        "All in walks everyone in to honor the pole. All out walks them out again, as far as their ribbons allow."
+      </p>
+      <p>
         "Dancing something new from the middle replaces the rest. "
         "If that had a passing in it, the old dance is set aside in this tab, and Bring back opens it again."
       </p>
