@@ -103,6 +103,22 @@ test "the sheet fits a phone" {
   expect not tab.overflows_horizontally(role(:dialog))
 }
 
+test "on a phone, Close is beside Print, and no line breaks inside a call" {
+  set_time_limit(120s)
+  tab = may_plan()
+  tab.resize(each(390, 320), 800)
+  tab.click("Calls")
+  wait(1s)
+  (print, close) = (tab.bounding_box("Print"), tab.bounding_box("Close"))
+  expect close.y.is_near(print.y, 1.0) and close.x >= print.x + print.width
+  expect not tab.overflows_horizontally(role(:dialog))
+
+  // A call that ran over two lines would be at least 28 px high.
+  calls = tab.bounding_boxes(css(".call"))
+  expect calls.size == 12 * 8 and calls.all(box => 0.0 < box.height < 24.0)
+  expect tab.texts(css("article[data-name=Poppy] .call"))[6] == "inside Iris"
+}
+
 // What an A4 sheet and a Letter one both have room for, in pixels.
 const paper_width = 718
 const paper_height = 980

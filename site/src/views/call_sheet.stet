@@ -30,7 +30,7 @@ pub view Calls() {
   </button>
   if @is_open {
     <dialog.Dialog class="calls" aria-labelledby="calls-title" on.close={@is_open = false}>
-      <header>
+      <header class="heading">
         <h2 id="calls-title" tabindex="-1" autofocus>"Calls for {@troupe.size} dancers"</h2>
         <button class="primary" on.click={Window.print()}>
           <Icon name={icons.printer}/>"Print"
@@ -82,7 +82,12 @@ view Card(dancer: Dancer, verses: [Verse]) {
       for verse in verses key verse.part.id {
         <div>
           <dt>{verse.part.title()}</dt>
-          <dd>{verse.calls.map(in_words).join(", ")}</dd>
+          <dd>
+            for at, call in verse.calls key at {
+              if at > 0 { ", " }
+              <span class="call">{in_words(call)}</span>
+            }
+          </dd>
         </div>
       }
     </dl>
