@@ -81,7 +81,9 @@ pub fn Route.add_waypoint(
 // Leaves a gap after the latest waypoint, since she has been carried straight in or out from it.
 pub fn Route.break_off(edit self, step: Size) {
   last = copy @waypoints.last() else return
-  if not last.is_after_a_gap { @add_waypoint(step, last.spot, last.radius, is_after_a_gap: true) }
+  if not last.is_after_a_gap {
+    @add_waypoint(step, last.spot, last.radius, is_after_a_gap: true)
+  }
 }
 
 // Whether she has been carried round to this bearing from where the route leaves off.

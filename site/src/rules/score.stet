@@ -7,7 +7,7 @@ import ./performance { Performance, each_beat_leads_to_the_last, performed }
 import ./plait { Way }
 import ./plan { most_rows }
 import ./route { Stroke, distance_round, leeway }
-import ./together { Direction }
+import ./together { Direction, have_walked, only_in_or_out }
 
 // No goal is more than half a turn away, and a dancer who can move goes at least a tick in a beat.
 pub const most_beats_to_a_goal = ticks_per_turn / 2
@@ -160,6 +160,13 @@ pub fn Score.perform(edit self, cue: Cue) -> ignorable Outcome {
     result == :danced and @cues == old @cues
   } else if result == :danced {
     @cues.size == @beat()
+  }
+
+  // All in and All out are never refused, and are a beat of the dance just when someone moves.
+  claim if cue is :all(direction) {
+    only_in_or_out(old @green(), @green())
+      and have_walked(old @green(), @green(), direction)
+      and (result == :danced) == (@green() != old @green())
   }
 
   // A cue that's next anyway has been danced from just this state before.
