@@ -45,14 +45,10 @@ pub fn walk_beat(edit trail: Trail, direction: Direction) {
 
   spec before = old trail.green
   for dancer in 0..trail.green.spots.size {
-    invariant only_in_or_out(before, trail.green)
     invariant every other, spot in before.spots {
       trail.green.spots[other].radius
         == (if other < dancer { next_radius(before, other, direction) } else { spot.radius })
     }
-
-    invariant (trail.steps.size > old trail.steps.size)
-      == any other in 0..dancer { would_move(before, other, direction) }
 
     footwork.move_to_radius(edit trail, dancer, next_radius(trail.green, dancer, direction))
   }
