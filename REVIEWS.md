@@ -47,3 +47,50 @@ README.md gives each of these as a limit. Each was seen, and could hurt a user.
 - **After a walk, the opposite keys can twist a solo.** With One dancer on a bare pole, press Down 3 times, Right 15 times, All in, and Left 15 times. That leaves 2 crossings.
 - **All out stops short of the ticket's 4.20 m** from the fifth row on, and the page doesn't say so at the time. On the opening plait it stops at 3.87 m. SPEC.md's rule on ribbons requires that.
 - **A reload forgets the dances that are set aside.** One press of All in from the middle of a dance, and then a reload, loses the rest of it.
+
+## 2027-01-08, second review, at 520204e
+
+Three more bugs, none of which loses a dance. No proved rule was seen to fail. The code is the same as at the first review, whose findings weren't tried again.
+
+### What was tried
+
+The released page in Chromium, by mouse, keys and emulated touch, where the first review didn't look:
+
+- Leading one dancer after All out, and which dancer or ribbon a press takes.
+- The notes that are played and how loud they come out, on a desktop and a phone. They were measured, and not listened to.
+- The plan's fields: odd numbers, a number that's still being typed when something else is pressed, and moving a part while another tab removes some.
+- A 39-row plan printed to PDF from dark mode, with the sheet scrolled. The three pages that were looked at are dark on white, with whole cards.
+- Leaving a tab while it's dancing, by a link or by freezing it, and coming back after another tab has saved. The newer dance was kept.
+- Blocked storage, and seven damaged saves. The page opened each time, and said when it couldn't read or save.
+- A 39-part plan with 16 dancers, replayed and unwound four times. It drew 42 frames a second or more, and its memory didn't grow.
+
+### Bugs
+
+**1. After All out on the opening plait, a dancer who's led round the outside goes under everyone.**
+
+- Input: on a first visit, choose One dancer, press All out, and wait for them to stop. Take Poppy, move the pointer out to 4.50 m, which is well outside everyone, and go counterclockwise past all eleven.
+- Right answer: Poppy is on top, from "Row 10 Poppy over Sky". The same drag without All out has her on top in all 11 crossings. The ticket says that leading goes on as usual after a walk, and README.md that dancers step aside so that one can pass on the side that she asks for. This takes its "inside if it's dead even" to be for a dancer who's led straight at another, and not for a pointer that's 63 cm outside her.
+- It did: all 11 have Poppy underneath, from "Row 10 Sky over Poppy". The keys are no way round it. Each of the twelve dancers, after four presses of Down, went under the next one that she passed.
+
+**2. On a phone, the bells of the first drag are saved up, and then all sound at once.**
+
+- Input: open a first visit on a touch screen, and tap nothing. With Two rings, drag Poppy two laps counterclockwise, and lift the finger. Wait a few seconds, and drag her on through one more row.
+- Right answer: one bell for that row, which peaks at 0.05 of full volume. That's what happens if a button is tapped first. The browser allows no sound during the first drag, so its bells should be left out.
+- It did: 25 bells at the same instant, which peak at 0.88, some 18 times as high. If the first drag unweaves the opening plait instead, as the page suggests, it's 9 bells and 0.40.
+
+**3. A number of rows can be refused without a word.**
+
+- Input: press Add a part, type 40 as its rows, and go straight on to press Add a part again.
+- Right answer: the page says "A plan has at most 39 rows, so this part has room for 39." README.md says that a change that doesn't fit is refused with the reason.
+- It did: the first part goes back to 6 rows, a second is added, and no reason is left on the page. By touch, the reason wasn't drawn for a single frame. It's lost too if a part is dragged by its handle straight after the typing.
+
+### For the owner to decide
+
+Each was seen, and could hurt a user. README.md gives the first four as limits or rules.
+
+- **Only watching in one window can wipe out what's danced in another.** Press Unwind in one window. While it plays, begin a new dance in a second, dance a row of Hoops, and pause. Both end on the first window's bare pole, with no notice and nothing set aside.
+- **Trying things out can push the real dance out of the line.** Slide the opening plait to its start. Press Left 6 times and Right 6 times, then the same the other way round, and so on for 11 tries. Bring back then has ten dances of 12 beats, and the opening plait is gone.
+- **Rings that are let go across the pole weave on, where they should come back.** On a bare pole, drag Poppy straight across the pole, let go, and drag her straight back. That leaves 72 crossings. Without letting go, it leaves none.
+- **No figure can be chosen while a planned dance plays.** Press Dance the plan with a part of Grand chain, and then Hoops and Add a part as it plays. The part that's added is Grand chain.
+- **A press on one dancer can take her neighbor.** On the opening plait, press on Amber's skirt, just right of Sloe's head, and drag counterclockwise. Sloe is taken, so the rings unweave, and Amber goes the other way. With 16 dancers after All in on a bare pole, the middle of Rose's face takes Brook.
+- **After a long solo, some loose ribbons seem to grow out of others.** Lead Poppy round inside everyone until her ribbon runs out. Ivy's and Ruby's ribbons are then drawn starting from the front of the sleeve, on top of other colors.
