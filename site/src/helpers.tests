@@ -37,6 +37,10 @@ pub fn crossings(tab: BrowserTab) -> List<Text> {
   tab.texts(css(".crossings li"))
 }
 
+pub fn crossings_of(tab: BrowserTab, name: Str) -> List<Text> {
+  crossings(tab).filter(crossing => crossing.contains(name))
+}
+
 // Where a dancer's waist is drawn, if she's this many degrees round from where Poppy begins.
 pub fn waist(degrees: F64, radius: F64) -> Point {
   angle = (degrees + first_turn).to_radians()
