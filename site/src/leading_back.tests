@@ -1,5 +1,7 @@
 import test_tabs { BrowserTab, css, open_tab, wait }
-import ./helpers { bare_pole, crossings, drag_through, feet_of, take_hold, tally }
+import ./helpers {
+  bare_pole, crossings, drag_through, feet_of, opening_plait, play_out, take_hold, tally,
+}
 
 with test_tabs
 
@@ -15,6 +17,16 @@ fn holding_poppy() -> BrowserTab {
 fn circle(tab: BrowserTab, from: Int, to: Int, radius: F64) {
   step = if from < to { 60 } else { -60 }
   for move in 0..=(to - from) / step { drag_through(tab, [(F64(from + move * step), radius)]) }
+}
+
+// Takes Poppy wherever she has come to rest, drags her round a circle, and lets go.
+fn lead_poppy(tab: BrowserTab, from: Int, to: Int, radius: F64) {
+  wait(1s)
+  drag_through(tab, [feet_of(tab, "Poppy")])
+  tab.pointer_down()
+  circle(tab, from, to, radius)
+  drag_through(tab, [(F64(to), radius)])
+  tab.pointer_up()
 }
 
 // Reads the crossings without a click, which would end the drag.
@@ -96,6 +108,40 @@ test "away from her earlier path, she passes on whichever side she's on" {
   tab.pointer_down()
   drag_through(tab, [(0.0, 430.0), (50.0, 430.0)])
   expect listed(tab) == ["Row 1 Poppy over Iris", "Row 1 Sky over Amber"]
+}
+
+test "after All out she goes over everyone from the outside, and can be led back after a reload" {
+  set_time_limit(120s)
+  tab = opening_plait()
+  opening = crossings(tab)
+  tab.click("One dancer")
+  play_out(tab, "All out")
+  lead_poppy(tab, 270, 620, 450.0)
+  expect tally(tab) == "65 crossings in 20 rows"
+  expect listed(tab)[54..] == [
+    "Row 10 Poppy over Sky", "Row 11 Poppy over Primrose", "Row 12 Poppy over Ivy",
+    "Row 13 Poppy over Rose", "Row 14 Poppy over Sloe", "Row 15 Poppy over Amber",
+    "Row 16 Poppy over Iris", "Row 17 Poppy over Daisy", "Row 18 Poppy over Brook",
+    "Row 19 Poppy over Ruby", "Row 20 Poppy over Violet",
+  ]
+
+  // Her ribbon holds her well short of the pointer.
+  wait(1s)
+  expect feet_of(tab, "Poppy").1.is_near(303.0, 1.0)
+
+  tab.reload()
+  tab.click("One dancer")
+  lead_poppy(tab, 620, 270, 450.0)
+  expect tally(tab) == "54 crossings in 9 rows" and crossings(tab) == opening
+}
+
+test "two laps round the outside go over everyone, though her ribbon draws her in" {
+  set_time_limit(120s)
+  tab = holding_poppy()
+  circle(tab, 0, 720, 450.0)
+  expect tally(tab) == "22 crossings in 22 rows"
+  expect listed(tab).all(it => it.contains("Poppy over"))
+  expect listed(tab)[12] == "Row 13 Poppy over Primrose"
 }
 
 test "rings that are dragged on past the end of their ribbons wait, and then unweave to nothing" {
