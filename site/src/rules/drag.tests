@@ -229,13 +229,14 @@ fn changes_since(take score: Score, first: Int) -> List<Crossing> {
   changes
 }
 
-pub type Earlier = rings(u8, Way, Figure) | solo(u8, Bearing, u8)
+pub type Earlier = rings(u8, Way, Figure) | solo(u8, Bearing, u8) | all(Direction)
 
 fn lead_on(edit score: Score, lead: Earlier) {
   match lead {
     :rings(beats, way, figure) => for _ in 0..beats { score.perform(:rings(figure, way)) }
     :solo(who, bearing, radius) =>
       drag_through(edit score, who % score.troupe.size, [spot_at(bearing, 50 + Int(radius) * 2)])
+    :all(direction) => walk_all(edit score, direction)
   }
 }
 
@@ -378,6 +379,48 @@ fn is_away_from(paths: Map<Int, (Int, Int)>, from: Spot, to: Spot) -> Bool {
   }
 
   true
+}
+
+// Whether she has gone outside just those who stood inside a stroke, of all that she has passed
+// since a beat.
+fn has_kept_to(take score: Score, first: Int, dancer: Dancer, stroke: Stroke) -> Bool {
+  for beat in reverse first..score.beat() {
+    after = copy score.green().plait.crossings
+    score.seek(beat)
+    before = score.green().plait.crossings
+    for crossing in after.filter(it => not before.has(it))
+        + before.filter(it => not after.has(it)) {
+      is_outside = crossing.over == dancer
+      other = score.green().spots[if is_outside { crossing.under } else { crossing.over }]
+      if is_outside != (stroke.at(other.bearing).radius > other.radius) { return false }
+    }
+  }
+
+  true
+}
+
+test "away from her paths she passes on the pointer's side, however short her ribbon is" (
+  trip: Trip,
+  figure: Figure,
+  rows: u8,
+  walk: Direction?,
+) {
+  set_time_limit(120s)
+  var score = muddled(trip.troupe, trip.earlier), aside = Aside()
+  while score.green().plait.rows() < rows % 35 { score.perform(:rings(figure, trip.way)) }
+  if walk is some(direction) { walk_all(edit score, direction) }
+
+  paths = paths_of(score, trip.dancer())
+  var drag = Drag(score, trip.dancer())
+  for spot in trip.path(score) {
+    (first, from) = (score.beat(), drag.pointer)
+    outcome = drag.move(edit score, edit aside, spot)
+    if is_away_from(paths, from, spot) {
+      expect has_kept_to(score, first, trip.dancer(), Stroke { from, to: spot })
+    }
+
+    if outcome == :out_of_ribbon { break }
+  }
 }
 
 // A key's cues go by whichever side she's on, so they're what a drag is compared with.
