@@ -9,7 +9,13 @@ import ../rules/notation { Notation }
 import ../rules/score { Score }
 
 // The saves are written here as text, with none of the page's code.
-type Save { rng: Rng, dancers: Int, runs: List<Text> = [], has_walks: Bool = false }
+type Save {
+  rng: Rng,
+  dancers: Int,
+  runs: List<Text> = [],
+  has_walks: Bool = false,
+  has_pointers: Bool = false,
+}
 
 fn Save.new(seed: Int) -> Save { Save { rng: random.new(seed), dancers: 8 + 4 * (seed % 3) } }
 
@@ -19,7 +25,9 @@ fn Save.add(edit self, kind: Str, values: Str, beats: Int) {
 
 // A key has no `from`.
 fn Save.add_stroke(edit self, dancer: Int, from: Text?, to: Str, beats: Int) {
-  if @has_walks {
+  if @has_pointers and from is some(spot) {
+    @add("pointer", "{dancer},{spot},{to}", beats)
+  } else if @has_walks {
     @add("walk", "{dancer},\{\"from\":{from else "null"},\"to\":{to}\}", beats)
   } else if from is some(spot) {
     @add("drag", "{dancer},{spot},{to}", beats)
@@ -244,4 +252,16 @@ test "All in and All out walk as they always did, and so do the solos and figure
   })
 
   expect sum == 3_332_233_034
+}
+
+test "saved drags that go by the pointer pass and find their way back as they always did" {
+  set_time_limit(120s)
+  sum = fingerprint(60, (edit save) => {
+    (save.has_walks, save.has_pointers) = (true, true)
+    save.scribble()
+    save.turn_rings(400)
+    save.lead_one(is_dragged: true)
+  })
+
+  expect sum == 2_581_395_620
 }

@@ -102,7 +102,7 @@ pub fn Drag.move(
 }
 
 fn Drag.follow(edit self, edit score: Score, edit aside: Aside, goal: Spot) -> ignorable Outcome {
-  stroke = Stroke { from: @pointer, to: goal }
+  alone = Cue.pointer(@dancer, @pointer, goal)
   ahead = @ahead + shorter_turn(@pointer.bearing, goal.bearing)
   @pointer = goal
 
@@ -116,7 +116,7 @@ fn Drag.follow(edit self, edit score: Score, edit aside: Aside, goal: Spot) -> i
   var replaced = Aside()
   outcome = match @rings {
     some(figure) => @lead_rings(edit score, edit replaced, goal, figure)
-    none => score.dance_out(edit replaced, score.cue_to_walk(@dancer, stroke))
+    none => score.dance_out(edit replaced, alone)
   }
 
   // A drag sets aside only the first dance that it replaces, since it has made any others itself.

@@ -399,6 +399,31 @@ fn has_kept_to(take score: Score, first: Int, dancer: Dancer, stroke: Stroke) ->
   true
 }
 
+// She passes on the pointer's side, and by just the steps of a key's cue if that has the same side.
+fn expect_plain_steps_away_from_her_paths(take score: Score, dancer: Dancer, path: [Spot]) {
+  paths = paths_of(score, dancer)
+  var drag = Drag(score, dancer), aside = Aside()
+  for spot in path {
+    is_away = is_away_from(paths, drag.pointer, spot)
+    (first, stroke) = (score.beat(), Stroke { from: drag.pointer, to: spot })
+    var plain = copy score
+    outcome = drag.move(edit score, edit aside, spot)
+    if is_away {
+      expect has_kept_to(score, first, dancer, stroke)
+      plain_outcome = plain.lead_one(edit aside, dancer, spot)
+
+      // In the last row, the key's side may be refused where the pointer's takes a crossing out.
+      has_outrun_it = plain_outcome == :out_of_ribbon and score.beat() > plain.beat()
+      if has_kept_to(plain, first, dancer, stroke) and not has_outrun_it {
+        expect outcome == plain_outcome
+        expect score.green() == plain.green() and score.beat() == plain.beat()
+      }
+    }
+
+    if outcome == :out_of_ribbon { break }
+  }
+}
+
 test "away from her paths she passes on the pointer's side, however short her ribbon is" (
   trip: Trip,
   figure: Figure,
@@ -406,38 +431,10 @@ test "away from her paths she passes on the pointer's side, however short her ri
   walk: Direction?,
 ) {
   set_time_limit(120s)
-  var score = muddled(trip.troupe, trip.earlier), aside = Aside()
+  var score = muddled(trip.troupe, trip.earlier)
   while score.green().plait.rows() < rows % 35 { score.perform(:rings(figure, trip.way)) }
   if walk is some(direction) { walk_all(edit score, direction) }
-
-  paths = paths_of(score, trip.dancer())
-  var drag = Drag(score, trip.dancer())
-  for spot in trip.path(score) {
-    (first, from) = (score.beat(), drag.pointer)
-    outcome = drag.move(edit score, edit aside, spot)
-    if is_away_from(paths, from, spot) {
-      expect has_kept_to(score, first, trip.dancer(), Stroke { from, to: spot })
-    }
-
-    if outcome == :out_of_ribbon { break }
-  }
-}
-
-// A key's cues go by whichever side she's on, so they're what a drag is compared with.
-fn expect_plain_steps_away_from_her_paths(take score: Score, dancer: Dancer, path: [Spot]) {
-  paths = paths_of(score, dancer)
-  var drag = Drag(score, dancer), aside = Aside()
-  for spot in path {
-    is_away = is_away_from(paths, drag.pointer, spot)
-    var plain = copy score
-    outcome = drag.move(edit score, edit aside, spot)
-    if is_away {
-      expect outcome == plain.lead_one(edit aside, dancer, spot)
-      expect score.green() == plain.green() and score.beat() == plain.beat()
-    }
-
-    if outcome == :out_of_ribbon { break }
-  }
+  expect_plain_steps_away_from_her_paths(score, trip.dancer(), trip.path(score))
 }
 
 fn expect_plain_steps_on_the_way_out(trip: Trip) {
@@ -463,7 +460,7 @@ test "where the rings have carried her doesn't hold her to the side that she has
 
 // She goes by her neighbors at a steady radius and may come back, so she meets them again on a
 // plait that she knows.
-test "after a solo of her own, a drag away from its path passes on whichever side she's on" (
+test "after a solo of her own, a drag away from its path passes on the pointer's side" (
   trip: Trip,
   way: Way,
   radius: u8,

@@ -4,7 +4,7 @@ import ./green { Dancer, Troupe }
 import ./rings
 import ./route { Route, Stroke }
 import ./score { Cue, Outcome }
-import ./solo
+import ./solo { Manner }
 import ./together { Direction }
 import ./trail { Trail }
 
@@ -73,7 +73,10 @@ fn Performance.break_off_routes(edit self, direction: Direction) {
 
 // The part that a cue carries on, if it doesn't begin a new one.
 fn Performance.part_for(self, cue: Cue) -> Size? {
-  if cue is :walk(dancer, _) | :rejoin(dancer, _) { return @part_to_take_up(dancer) }
+  if cue is :walk(dancer, _) | :rejoin(dancer, _) | :pointer(dancer, _, _) {
+    return @part_to_take_up(dancer)
+  }
+
   if @parts.last() is some(part) and part.soloist == cue.soloist() { @parts.size - 1 } else { none }
 }
 
@@ -133,7 +136,11 @@ fn dance_beat(edit trail: Trail, edit route: Route, cue: Cue) -> Bool {
     :drag(dancer, from, to) => solo.walk_beat(edit trail, edit route, dancer, Stroke { from, to })
     :walk(dancer, stroke) => solo.walk_beat(edit trail, edit route, dancer, stroke)
     :rejoin(dancer, stroke) =>
-      solo.walk_beat(edit trail, edit route, dancer, stroke, leaves_a_gap: true)
+      solo.walk_beat(edit trail, edit route, dancer, stroke, manner: Manner { leaves_a_gap: true })
+    :pointer(dancer, from, to) => {
+      manner = Manner { leaves_a_gap: true, goes_by_the_pointer: true }
+      solo.walk_beat(edit trail, edit route, dancer, Stroke { from, to }, manner: manner)
+    }
     :all(direction) => {
       together.walk_beat(edit trail, direction)
       true

@@ -17,6 +17,8 @@ pub type RowsBefore = Int where 0 <= it < most_rows
 // What happens in one beat. The way is the warm ring's. `solo` and `drag` only come from old saves.
 // They're walks by a key and by the pointer, on a route that ends when someone else is led.
 // `rejoin` is a walk that leaves a gap in her route, if she has been carried off the end of it.
+// Those two pass on the side that her feet are on, which suits a key. Old saves have drags as them.
+// `pointer` is a drag that passes on the pointer's side, and otherwise does as `rejoin` does.
 // `planned` is the rings going counterclockwise in a part of a plan, which has a count of its own.
 // `all` is All in or All out.
 pub type Cue =
@@ -27,20 +29,22 @@ pub type Cue =
   | rejoin(Dancer, Stroke)
   | planned(Figure, RowsBefore)
   | all(Direction)
+  | pointer(Dancer, Spot, Spot)
 
 // The figure and the way, if it's the rings that dance.
 pub fn Cue.ring_dance(self) -> (Figure, Way)? {
   match self {
     :rings(figure, way) => (figure, way)
     :planned(figure, _) => (figure, :counterclockwise)
-    :solo(_, _) | :drag(_, _, _) | :walk(_, _) | :rejoin(_, _) | :all(_) => none
+    :solo(_, _) | :drag(_, _, _) | :walk(_, _) | :rejoin(_, _) | :pointer(_, _, _) | :all(_) => none
   }
 }
 
 pub fn Cue.soloist(self) -> Dancer? {
   match self {
     :rings(_, _) | :planned(_, _) | :all(_) => none
-    :solo(dancer, _) | :drag(dancer, _, _) | :walk(dancer, _) | :rejoin(dancer, _) => dancer
+    :solo(dancer, _) | :walk(dancer, _) | :rejoin(dancer, _) => dancer
+    :drag(dancer, _, _) | :pointer(dancer, _, _) => dancer
   }
 }
 
@@ -49,7 +53,7 @@ pub fn Cue.stroke(self) -> Stroke? {
   match self {
     :rings(_, _) | :planned(_, _) | :all(_) => none
     :solo(_, to) => Stroke { from: none, to }
-    :drag(_, from, to) => Stroke { from, to }
+    :drag(_, from, to) | :pointer(_, from, to) => Stroke { from, to }
     :walk(_, stroke) | :rejoin(_, stroke) => stroke
   }
 }
@@ -193,15 +197,9 @@ pub fn Score.lead_one(
   dancer: Dancer,
   goal: Spot,
 ) -> ignorable Outcome {
-  @dance_out(edit aside, @cue_to_walk(dancer, Stroke { from: none, to: goal }))
-}
-
-pub fn Score.cue_to_walk(self, dancer: Dancer, stroke: Stroke) -> Cue {
-  if @performance.is_off_her_route(dancer) {
-    :rejoin(dancer, stroke)
-  } else {
-    :walk(dancer, stroke)
-  }
+  stroke = Stroke { from: none, to: goal }
+  is_off = @performance.is_off_her_route(dancer)
+  @dance_out(edit aside, if is_off { :rejoin(dancer, stroke) } else { :walk(dancer, stroke) })
 }
 
 // Repeats a soloist's cue until she comes to rest.

@@ -9,6 +9,14 @@ import ./trail { Trail }
 // A walker starts to step round someone who's this many ticks away.
 const courtesy_ticks = 8
 
+// The kinds of cue differ in these ways, since each has to do what it did when it was saved.
+pub data Manner {
+  // Her route gets a gap, if she has been carried off the end of it.
+  leaves_a_gap: Bool = false,
+  // Off her route she passes on the pointer's side, and not on the side that her feet are on.
+  goes_by_the_pointer: Bool = false,
+}
+
 // Walks one beat toward the end of a stroke, by the shorter way round. Returns false if a ribbon is
 // too short to let her past someone.
 pub fn walk_beat(
@@ -16,7 +24,7 @@ pub fn walk_beat(
   edit route: Route,
   dancer: Dancer,
   stroke: Stroke,
-  leaves_a_gap: Bool = false,
+  manner: Manner = Manner {},
 ) -> Bool {
   claim trail.continues(old trail)
   claim route.continues(old route, old trail.steps.size)
@@ -27,7 +35,7 @@ pub fn walk_beat(
   }
 
   here = copy trail.green.spots[dancer]
-  is_after_a_gap = leaves_a_gap and route.has_a_gap_to(here.bearing)
+  is_after_a_gap = manner.leaves_a_gap and route.has_a_gap_to(here.bearing)
   route.add_waypoint(
     trail.steps.size,
     stroke.at(here.bearing),
@@ -42,7 +50,7 @@ pub fn walk_beat(
   footwork.move_to_radius(edit trail, dancer, clear)
 
   for _ in 0..min(ticks, stride) {
-    if not advance(edit trail, edit route, dancer, stroke, way) { return false }
+    if not advance(edit trail, edit route, dancer, stroke, way, manner) { return false }
   }
 
   true
@@ -62,7 +70,14 @@ fn clear_of_others(green: Green, route: Route, dancer: Dancer, stroke: Stroke, r
   radius
 }
 
-fn advance(edit trail: Trail, edit route: Route, dancer: Dancer, stroke: Stroke, way: Way) -> Bool {
+fn advance(
+  edit trail: Trail,
+  edit route: Route,
+  dancer: Dancer,
+  stroke: Stroke,
+  way: Way,
+  manner: Manner,
+) -> Bool {
   claim result or footwork.is_at_the_last_row(trail.green, dancer, way)
   claim trail.continues(old trail)
   claim route.continues(old route, old trail.steps.size)
@@ -76,7 +91,9 @@ fn advance(edit trail: Trail, edit route: Route, dancer: Dancer, stroke: Stroke,
   other = trail.green.just_ahead(dancer, way) else return trail.attempt(:round(dancer, way))
 
   went_outside = route.went_outside(trail.green, dancer, other, stroke)
-  is_outside = went_outside else (here.radius > trail.green.spots[other].radius)
+  there = copy trail.green.spots[other]
+  radius = if manner.goes_by_the_pointer { stroke.at(there.bearing).radius } else { here.radius }
+  is_outside = went_outside else (radius > there.radius)
   before = copy trail.green.plait
   if not footwork.pass(edit trail, dancer, other, way, is_outside) { return false }
   route.add_passing(Meeting { other, way, is_outside, before, after: trail.green.plait })
