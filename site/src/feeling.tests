@@ -1,6 +1,7 @@
 import test_tabs { BrowserTab, becomes_true, wait }
 import ./helpers {
-  card, chosen, crossings, drag_round, green, may_plan, notices, place, play_out, saved, tally,
+  add_parts, card, chosen, crossings, crossings_of, drag_round, green, may_plan, notices,
+  opening_plait, place, play_out, saved, tally,
 }
 
 with test_tabs
@@ -19,6 +20,12 @@ fn dance_to(tab: BrowserTab, rows: Int) {
   tab.click("Dance")
   expect becomes_true(20s, () => tally(tab).ends_with(" in {rows} rows"))
   tab.click("Pause")
+}
+
+fn press_right_to(tab: BrowserTab, rows: Int) {
+  for _ in 0..10 * rows {
+    if not tally(tab).ends_with(" in {rows} rows") { tab.press_in(green, "right") }
+  }
 }
 
 test "drags lead the rings through the parts, and the last part's count carries on past the end" {
@@ -115,4 +122,42 @@ test "leading one dancer replaces the rest of a planned dance, and leaves the ch
   tab.press_in(green, "up")
   expect place(tab) == "21 of 21" and notices(tab) == ["2 dances set aside"]
   expect chosen(tab) == "Basket"
+}
+
+test "after All in and All out, keys and Dance still weave what the calls say" {
+  set_time_limit(120s)
+  (beat, is_by_keys) = each((60, true), (90, true), (60, false))
+  tab = may_dance_at(beat)
+  tab.set_frame_rate(4)
+  for walk in ["All in", "All out"] { play_out(tab, walk) }
+  if is_by_keys { press_right_to(tab, 8) } else { dance_to(tab, 8) }
+  expect crossings_of(tab, "Poppy")[3..] == [
+    "Row 4 Poppy over Sky", "Row 5 Poppy over Ivy", "Row 6 Poppy over Sloe",
+    "Row 7 Iris over Poppy", "Row 8 Brook over Poppy",
+  ]
+}
+
+test "a walk between two parts keeps the later one's figure and count, through a reload" {
+  set_time_limit(120s)
+  tab = may_dance_at(50)
+  play_out(tab, "All in")
+  tab.reload()
+  expect chosen(tab) == "Hoops"
+  dance_to(tab, 4)
+  expect crossings_of(tab, "Poppy")[3..] == ["Row 4 Poppy over Sky"]
+}
+
+test "after a closing All in and a reload, the last part's count carries on" {
+  set_time_limit(120s)
+  tab = opening_plait()
+  add_parts(tab, [("Grand chain", 3), ("Hoops", 2)])
+  for button in ["Dance the plan", "All in"] { play_out(tab, button) }
+  tab.reload()
+  press_right_to(tab, 9)
+  expect crossings_of(tab, "Poppy")[5..] == [
+    "Row 6 Poppy over Sloe",
+    "Row 7 Iris over Poppy",
+    "Row 8 Brook over Poppy",
+    "Row 9 Violet over Poppy",
+  ]
 }
