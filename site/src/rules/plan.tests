@@ -6,6 +6,7 @@ import ./green { Green, Spot }
 import ./notation { Notation }
 import ./nudge { Nudge }
 import ./plait { Crossing }
+import ./together { Direction }
 
 const chain = Classic.grand_chain.figure
 const hoops = Classic.hoops.figure
@@ -198,6 +199,52 @@ test "any keys and drags keep to the plan, with the next passing's figure, and o
     expect score.cues.starts_with(planned) and aside.line.is_empty()
     expect score.green().plait.crossings == pattern[..rows * troupe.size / 2]
     expect figure == figure_of_row(plan, rows + 1)
+  }
+}
+
+// The plan without the parts that come after this row's.
+fn as_far_as(take plan: Plan, row: Int) -> Plan {
+  while plan.rows() - plan.parts[plan.parts.size - 1].rows >= row {
+    plan.remove(plan.parts.size - 1)
+  }
+
+  plan
+}
+
+test "whatever walks break in on a part, the rings go on to weave it, and on past its end" (
+  troupe: Troupe,
+  parts: [(Figure, FewRows); 3],
+  walks: [Direction; 4],
+  seed: u32,
+) {
+  set_time_limit(120s)
+  plan = plan_from(parts)
+  var score = plan.score(troupe), rng = random.new(seed), aside = Aside()
+
+  // Half of the time, the first walk comes just where a part begins, or at the end.
+  score.seek(rng.below(score.cues.size + 1))
+  if rng.chance(0.5) {
+    while score.cues.get(score.beat()) is some(next) and score.cues[..score.beat()].last() == next {
+      score.seek(score.beat() + 1)
+    }
+  }
+
+  row = score.green().plait.rows() + 1
+  pattern = on_paper(carried_on(as_far_as(plan, row)), troupe.size)
+  for direction in walks {
+    from = score.beat()
+    for _ in 0..=rng.below(70) { score.perform(score.cue_for_all(direction)) }
+    if score.beat() == from { continue }
+    score = json.decode<Notation>(json.encode(Notation.of_score(score))).score()
+
+    // The rings may set off from anywhere in the walk, or follow it at once with another.
+    score.seek(rng.between(from, score.beat()))
+    expect score.figure() == figure_of_row(plan, row)
+    for _ in 0..rng.below(2) * rng.below(200) {
+      score.turn_rings(edit aside, score.figure(), :counterclockwise)
+    }
+
+    expect score.green().plait.crossings == pattern[..score.green().plait.rows() * troupe.size / 2]
   }
 }
 

@@ -135,6 +135,19 @@ pub fn Score.cue_for_rings(self, figure: Figure, way: Way) -> Cue {
   :rings(figure, way)
 }
 
+// A beat of All in or All out from here.
+pub fn Score.cue_for_all(self, direction: Direction) -> Cue { :all(direction) }
+
+// If the rings would have danced a part of a plan, they dance it with the same count after a beat
+// of All in or All out has replaced the rest.
+pub proof fn a_walk_keeps_the_count(before: Score, after: Score, direction: Direction, figure: Figure) {
+  require after.cues == before.cues[..before.beat()] + [before.cue_for_all(direction)]
+  require after.beat() == after.cues.size
+
+  spec next = before.cue_for_rings(figure, :counterclockwise)
+  claim if next is :planned(_, _) { after.cue_for_rings(figure, :counterclockwise) == next }
+}
+
 pub proof fn the_plait_is_empty_at_the_beginning(score: Score) {
   require score.beat() == 0
 

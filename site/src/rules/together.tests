@@ -20,7 +20,7 @@ fn chain_of(beats: Int) -> Score {
 pub fn walk_all(edit score: Score, direction: Direction) -> ignorable Int {
   var aside = Aside()
   from = score.beat()
-  expect score.dance_out(edit aside, :all(direction)) == :stood_still
+  expect score.dance_out(edit aside, score.cue_for_all(direction)) == :stood_still
   score.beat() - from
 }
 

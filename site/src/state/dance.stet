@@ -160,7 +160,7 @@ fn play_beat(playing: Playback) -> Bool {
       seek(@score.beat() - 1)
       @can_unwind
     }
-    :all_in => note(@aside.perform(edit @score, :all(:inward)))
-    :all_out => note(@aside.perform(edit @score, :all(:outward)))
+    :all_in => note(@aside.perform(edit @score, @score.cue_for_all(:inward)))
+    :all_out => note(@aside.perform(edit @score, @score.cue_for_all(:outward)))
   }
 }
