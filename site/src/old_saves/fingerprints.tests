@@ -265,3 +265,16 @@ test "saved drags that go by the pointer pass and find their way back as they al
 
   expect sum == 2_581_395_620
 }
+
+test "saved walks in a part of a plan go as they always did, and so do the rings after them" {
+  set_time_limit(120s)
+  sum = fingerprint(24, (edit save) => {
+    (figure, rows_before) = (save.figure(), save.rng.below(39))
+    for direction in ["inward", "outward"] {
+      save.add("planned_all", "\"{direction}\",{figure},{rows_before}", 1 + save.rng.below(80))
+      save.add("planned", "{figure},{rows_before}", 1 + save.rng.below(200))
+    }
+  })
+
+  expect sum == 1_437_338_024
+}

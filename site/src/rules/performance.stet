@@ -55,7 +55,7 @@ pub fn Performance.follow(edit self, cue: Cue) -> Outcome {
     @parts.push(Part { first_step: mark, soloist: cue.soloist() })
   }
 
-  if cue is :all(direction) { @break_off_routes(direction) }
+  if cue.direction() is some(direction) { @break_off_routes(direction) }
   has_ribbon = dance_beat(edit @trail, edit @parts[at].route, cue)
   if has_ribbon and @trail.steps.size > mark { return :danced }
   @retrace_to(mark)
@@ -141,7 +141,7 @@ fn dance_beat(edit trail: Trail, edit route: Route, cue: Cue) -> Bool {
       manner = Manner { leaves_a_gap: true, goes_by_the_pointer: true }
       solo.walk_beat(edit trail, edit route, dancer, Stroke { from, to }, manner: manner)
     }
-    :all(direction) => {
+    :all(direction) | :planned_all(direction, _, _) => {
       together.walk_beat(edit trail, direction)
       true
     }

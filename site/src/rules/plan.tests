@@ -6,7 +6,7 @@ import ./green { Green, Spot }
 import ./notation { Notation }
 import ./nudge { Nudge }
 import ./plait { Crossing }
-import ./together { Direction }
+import ./together { Direction, walk_all }
 
 const chain = Classic.grand_chain.figure
 const hoops = Classic.hoops.figure
@@ -294,4 +294,39 @@ test "keys come forward out of the planned beats into what replaced the rest, an
   }
 
   expect score.cues == cues and score.beat() == 30 and figure == hoops
+}
+
+test "after a walk, another figure or a solo still counts from the top of the pole" {
+  var score = may.score(:twelve), aside = Aside()
+  score.seek(each(50, 60, 159))
+  walk_all(edit score, :inward)
+  expect score.cue_for_rings(hoops, :counterclockwise) == :planned(hoops, 3)
+  expect score.cue_for_rings(chain, :counterclockwise) == :rings(chain, :counterclockwise)
+
+  Nudge.outward.lead(edit score, edit aside, 0)
+  if each(false, true) { walk_all(edit score, :outward) }
+  expect score.cue_for_rings(hoops, :counterclockwise) == :rings(hoops, :counterclockwise)
+}
+
+test "an old save that ends with a walk goes on with the count of the part before it" {
+  var score = may.score(:twelve)
+  for _ in 0..10 { score.perform(:all(:inward)) }
+  if each(false, true) { walk_all(edit score, :outward) }
+  expect score.cue_for_rings(hoops, :counterclockwise) == :planned(hoops, 3)
+}
+
+test "rings turn back through a walk in a plan, and the same drag comes forward through it" {
+  var score = may.score(:twelve), aside = Aside(), figure = hoops
+  score.seek(50)
+  walk_all(edit score, :inward)
+  for _ in 0..each(0, 20) { score.turn_rings(edit aside, hoops, :counterclockwise) }
+  before = copy score
+  var drag = Drag(score, 0)
+  for (ticks, expected) in [(30, chain), (before.green().spots[0].bearing, hoops)] {
+    drag.move(edit score, edit aside, Spot { bearing: ticks, radius: 300 }, rings: figure)
+    figure = drag.rings else panic("she was led alone")
+    expect figure == expected
+  }
+
+  expect score == before and aside.line.is_empty()
 }

@@ -20,7 +20,7 @@ pub type RowsBefore = Int where 0 <= it < most_rows
 // Those two pass on the side that her feet are on, which suits a key. Old saves have drags as them.
 // `pointer` is a drag that passes on the pointer's side, and otherwise does as `rejoin` does.
 // `planned` is the rings going counterclockwise in a part of a plan, which has a count of its own.
-// `all` is All in or All out.
+// `all` is All in or All out. So is `planned_all`, which remembers the part that it breaks in on.
 pub type Cue =
   | rings(Figure, Way)
   | solo(Dancer, Spot)
@@ -30,19 +30,31 @@ pub type Cue =
   | planned(Figure, RowsBefore)
   | all(Direction)
   | pointer(Dancer, Spot, Spot)
+  | planned_all(Direction, Figure, RowsBefore)
 
 // The figure and the way, if it's the rings that dance.
 pub fn Cue.ring_dance(self) -> (Figure, Way)? {
   match self {
     :rings(figure, way) => (figure, way)
     :planned(figure, _) => (figure, :counterclockwise)
-    :solo(_, _) | :drag(_, _, _) | :walk(_, _) | :rejoin(_, _) | :pointer(_, _, _) | :all(_) => none
+    :solo(_, _) | :drag(_, _, _) | :walk(_, _) | :rejoin(_, _) | :pointer(_, _, _) => none
+    :all(_) | :planned_all(_, _, _) => none
   }
+}
+
+// Which way everyone walks, if it's All in or All out.
+pub fn Cue.direction(self) -> Direction? {
+  if self is :all(direction) | :planned_all(direction, _, _) { direction } else { none }
+}
+
+// The part of a plan that it's in.
+fn Cue.part(self) -> (Figure, RowsBefore)? {
+  if self is :planned(figure, rows) | :planned_all(_, figure, rows) { (figure, rows) } else { none }
 }
 
 pub fn Cue.soloist(self) -> Dancer? {
   match self {
-    :rings(_, _) | :planned(_, _) | :all(_) => none
+    :rings(_, _) | :planned(_, _) | :all(_) | :planned_all(_, _, _) => none
     :solo(dancer, _) | :walk(dancer, _) | :rejoin(dancer, _) => dancer
     :drag(dancer, _, _) | :pointer(dancer, _, _) => dancer
   }
@@ -51,7 +63,7 @@ pub fn Cue.soloist(self) -> Dancer? {
 // Where the soloist is asked to go.
 pub fn Cue.stroke(self) -> Stroke? {
   match self {
-    :rings(_, _) | :planned(_, _) | :all(_) => none
+    :rings(_, _) | :planned(_, _) | :all(_) | :planned_all(_, _, _) => none
     :solo(_, to) => Stroke { from: none, to }
     :drag(_, from, to) | :pointer(_, from, to) => Stroke { from, to }
     :walk(_, stroke) | :rejoin(_, stroke) => stroke
@@ -60,7 +72,7 @@ pub fn Cue.stroke(self) -> Stroke? {
 
 // All in, All out and drags that have been led back don't stand in the way of rings that turn back.
 // Keys unwind their own beats.
-fn Cue.may_unwind_with_the_rings(self) -> Bool { self is :all(_) or @stroke()?.from is not none }
+fn Cue.may_unwind_with_the_rings(self) -> Bool { @direction() is not none or @stroke()?.from is not none }
 
 pub fn Cue.suits(self, troupe: Troupe) -> Bool { (@soloist() else 0) < troupe.size }
 
@@ -97,12 +109,12 @@ pub fn Score.latest_beats(self, is_such: fn(Cue) -> Bool) -> Int {
 }
 
 // The figure and the way that the rings dance next, or else those that they last danced. All in
-// and All out don't count as coming next.
+// and All out don't count as coming next, and in a plan they stand for their part.
 fn Score.ring_dance(self) -> (Figure, Way) {
-  next = @cues[@beat()..].first_where(cue => cue is not :all(_))
-  if next?.ring_dance() is some(dance) { return dance }
-  for cue in reverse @cues[..@beat()] {
+  walks = @cues[@beat()..].find_where(cue => cue.direction() is none) else @cues.size
+  for cue in reverse @cues[..min(@beat() + walks + 1, @cues.size)] {
     if cue.ring_dance() is some(dance) { return dance }
+    if cue.part() is some((figure, _)) { return (figure, :counterclockwise) }
   }
 
   (Classic.grand_chain.figure, :counterclockwise)
@@ -111,14 +123,21 @@ fn Score.ring_dance(self) -> (Figure, Way) {
 pub fn Score.figure(self) -> Figure { @ring_dance().0 }
 pub fn Score.way(self) -> Way { @ring_dance().1 }
 
-// Whether the dance has this beat, counting from 0, and it's in a part of a plan.
+// Whether the dance has this beat, counting from 0, and the rings dance a part of a plan in it.
 pub fn Score.is_planned(self, beat: Int) -> Bool { @cues.get(beat) is some(:planned(_, _)) }
 
 // The figure that's chosen once the dance has moved here from another beat. It only changes among
-// planned beats, which always come first in a dance.
+// planned beats and their walks, which always come first in a dance.
 pub fn Score.figure_after(self, from: Size, chosen: Figure) -> Figure {
-  is_in_the_plan = @is_planned(min(from, @beat())) or @is_planned(@beat() - 1)
+  is_in_the_plan = [min(from, @beat()), @beat() - 1].any(at => @cues.get(at)?.part() is not none)
   if is_in_the_plan and from != @beat() { @figure() } else { chosen }
+}
+
+// The part of a plan that's being danced: that of the next beat, or else of the last. In old saves
+// a walk doesn't remember its part, so that's the one before it.
+fn Score.part(self) -> (Figure, RowsBefore)? {
+  if @cues.get(@beat())?.part() is some(part) { return part }
+  @cues[..@beat()].last_where(cue => cue is not :all(_))?.part()
 }
 
 // What the rings dance from here. With a part's own figure they keep its count, even past its end.
@@ -130,13 +149,20 @@ pub fn Score.cue_for_rings(self, figure: Figure, way: Way) -> Cue {
 
   beat = @beat()
   if @cues.get(beat)?.ring_dance() == (figure, way) { return @cues[beat] }
-  is_past_the_end = @is_planned(beat - 1) and not @is_planned(beat)
-  if is_past_the_end and @cues[beat - 1].ring_dance() == (figure, way) { return @cues[beat - 1] }
+  if way == :counterclockwise and @part() is some((its_figure, rows_before)) and its_figure == figure {
+    return :planned(figure, rows_before)
+  }
+
   :rings(figure, way)
 }
 
 // A beat of All in or All out from here.
-pub fn Score.cue_for_all(self, direction: Direction) -> Cue { :all(direction) }
+pub fn Score.cue_for_all(self, direction: Direction) -> Cue {
+  claim result.direction() == direction
+
+  (figure, rows_before) = @part() else return :all(direction)
+  :planned_all(direction, figure, rows_before)
+}
 
 // If the rings would have danced a part of a plan, they dance it with the same count after a beat
 // of All in or All out has replaced the rest.
@@ -180,7 +206,7 @@ pub fn Score.perform(edit self, cue: Cue) -> ignorable Outcome {
   }
 
   // All in and All out are never refused, and are a beat of the dance just when someone moves.
-  claim if cue is :all(direction) {
+  claim if cue.direction() is some(direction) {
     only_in_or_out(old @green(), @green())
       and have_walked(old @green(), @green(), direction)
       and (result == :danced) == (@green() != old @green())
@@ -233,7 +259,7 @@ pub fn Score.turn_rings(
   way: Way,
 ) -> ignorable Outcome {
   // Going forward through a plan with the dance's own figure replaces nothing.
-  claim if old (every beat in 0..=@beat() { @is_planned(beat) })
+  claim if old (@is_planned(@beat()) and every cue in @cues[..@beat()] { cue.part() is not none })
       and (figure, way) == old (@figure(), @way()) {
     @beat() == old @beat() + 1 and @cues == old @cues and aside.line == old aside.line
   }
