@@ -1,5 +1,7 @@
 import test_tabs { css, role, wait }
-import ./helpers { bare_pole, crossings, drag_through, green, is_at, take_hold, tally }
+import ./helpers {
+  bare_pole, crossings, drag_through, green, is_at, opening_plait, place, take_hold, tally,
+}
 
 with test_tabs
 
@@ -10,6 +12,34 @@ test "the arrow keys lead the rings there and back" {
   expect tally(tab) == "6 crossings in 1 row"
   for _ in 0..8 { tab.press("left") }
   expect tally(tab) == "0 crossings in 0 rows"
+}
+
+test "the opposite key neither loses nor gains a row, from a beat beside a passing" {
+  set_time_limit(120s)
+  tab = opening_plait()
+  tab.type("Place in the dance", "169")
+  for key in ["right", "left"] { tab.press_in(green, key) }
+  expect tally(tab) == "54 crossings in 9 rows"
+  expect tab.texts(css(".roster .muted")) == List.filled(12, "5.11 m")
+
+  tab.type("Place in the dance", "9")
+  for key in ["left", "right"] { tab.press_in(green, key) }
+  expect tally(tab) == "0 crossings in 0 rows"
+}
+
+// The second row is woven in beat 30, and Hoops weaves it the other way up.
+test "the opposite key puts a row back as it was, unless a figure has been chosen since" {
+  set_time_limit(120s)
+  tab = opening_plait()
+  tab.click("Hoops")
+  tab.type("Place in the dance", "30")
+  for key in ["left", "right"] { tab.press_in(green, key) }
+  expect crossings(tab).has("Row 2 Brook over Poppy") and place(tab) == "30 of 178"
+
+  tab.press_in(green, "left")
+  tab.click("Hoops")
+  tab.press_in(green, "right")
+  expect crossings(tab).has("Row 2 Poppy over Brook") and place(tab) == "30 of 30"
 }
 
 test "a dancer who's picked by name can be walked outside her neighbor, and then unwound" {
