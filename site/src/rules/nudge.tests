@@ -1,4 +1,8 @@
+import random
+import ./drag { Earlier, muddled }
+import ./figure { Classic }
 import ./green { Green, Troupe }
+import ./plan { FewRows, plan_from }
 
 // A key is held down, for one dancer or for the rings.
 data Hold { who: u8, nudge: Nudge, presses: u8, is_alone: Bool }
@@ -26,6 +30,66 @@ test "the opposite keys, in the opposite order, undo any dance a press at a time
   for (dancer, nudge, rings, before) in reverse presses {
     nudge.opposite().lead(edit score, edit aside, dancer, rings: rings)
     expect score.green() == before
+  }
+}
+
+// The keys of a page, which also keeps the figure that's chosen.
+data Keyboard { score: Score, figure: Figure, aside: Aside = Aside() }
+
+fn Keyboard.press(edit self, nudge: Nudge, dancer: Dancer, is_alone: Bool) {
+  from = @score.beat()
+  nudge.lead(edit @score, edit @aside, dancer, rings: if is_alone { none } else { @figure })
+  @figure = @score.figure_after(from, @figure)
+}
+
+fn expect_the_opposite_keys_to_undo(take keys: Keyboard, holds: [Hold]) {
+  var presses = List<(Hold, Green)>()
+  for hold in holds {
+    for _ in 0..=hold.presses % 12 {
+      before = copy keys.score.green()
+      keys.press(hold.nudge, hold.who % 3, hold.is_alone)
+      if keys.score.green() != before { presses.push((hold, before)) }
+    }
+  }
+
+  for (hold, before) in reverse presses {
+    keys.press(hold.nudge.opposite(), hold.who % 3, hold.is_alone)
+    expect keys.score.green() == before
+  }
+}
+
+test "the opposite keys put everything back, from any beat of any dance, whatever is chosen" (
+  troupe: Troupe,
+  earlier: [Earlier; 3],
+  parts: [(Figure, FewRows); 2]?,
+  chosen: Figure,
+  holds: [Hold; 3],
+  seed: u32,
+) {
+  set_time_limit(120s)
+  var score = if parts is some(both) {
+    plan_from(both).score(troupe)
+  } else {
+    muddled(troupe, earlier)
+  }
+
+  var rng = random.new(seed), aside = Aside()
+  for _ in 0..rng.below(3) { Nudge.all[rng.below(4)].lead(edit score, edit aside, 0) }
+
+  // It's often near the bare pole or the end, where a press may be cut short.
+  last = score.cues.size
+  score.seek([rng.below(5), rng.below(last + 1), last - rng.below(5)][rng.below(3)])
+  expect_the_opposite_keys_to_undo(Keyboard { score, figure: chosen }, holds)
+}
+
+test "the opposite keys put the rings back from any beat, down to the end of the ribbons" {
+  set_time_limit(120s)
+  (figure, nudge) = (Classic.grand_chain.figure, each(Nudge.counterclockwise, Nudge.clockwise))
+  var score = Score(:twelve)
+  loop {
+    holds = [Hold { who: 0, nudge, presses: 1, is_alone: false }]
+    expect_the_opposite_keys_to_undo(Keyboard { score, figure }, holds)
+    if score.perform(:rings(figure, :counterclockwise)) != :danced { break }
   }
 }
 
