@@ -1,6 +1,7 @@
 import test_tabs { css, role, wait }
 import ./helpers {
-  bare_pole, crossings, drag_through, green, is_at, opening_plait, place, take_hold, tally,
+  bare_pole, begin_with, crossings, drag_through, green, is_at, opening_plait, place, play_out,
+  take_hold, tally,
 }
 
 with test_tabs
@@ -40,6 +41,24 @@ test "the opposite key puts a row back as it was, unless a figure has been chose
   tab.click("Hoops")
   tab.press_in(green, "right")
   expect crossings(tab).has("Row 2 Poppy over Brook") and place(tab) == "30 of 30"
+}
+
+test "a key doesn't take back a press from before the slider, a walk or another tab's dance" {
+  set_time_limit(120s)
+  tab = opening_plait()
+  tab.press_in(green, "left")
+  tab.type("Place in the dance", "40")
+  tab.press_in(green, "right")
+  expect place(tab) == "42 of 178"
+
+  play_out(tab, "All in")
+  tab.press_in(green, "left")
+  expect tab.value("Place in the dance") == "40"
+
+  wait(1s)
+  begin_with(opening_plait(), 8)
+  tab.press_in(green, "right")
+  expect place(tab) == "2 of 2"
 }
 
 test "a dancer who's picked by name can be walked outside her neighbor, and then unwound" {

@@ -5,7 +5,7 @@ import ./green { Dancer, Spot, ticks_per_turn }
 import ./plait { Way }
 import ./rings { way_of }
 import ./route { Stroke }
-import ./score { Outcome, Score }
+import ./score { Cue, Outcome, Score }
 
 pub table Nudge    | ticks: Int | centimeters: Int {
   counterclockwise | 6          | 0
@@ -30,6 +30,43 @@ fn Nudge.goal_from(self, spot: Spot) -> Spot {
   }
 }
 
+data Key { nudge: Nudge, dancer: Dancer, is_alone: Bool }
+
+// Before it, the dance was what it still is up to `beat`, and then any cues that it has unwound.
+data Press { key: Key, beat: Size, unwound: List<Cue> }
+
+// The presses since anything else changed the score. The score alone doesn't tell how to take one
+// back, since it may have been cut short, or have unwound another figure than the chosen one.
+pub type Presses { made: List<Press> = [] }
+
+pub fn Presses.new() -> Presses { Presses {} }
+
+// Takes back the latest press if it was the opposite key, and otherwise makes a new one.
+pub fn Presses.lead(
+  edit self,
+  edit score: Score,
+  edit aside: Aside,
+  nudge: Nudge,
+  dancer: Dancer,
+  rings: Figure? = none,
+) -> Outcome {
+  key = Key { nudge, dancer, is_alone: rings is none or nudge.ticks == 0 }
+  if @made.last()?.key == Key { ..key, nudge: nudge.opposite() } and @made.pop() is some(last) {
+    score.seek(last.beat)
+    for cue in last.unwound { aside.perform(edit score, cue) }
+    return :danced
+  }
+
+  from = score.beat()
+  outcome = nudge.lead(edit score, edit aside, dancer, rings: rings)
+  beat = min(from, score.beat())
+  if score.beat() != from {
+    @made.push(Press { key, beat, unwound: score.cues[beat..from] })
+  }
+
+  outcome
+}
+
 // She goes alone, unless she's going round and there's a figure for the rings to dance with her.
 pub fn Nudge.lead(
   self,
@@ -47,11 +84,15 @@ pub fn Nudge.lead(
   score.lead_one(edit aside, dancer, @goal_from(score.green().spots[dancer]))
 }
 
-// The rings go to their next even beat, so they stop at the same places in both directions.
+// The rings go two beats, so that the opposite key comes back even from a press that's forgotten.
+// Going back, they stop after one if it was their first, or an odd one that ran the ribbons out.
 fn nudge_rings(edit score: Score, edit aside: Aside, figure: Figure, way: Way) -> Outcome {
   from = score.beat()
-  if score.latest_beats(cue => cue.ring_dance() is not none) % 2 == 0 {
-    score.turn_rings(edit aside, figure, way)
+  was_cut_short =
+    score.latest_beats(cue => cue.ring_dance() is not none) % 2 == 1 and score.has_run_out()
+  outcome = score.turn_rings(edit aside, figure, way)
+  if score.beat() < from and (was_cut_short or score.beat_to_retrace(way) is none) {
+    return outcome
   }
 
   score.turn_rings(edit aside, score.figure_after(from, figure), way)

@@ -34,26 +34,48 @@ test "the opposite keys, in the opposite order, undo any dance a press at a time
 }
 
 // The keys of a page, which also keeps the figure that's chosen.
-data Keyboard { score: Score, figure: Figure, aside: Aside = Aside() }
+data Keyboard { score: Score, figure: Figure, aside: Aside = Aside(), presses: Presses = Presses() }
 
 fn Keyboard.press(edit self, nudge: Nudge, dancer: Dancer, is_alone: Bool) {
   from = @score.beat()
-  nudge.lead(edit @score, edit @aside, dancer, rings: if is_alone { none } else { @figure })
+  _ = @presses.lead(
+    edit @score,
+    edit @aside,
+    nudge,
+    dancer,
+    rings: if is_alone { none } else { @figure },
+  )
   @figure = @score.figure_after(from, @figure)
 }
 
 fn expect_the_opposite_keys_to_undo(take keys: Keyboard, holds: [Hold]) {
-  var presses = List<(Hold, Green)>()
+  var presses = List<(Nudge, Dancer, Bool, Green)>()
   for hold in holds {
+    (nudge, dancer) = (hold.nudge, Dancer(hold.who % 3))
+    is_alone = hold.is_alone or nudge is :inward | :outward
     for _ in 0..=hold.presses % 12 {
       before = copy keys.score.green()
-      keys.press(hold.nudge, hold.who % 3, hold.is_alone)
-      if keys.score.green() != before { presses.push((hold, before)) }
+      keys.press(nudge, dancer, is_alone)
+      after = copy keys.score.green()
+      if after == before { break }
+
+      // Each press is undone and made again at once.
+      for (key, expected) in [(nudge.opposite(), before), (nudge, after)] {
+        keys.press(key, dancer, is_alone)
+        expect keys.score.green() == expected
+      }
+
+      // One that has been taken back is over, since something new may replace its beats.
+      if presses.last() == (nudge.opposite(), dancer, is_alone, after) {
+        _ = presses.pop()
+      } else {
+        presses.push((nudge, dancer, is_alone, before))
+      }
     }
   }
 
-  for (hold, before) in reverse presses {
-    keys.press(hold.nudge.opposite(), hold.who % 3, hold.is_alone)
+  for (nudge, dancer, is_alone, before) in reverse presses {
+    keys.press(nudge.opposite(), dancer, is_alone)
     expect keys.score.green() == before
   }
 }
@@ -91,6 +113,32 @@ test "the opposite keys put the rings back from any beat, down to the end of the
     expect_the_opposite_keys_to_undo(Keyboard { score, figure }, holds)
     if score.perform(:rings(figure, :counterclockwise)) != :danced { break }
   }
+}
+
+test "a press that's forgotten is still undone by the opposite key, from odd beats as from even" {
+  (figure, beat) = (Classic.grand_chain.figure, each(2..60))
+  var score = Score(:twelve), aside = Aside()
+  for _ in 0..beat { score.perform(:rings(figure, :counterclockwise)) }
+  (before, first) = (copy score.green(), each(Nudge.counterclockwise, Nudge.clockwise))
+  for nudge in [first, first.opposite()] { nudge.lead(edit score, edit aside, 0, rings: figure) }
+  expect score.green() == before
+}
+
+test "a forgotten press that ran the ribbons out after one beat is undone by one beat" {
+  var score = Score(:twelve), aside = Aside()
+  figure = Classic.grand_chain.figure
+  while Nudge.counterclockwise.lead(edit score, edit aside, 0, rings: figure) == :danced {}
+  expect score.beat() == 783
+  Nudge.clockwise.lead(edit score, edit aside, 0, rings: figure)
+  expect score.beat() == 782
+}
+
+test "a press from the first beat stops at the bare pole, and replaces nothing" {
+  var score = plan_from([(Classic.hoops.figure, 2)]).score(:twelve), aside = Aside()
+  cues = copy score.cues
+  score.seek(1)
+  Nudge.clockwise.lead(edit score, edit aside, 0, rings: Classic.hoops.figure)
+  expect score.beat() == 0 and score.cues == cues
 }
 
 test "stepping to the other side before turning back still twists two ribbons" {

@@ -108,6 +108,11 @@ pub fn Score.latest_beats(self, is_such: fn(Cue) -> Bool) -> Int {
   @beat() - 1 - (@cues[..@beat()].find_last_where(cue => not is_such(cue)) else -1)
 }
 
+// Whether the last row has been woven, and the latest cue can't be danced again.
+pub fn Score.has_run_out(self) -> Bool {
+  @green().plait.rows() == most_rows and @performance.after(@cues[@beat() - 1]) is none
+}
+
 // The figure and the way that the rings dance next, or else those that they last danced. All in
 // and All out don't count as coming next, and in a plan they stand for their part.
 fn Score.ring_dance(self) -> (Figure, Way) {
@@ -264,15 +269,19 @@ pub fn Score.turn_rings(
     @beat() == old @beat() + 1 and @cues == old @cues and aside.line == old aside.line
   }
 
-  if @cues[..@beat()].find_last_where(cue => not cue.may_unwind_with_the_rings()) is some(last)
-      and @cues[last].ring_dance() is some((_, last_way))
-      and last_way != way
-      and @is_back_at(last + 1) {
+  if @beat_to_retrace(way) is some(last) {
     @seek(last)
     return :danced
   }
 
   aside.perform(edit self, @cue_for_rings(figure, way))
+}
+
+// The rings' last beat, if going this way turns them back over it.
+pub fn Score.beat_to_retrace(self, way: Way) -> Size? {
+  last = try @cues[..@beat()].find_last_where(cue => not cue.may_unwind_with_the_rings())
+  (_, last_way) = try @cues[last].ring_dance()
+  if last_way != way and @is_back_at(last + 1) { last } else { none }
 }
 
 // The plait is as it was at an earlier beat, and everyone is about as far round as she was then.

@@ -3,7 +3,7 @@ import ../rules/aside { Aside }
 import ../rules/drag { Drag }
 import ../rules/figure { Figure }
 import ../rules/green { Dancer, Spot, Troupe }
-import ../rules/nudge { Nudge }
+import ../rules/nudge { Nudge, Presses }
 import ../rules/plan { Plan }
 import ../rules/score { Outcome, Score }
 import ./saving
@@ -29,6 +29,9 @@ pub var playback: Playback? = none
 var aside = Aside()
 pub live dances_aside = @aside.line.size
 
+// Choosing a figure, or changing the score by anything but an arrow key, forgets these.
+var presses = Presses()
+
 pub var leading = Leading.rings
 live figure_to_lead: Figure? = if @leading == :rings { @figure } else { none }
 
@@ -45,7 +48,10 @@ pub live green = @score.green()
 pub live can_unwind = @score.beat() > 0
 pub live can_replay = @score.beat() < @score.cues.size
 
-pub fn choose(figure: Figure) { @figure = figure }
+pub fn choose(figure: Figure) {
+  @figure = figure
+  @presses = Presses()
+}
 
 pub fn set_leading(leading: Leading) { @leading = leading }
 pub fn pick(dancer: Dancer) { @picked = dancer }
@@ -53,8 +59,10 @@ pub fn pick(dancer: Dancer) { @picked = dancer }
 pub fn lead(dancer: Dancer, nudge: Nudge) {
   take_by_the_hand(dancer)
   from = @score.beat()
-  note(nudge.lead(edit @score, edit @aside, dancer, rings: @figure_to_lead))
+  var kept = replace(edit @presses, Presses())
+  note(kept.lead(edit @score, edit @aside, nudge, dancer, rings: @figure_to_lead))
   keep_to_the_plan(from)
+  @presses = kept
 }
 
 pub fn follow_pointer(edit drag: Drag, goal: Spot) {
@@ -85,6 +93,7 @@ pub fn pause() { @playback = none }
 pub fn open(take score: Score) {
   pause()
   @score = score
+  @presses = Presses()
   if not @score.cues.is_empty() { @figure = @score.figure() }
   @picked = none
   @is_out_of_ribbon = false
@@ -123,6 +132,7 @@ pub fn seek(beat: Int) {
 // Every change to the score ends here. Returns whether anyone moved.
 fn note(outcome: Outcome) -> ignorable Bool {
   @changes += 1
+  @presses = Presses()
   @is_out_of_ribbon = outcome == :out_of_ribbon
   outcome == :danced
 }
