@@ -144,6 +144,22 @@ test "two laps round the outside go over everyone, though her ribbon draws her i
   expect listed(tab)[12] == "Row 13 Poppy over Primrose"
 }
 
+test "after All in, a lap that she has come back along doesn't draw her under everyone" {
+  set_time_limit(120s)
+  tab = holding_poppy()
+  circle(tab, 0, 360, 250.0)
+  tab.pointer_up()
+  is_led_back_first = each(true, false)
+  if is_led_back_first { lead_poppy(tab, 360, 0, 250.0) }
+  play_out(tab, "All in")
+  if not is_led_back_first { lead_poppy(tab, 360, 0, 250.0) }
+  expect is_bare(tab)
+
+  lead_poppy(tab, 0, 360, 250.0)
+  expect tally(tab) == "11 crossings in 11 rows" and listed(tab)[0] == "Row 1 Poppy over Iris"
+  expect listed(tab).all(it => it.contains("Poppy over"))
+}
+
 test "rings that are dragged on past the end of their ribbons wait, and then unweave to nothing" {
   set_time_limit(120s)
   tab = bare_pole()
