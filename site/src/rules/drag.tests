@@ -537,6 +537,48 @@ test "she can be led back along her path after All in or All out" {
   expect listed(score).is_empty()
 }
 
+// She goes out along a path, and comes some or all of the way back with a wobble. Everyone walks at
+// some point of her return, and then she sets off along the path again.
+test "after a walk, only the part of a path that she hasn't come back along still leads her" (
+  trip: Trip,
+  direction: Direction,
+  is_all_the_way: Bool,
+) {
+  set_time_limit(120s)
+  (start, dancer) = (muddled(trip.troupe, trip.earlier), trip.dancer())
+  var score = copy start, rng = random.new(trip.seed), aside = Aside(), path = List<Spot>()
+  var drag = Drag(score, dancer)
+  for spot in trip.path(start) {
+    beat = score.beat()
+    if drag.move(edit score, edit aside, spot) == :out_of_ribbon {
+      score.seek(beat)
+      break
+    }
+
+    path.push(spot)
+  }
+
+  turn = if is_all_the_way { 0 } else { rng.below(path.size) }
+  back =
+    path[turn..].reversed().map(spot => Spot { ..spot, radius: spot.radius + rng.between(-20, 20) })
+  pause = rng.below(back.size)
+  drag_through(edit score, dancer, back[..pause + 1])
+  if walk_all(edit score, direction) == 0 { return }
+  drag_through(edit score, dancer, back[pause..])
+
+  paths = paths_of(start, dancer)
+  drag = Drag(score, dancer)
+  for spot in path[turn..] {
+    (first, stroke) = (score.beat(), Stroke { from: drag.pointer, to: spot })
+    is_away = is_away_from(paths, drag.pointer, spot)
+    drag.move(edit score, edit aside, spot)
+    if is_away { expect has_kept_to(score, first, dancer, stroke) }
+  }
+
+  for spot in path.reversed() { drag.move(edit score, edit aside, spot) }
+  expect score.green().plait == start.green().plait
+}
+
 // The path may cross the pole, and go on for laps after the ribbons have run out.
 test "rings that are dragged back along any path are within a beat of where they were" (
   troupe: Troupe,
