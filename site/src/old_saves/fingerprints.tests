@@ -278,3 +278,17 @@ test "saved walks in a part of a plan go as they always did, and so do the rings
 
   expect sum == 1_437_338_024
 }
+
+test "a saved drag by the pointer forgets paths after a walk as it always did, and a walk doesn't" {
+  set_time_limit(120s)
+  (has_pointers, expected) = each((false, 1_202_155_531), (true, 2_800_411_949))
+  sum = fingerprint(60, (edit save) => {
+    (save.has_walks, save.has_pointers) = (true, has_pointers)
+    for direction in ["outward", "inward", "outward"] {
+      save.scribble()
+      save.runs.push(json.fill(`{"cue":{"all":?},"beats":?}`, direction, 1 + save.rng.below(80)))
+    }
+  })
+
+  expect sum == expected
+}

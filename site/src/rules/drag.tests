@@ -240,9 +240,15 @@ fn lead_on(edit score: Score, lead: Earlier) {
   }
 }
 
+// This leaves out any walk that follows a solo. A drag could happen to come back along that solo's
+// path, which then no longer counts, so that reversing the drag would pass on the pointer's side.
 pub fn muddled(troupe: Troupe, earlier: [Earlier]) -> Score {
   var score = Score(troupe)
-  for lead in earlier { lead_on(edit score, lead) }
+  for at, lead in earlier {
+    if lead is :all(_) and earlier[..at].any(it => it is :solo(_, _, _)) { continue }
+    lead_on(edit score, lead)
+  }
+
   score
 }
 
@@ -545,7 +551,12 @@ test "after a walk, only the part of a path that she hasn't come back along stil
   is_all_the_way: Bool,
 ) {
   set_time_limit(120s)
-  (start, dancer) = (muddled(trip.troupe, trip.earlier), trip.dancer())
+
+  // If she had a solo of her own, this path could be her way back from that.
+  dancer = trip.dancer()
+  others =
+    trip.earlier.filter(it => not (it is :solo(who, _, _) and who % trip.troupe.size == dancer))
+  start = muddled(trip.troupe, others)
   var score = copy start, rng = random.new(trip.seed), aside = Aside(), path = List<Spot>()
   var drag = Drag(score, dancer)
   for spot in trip.path(start) {
@@ -561,22 +572,63 @@ test "after a walk, only the part of a path that she hasn't come back along stil
   turn = if is_all_the_way { 0 } else { rng.below(path.size) }
   back =
     path[turn..].reversed().map(spot => Spot { ..spot, radius: spot.radius + rng.between(-20, 20) })
-  pause = rng.below(back.size)
+  pause = if rng.chance(0.5) { back.size - 1 } else { rng.below(back.size) }
   drag_through(edit score, dancer, back[..pause + 1])
   if walk_all(edit score, direction) == 0 { return }
   drag_through(edit score, dancer, back[pause..])
 
-  paths = paths_of(start, dancer)
   drag = Drag(score, dancer)
   for spot in path[turn..] {
     (first, stroke) = (score.beat(), Stroke { from: drag.pointer, to: spot })
-    is_away = is_away_from(paths, drag.pointer, spot)
     drag.move(edit score, edit aside, spot)
-    if is_away { expect has_kept_to(score, first, dancer, stroke) }
+
+    // What she did of her return after the walk is a new path, which she may be retracing.
+    if pause == back.size - 1 { expect has_kept_to(score, first, dancer, stroke) }
   }
 
   for spot in path.reversed() { drag.move(edit score, edit aside, spot) }
   expect score.green().plait == start.green().plait
+}
+
+test "a path from before a walk stops counting as soon as she has come back along it" {
+  (direction, radius, is_over) =
+    each((Direction.inward, 250, true), (Direction.outward, 375, false))
+  (turn, is_reloaded) = (each(0, 50), each(false, true))
+  var score = dragged(circle(0, 110, radius))
+  out = listed(score)
+  walk_all(edit score, direction)
+  drag_through(edit score, 0, circle(110, turn, radius))
+  if is_reloaded { score = reloaded(score) }
+  drag_through(edit score, 0, circle(turn, 110, radius))
+
+  expected: List<Text> = if is_over { ["0/1", "0/2", "0/3"] } else { ["1/0", "2/0", "3/0"] }
+  expect listed(score) == out[..turn / 30] + expected[turn / 30..] and out != expected
+  drag_through(edit score, 0, circle(110, 0, radius))
+  expect listed(score).is_empty()
+}
+
+test "a drag that undoes a crossing from before a walk by the pointer's side can be reversed" {
+  earlier: [Earlier; 3] = [:solo(0, 0, 0), :solo(1, 0, 0), :all(:outward)]
+  turns: List<(u8, Way, u32)> = [
+    (22, :counterclockwise, 0), (0, :counterclockwise, 0), (0, :clockwise, 0), (0, :clockwise, 0),
+  ]
+  var score = Score(:eight)
+  for lead in earlier { lead_on(edit score, lead) }
+  expect_turns_to_undo(score, earlier, turns, is_reloaded: false)
+}
+
+test "after a walk, neither path counts if she came back by another on the same side" {
+  var score = dragged(circle(0, 50, 280) + circle(50, 0, 200))
+  walk_all(edit score, :inward)
+  drag_through(edit score, 0, circle(0, 50, each(280, 200)))
+  expect listed(score) == ["0/1"]
+}
+
+test "a walk in which only the others move makes her forget a path too" {
+  var score = dragged(circle(0, 50, 170) + circle(50, 0, 170) + [spot_at(0, 120)])
+  walk_all(edit score, :inward)
+  drag_through(edit score, 0, circle(0, 50, 170))
+  expect listed(score) == ["0/1"]
 }
 
 // The path may cross the pole, and go on for laps after the ribbons have run out.
@@ -618,16 +670,16 @@ test "two laps are undone after someone else has been led out and back" {
 }
 
 fn expect_turns_to_undo(
-  troupe: Troupe,
+  take score: Score,
   earlier: [Earlier; 3],
   turns: [(u8, Way, u32)],
   is_reloaded: Bool,
 ) {
-  var score = muddled(troupe, earlier), aside = Aside()
+  var aside = Aside()
   var legs = List<(Dancer, List<Spot>, List<Text>)>()
   for (who, way, seed) in turns {
     // There are few enough of them that someone has a second turn.
-    trip = Trip { troupe, earlier, who: who % 3, way, seed }
+    trip = Trip { troupe: score.troupe, earlier, who: who % 3, way, seed }
     before = listed(score)
     var drag = Drag(score, trip.dancer()), path = List<Spot>()
     for spot in trip.path(score) {
@@ -657,7 +709,7 @@ test "dancers who are led in turn can be led back in the opposite order" (
   is_reloaded: Bool,
 ) {
   set_time_limit(120s)
-  expect_turns_to_undo(troupe, earlier, turns, is_reloaded)
+  expect_turns_to_undo(muddled(troupe, earlier), earlier, turns, is_reloaded)
 }
 
 test "a twist from before someone else's turn is undone by the nearer of its two paths" {
@@ -665,7 +717,7 @@ test "a twist from before someone else's turn is undone by the nearer of its two
   turns: List<(u8, Way, u32)> = [
     (0, :clockwise, 0), (0, :counterclockwise, 2), (1, :clockwise, 0), (0, :clockwise, 0),
   ]
-  expect_turns_to_undo(:eight, [still, still, still], turns, is_reloaded: false)
+  expect_turns_to_undo(Score(:eight), [still, still, still], turns, is_reloaded: false)
 }
 
 test "uneven rings are undone after a solo has been danced and undone" {
@@ -687,7 +739,9 @@ test "rings go back through the plaits that they wove, once a later solo is undo
   way: Way,
   beats: u8,
 ) {
-  var score = muddled(trip.troupe, trip.earlier), plaits = List<List<Text>>(), aside = Aside()
+  var score = muddled(trip.troupe, trip.earlier)
+  var plaits = List<List<Text>>()
+  var aside = Aside()
   for _ in 0..beats {
     before = listed(score)
     if score.perform(:rings(figure, way)) == :danced { plaits.push(before) }

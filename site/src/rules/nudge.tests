@@ -3,6 +3,7 @@ import ./drag { Earlier, muddled }
 import ./figure { Classic }
 import ./green { Green, Troupe }
 import ./plan { FewRows, plan_from }
+import ./together { Direction, walk_all }
 
 // A key is held down, for one dancer or for the rings.
 data Hold { who: u8, nudge: Nudge, presses: u8, is_alone: Bool }
@@ -84,6 +85,7 @@ test "the opposite keys put everything back, from any beat of any dance, whateve
   troupe: Troupe,
   earlier: [Earlier; 3],
   parts: [(Figure, FewRows); 2]?,
+  walk: Direction?,
   chosen: Figure,
   holds: [Hold; 3],
   seed: u32,
@@ -97,6 +99,7 @@ test "the opposite keys put everything back, from any beat of any dance, whateve
 
   var rng = random.new(seed), aside = Aside()
   for _ in 0..rng.below(3) { Nudge.all[rng.below(4)].lead(edit score, edit aside, 0) }
+  if walk is some(direction) { walk_all(edit score, direction) }
 
   // It's often near the bare pole or the end, where a press may be cut short.
   last = score.cues.size

@@ -10,7 +10,8 @@ import ./trail { Trail }
 
 // A part of the dance breaks off when someone else is led, and its soloist can take it up again
 // once their crossings are undone. Dancers who move together have no soloist, and leave no route.
-data Part { first_step: Size, soloist: Dancer?, route: Route = Route() }
+// All in and All out are walks, and have parts of their own.
+data Part { first_step: Size, soloist: Dancer?, is_a_walk: Bool, route: Route = Route() }
 
 pub type Performance { pub readonly trail: Trail, parts: List<Part> = [] }
 
@@ -31,6 +32,7 @@ spec fn parts_continue(parts: [Part], earlier: [Part], count: Int) -> Bool {
 spec fn Part.continues(self, earlier: Part, count: Int) -> Bool {
   @first_step == earlier.first_step
     and @soloist == earlier.soloist
+    and @is_a_walk == earlier.is_a_walk
     and @route.continues(earlier.route, count)
 }
 
@@ -52,11 +54,12 @@ pub fn Performance.follow(edit self, cue: Cue) -> Outcome {
   mark = @trail.steps.size
   at = @part_for(cue) else @parts.size
   if at == @parts.size {
-    @parts.push(Part { first_step: mark, soloist: cue.soloist() })
+    @parts.push(Part { first_step: mark, soloist: cue.soloist(), is_a_walk: cue.direction() is not none })
   }
 
   if cue.direction() is some(direction) { @break_off_routes(direction) }
-  has_ribbon = dance_beat(edit @trail, edit @parts[at].route, cue)
+  latest_walk = @parts.last_where(part => part.is_a_walk)?.first_step else 0
+  has_ribbon = dance_beat(edit @trail, edit @parts[at].route, cue, latest_walk)
   if has_ribbon and @trail.steps.size > mark { return :danced }
   @retrace_to(mark)
   if has_ribbon { :stood_still } else { :out_of_ribbon }
@@ -77,7 +80,9 @@ fn Performance.part_for(self, cue: Cue) -> Size? {
     return @part_to_take_up(dancer)
   }
 
-  if @parts.last() is some(part) and part.soloist == cue.soloist() { @parts.size - 1 } else { none }
+  last = try @parts.last()
+  is_alike = last.soloist == cue.soloist() and last.is_a_walk == (cue.direction() is not none)
+  if is_alike { @parts.size - 1 } else { none }
 }
 
 // The part in which she last left the plait as it is now, or else one in which she has passed
@@ -127,7 +132,7 @@ pub proof fn each_beat_leads_to_the_last(troupe: Troupe, cues: [Cue], beat: Int)
   }
 }
 
-fn dance_beat(edit trail: Trail, edit route: Route, cue: Cue) -> Bool {
+fn dance_beat(edit trail: Trail, edit route: Route, cue: Cue, latest_walk: Size) -> Bool {
   match cue {
     :rings(figure, way) => rings.dance_beat(edit trail, figure, way)
     :planned(figure, rows_before) =>
@@ -138,7 +143,7 @@ fn dance_beat(edit trail: Trail, edit route: Route, cue: Cue) -> Bool {
     :rejoin(dancer, stroke) =>
       solo.walk_beat(edit trail, edit route, dancer, stroke, manner: Manner { leaves_a_gap: true })
     :pointer(dancer, from, to) => {
-      manner = Manner { leaves_a_gap: true, goes_by_the_pointer: true }
+      manner = Manner { leaves_a_gap: true, goes_by_the_pointer: true, latest_walk }
       solo.walk_beat(edit trail, edit route, dancer, Stroke { from, to }, manner: manner)
     }
     :all(direction) | :planned_all(direction, _, _) => {

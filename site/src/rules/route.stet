@@ -36,6 +36,7 @@ pub data Meeting {
   other: Dancer,
   way: Way,
   is_outside: Bool,
+  is_on_the_pointers_side: Bool,
   before: Frozen<Plait>,
   after: Frozen<Plait>,
 }
@@ -43,6 +44,10 @@ pub data Meeting {
 // Whether passing her again now, on the same side, would repeat this meeting or reverse it.
 fn Meeting.recurs(self, way: Way, plait: Frozen<Plait>) -> Bool {
   plait == (if way == @way { @before } else { @after })
+}
+
+fn Meeting.reverses(self, earlier: Meeting) -> Bool {
+  @other == earlier.other and @is_outside == earlier.is_outside and @way != earlier.way
 }
 
 // The meeting happened as she came to the waypoint `at`, with the pointer `radius` from the pole.
@@ -114,18 +119,58 @@ pub fn Route.retrace_to(edit self, count: Size) {
 }
 
 // Whether she went outside a neighbor when they met at this place in the plait before. It's none
-// unless the pointer is on the path that it took then.
+// unless the pointer is on the path that it took then. `latest_walk` is how many steps came before
+// the latest All in or All out.
 pub fn Route.went_outside(
   self,
   green: Green,
   dancer: Dancer,
   other: Dancer,
   stroke: Stroke,
+  latest_walk: Size,
 ) -> Bool? {
   if stroke.from is none { return none }
+  if @passings.first() is some(first) and @is_before(first, latest_walk) {
+    return @side_among(@passings_that_count(latest_walk), green, dancer, other, stroke)
+  }
+
+  @side_among(@passings, green, dancer, other, stroke)
+}
+
+fn Route.is_before(self, passed: Passed, step: Size) -> Bool { @waypoints[passed.at].step < step }
+
+// A walk moves everyone from where she met them, so a passing from before it only counts until she
+// has undone it. The one that undid it goes too, unless it suited where they stand now.
+fn Route.passings_that_count(self, latest_walk: Size) -> List<Passed> {
+  var counted = List<Passed>(), not_undone = List<Size>()
+  for passed in @passings {
+    if not_undone.last() is some(at) and passed.meeting.reverses(counted[at].meeting) {
+      _ = not_undone.pop()
+      if @is_before(counted[at], latest_walk) {
+        _ = counted.remove(at)
+        if @is_before(passed, latest_walk) or not passed.meeting.is_on_the_pointers_side { continue }
+      }
+    } else {
+      not_undone.push(counted.size)
+    }
+
+    counted.push(passed)
+  }
+
+  counted
+}
+
+fn Route.side_among(
+  self,
+  passings: [Passed],
+  green: Green,
+  dancer: Dancer,
+  other: Dancer,
+  stroke: Stroke,
+) -> Bool? {
   (here, there) = (stroke.at(green.spots[dancer].bearing), stroke.at(green.spots[other].bearing))
   (way, _) = footwork.shorter_way(here, there)
-  earlier = @before_turning(shorter_turn(here.bearing, stroke.to.bearing))
+  earlier = before_turning(passings, shorter_turn(here.bearing, stroke.to.bearing))
 
   // It may be on several paths, if she has been to and fro. The cheaper tests come first.
   var nearest: Passed? = none, least = Int.max_value()
@@ -155,9 +200,7 @@ pub fn Route.went_outside(
 fn next_to_retrace(meetings: [Meeting]) -> Meeting? {
   var unretraced = List<Meeting>()
   for meeting in meetings {
-    if unretraced.last() is some(last)
-        and last.is_outside == meeting.is_outside
-        and last.way != meeting.way {
+    if unretraced.last() is some(last) and meeting.reverses(last) {
       _ = unretraced.pop()
     } else {
       unretraced.push(meeting)
@@ -168,12 +211,12 @@ fn next_to_retrace(meetings: [Meeting]) -> Meeting? {
 }
 
 // The passings that she made before she last turned round, if she now has `turn` ticks to go.
-fn Route.before_turning(self, turn: Int) -> [Passed] {
-  latest = @passings.last() else return @passings
-  if turn * latest.meeting.way.sign() < 0 { return @passings }
-  at = @passings.find_last_where(passed => passed.meeting.way != latest.meeting.way)
-    else return @passings[..0]
-  @passings[..at + 1]
+fn before_turning(passings: [Passed], turn: Int) -> [Passed] {
+  latest = passings.last() else return passings
+  if turn * latest.meeting.way.sign() < 0 { return passings }
+  at = passings.find_last_where(passed => passed.meeting.way != latest.meeting.way)
+    else return passings[..0]
+  passings[..at + 1]
 }
 
 fn Route.is_on_path(self, passed: Passed, spot: Spot) -> Bool {

@@ -18,7 +18,8 @@ pub type RowsBefore = Int where 0 <= it < most_rows
 // They're walks by a key and by the pointer, on a route that ends when someone else is led.
 // `rejoin` is a walk that leaves a gap in her route, if she has been carried off the end of it.
 // Those two pass on the side that her feet are on, which suits a key. Old saves have drags as them.
-// `pointer` is a drag that passes on the pointer's side, and otherwise does as `rejoin` does.
+// `pointer` is a drag. It's like `rejoin`, but passes on the pointer's side, and after All in or All
+// out it forgets the paths that she has come back along.
 // `planned` is the rings going counterclockwise in a part of a plan, which has a count of its own.
 // `all` is All in or All out. So is `planned_all`, which remembers the part that it breaks in on.
 pub type Cue =

@@ -15,6 +15,8 @@ pub data Manner {
   leaves_a_gap: Bool = false,
   // Off her route she passes on the pointer's side, and not on the side that her feet are on.
   goes_by_the_pointer: Bool = false,
+  // She forgets the passings from before this step that she has undone.
+  latest_walk: Size = 0,
 }
 
 // Walks one beat toward the end of a stroke, by the shorter way round. Returns false if a ribbon is
@@ -46,7 +48,7 @@ pub fn walk_beat(
   beats_left = max(1, ticks.ceil_div(stride))
   wanted = stroke.to.radius.clamp(0, ribbon_length)
   radius = here.radius + (wanted - here.radius) / beats_left
-  clear = clear_of_others(trail.green, route, dancer, stroke, radius)
+  clear = clear_of_others(trail.green, route, dancer, stroke, radius, manner)
   footwork.move_to_radius(edit trail, dancer, clear)
 
   for _ in 0..min(ticks, stride) {
@@ -58,11 +60,12 @@ pub fn walk_beat(
 
 // Moves a radius off a neighbor's toes, to the side that she came by if she's retracing her route,
 // or else to whichever side of them it already leans.
-fn clear_of_others(green: Green, route: Route, dancer: Dancer, stroke: Stroke, radius: Int) -> Int {
+fn clear_of_others(green: Green, route: Route, dancer: Dancer, stroke: Stroke, radius: Int, manner: Manner) -> Int {
   for other, spot in green.spots {
     (_, ticks) = shorter_way(green.spots[dancer], spot)
     if other == dancer or ticks > courtesy_ticks { continue }
-    is_outside = route.went_outside(green, dancer, other, stroke) else (radius > spot.radius)
+    went_outside = route.went_outside(green, dancer, other, stroke, manner.latest_walk)
+    is_outside = went_outside else (radius > spot.radius)
     side = if is_outside { 1 } else { -1 }
     if (radius - spot.radius) * side < elbow_room { return spot.radius + side * elbow_room }
   }
@@ -90,12 +93,13 @@ fn advance(
   route.add_waypoint(trail.steps.size, stroke.at(next_bearing(here.bearing, way)), here.radius)
   other = trail.green.just_ahead(dancer, way) else return trail.attempt(:round(dancer, way))
 
-  went_outside = route.went_outside(trail.green, dancer, other, stroke)
+  went_outside = route.went_outside(trail.green, dancer, other, stroke, manner.latest_walk)
   there = copy trail.green.spots[other]
-  radius = if manner.goes_by_the_pointer { stroke.at(there.bearing).radius } else { here.radius }
-  is_outside = went_outside else (radius > there.radius)
+  is_pointer_outside = stroke.at(there.bearing).radius > there.radius
+  is_outside = went_outside
+    else if manner.goes_by_the_pointer { is_pointer_outside } else { here.radius > there.radius }
   before = copy trail.green.plait
   if not footwork.pass(edit trail, dancer, other, way, is_outside) { return false }
-  route.add_passing(Meeting { other, way, is_outside, before, after: trail.green.plait })
+  route.add_passing(Meeting { other, way, is_outside, is_on_the_pointers_side: is_outside == is_pointer_outside, before, after: trail.green.plait })
   true
 }
