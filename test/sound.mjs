@@ -1,0 +1,130 @@
+#!/usr/bin/env node
+// Listens to the built page on a touch screen, where Chromium allows no sound until a finger has
+// been lifted. A page test can't, since it doesn't hear what goes to Web Audio.
+import assert from "node:assert/strict";
+import { spawn } from "node:child_process";
+import { once } from "node:events";
+import { mkdtempSync, readFileSync, rmSync } from "node:fs";
+import { createServer } from "node:http";
+import { tmpdir } from "node:os";
+import { extname, join } from "node:path";
+import { setTimeout as sleep } from "node:timers/promises";
+
+const types = { ".html": "text/html", ".js": "text/javascript", ".css": "text/css" };
+const server = createServer((request, response) => {
+  const path = request.url === "/" ? "/index.html" : new URL(request.url, "http://site").pathname;
+  try {
+    const body = readFileSync(join(process.env.SITE, path));
+    response.writeHead(200, { "content-type": types[extname(path)] ?? "" }).end(body);
+  } catch {
+    response.writeHead(404).end();
+  }
+}).listen(process.env.PORT, "127.0.0.1");
+
+const profile = mkdtempSync(join(tmpdir(), "maypole-"));
+const chromium = spawn(process.env.CHROME_PATH ?? "chromium", [
+  "--headless", "--no-sandbox", "--mute-audio", "--remote-debugging-pipe",
+  "--autoplay-policy=document-user-activation-required", `--user-data-dir=${profile}`,
+], { stdio: ["ignore", "ignore", "ignore", "pipe", "pipe"], timeout: 120_000 });
+const closed = once(chromium, "close");
+
+// The DevTools protocol ends each message with a zero byte.
+const waiting = new Map();
+let unread = "", lastId = 0;
+chromium.on("exit", () => waiting.forEach(answer => answer({ error: "Chromium has stopped" })));
+chromium.stdio[4].on("data", chunk => {
+  const messages = (unread + chunk).split("\0");
+  unread = messages.pop();
+  for (const message of messages.map(text => JSON.parse(text))) waiting.get(message.id)?.(message);
+});
+
+async function send(method, params, sessionId) {
+  chromium.stdio[3].write(JSON.stringify({ id: ++lastId, method, params, sessionId }) + "\0");
+  const { result, error } = await new Promise(answer => waiting.set(lastId, answer));
+  assert.equal(error, undefined);
+  return result;
+}
+
+// This runs in the page, and notes how loud each tone gets and whether it has been played out.
+function listen() {
+  window.tones = [];
+  const { linearRampToValueAtTime } = AudioParam.prototype, { start } = OscillatorNode.prototype;
+  let volume;
+  AudioParam.prototype.linearRampToValueAtTime = function (value, time) {
+    volume = value;
+    return linearRampToValueAtTime.call(this, value, time);
+  };
+  OscillatorNode.prototype.start = function (time) {
+    const tone = { volume, isOver: false };
+    tones.push(tone);
+    this.addEventListener("ended", () => tone.isOver = true);
+    return start.call(this, time);
+  };
+}
+
+// The page opens with the green turned 15 degrees, and Poppy 270 degrees round it.
+async function firstVisit() {
+  const { browserContextId } = await send("Target.createBrowserContext");
+  const { targetId } = await send("Target.createTarget", { url: "about:blank", browserContextId });
+  const { sessionId } = await send("Target.attachToTarget", { targetId, flatten: true });
+  const call = (method, params) => send(method, params, sessionId);
+  const ask = async expression =>
+    (await call("Runtime.evaluate", { expression, returnByValue: true })).result.value;
+  const until = async expression => {
+    while (!await ask(expression)) await sleep(50);
+  };
+
+  await call("Page.enable");
+  await call("Emulation.setTouchEmulationEnabled", { enabled: true });
+  await call("Emulation.setDeviceMetricsOverride",
+    { width: 390, height: 800, deviceScaleFactor: 1, mobile: true });
+  await call("Page.addScriptToEvaluateOnNewDocument", { source: `(${listen})()` });
+  await call("Page.navigate", { url: `http://127.0.0.1:${process.env.PORT}/` });
+  await until(`!!document.querySelector(".dancer")`);
+
+  const onScreen = (x, y) =>
+    ask(`new DOMPoint(${x}, ${y}).matrixTransform(green.getScreenCTM()).toJSON()`);
+  const touch = (type, ...points) =>
+    call("Input.dispatchTouchEvent", { type, touchPoints: points.map(({ x, y }) => ({ x, y })) });
+  let degrees = 270;
+
+  return {
+    // Drags the rings through so many rows, which are 30 degrees each, and lifts the finger.
+    async drag(rows) {
+      const feet = await ask(`document.querySelector(".dancer[data-name=Poppy]")
+        .getAttribute("transform").match(/[-\\d.]+/g).map(Number)`);
+      await touch("touchStart", await onScreen(feet[0], feet[1] - 60));
+      for (let row = 0; row < Math.abs(rows); row++) {
+        degrees += 30 * Math.sign(rows);
+        const angle = (degrees + 15) * Math.PI / 180;
+        await touch("touchMove", await onScreen(300 * Math.sin(angle), 120 * Math.cos(angle) - 60));
+      }
+
+      await touch("touchEnd");
+      await sleep(1000);
+    },
+    tally: () => ask(`document.querySelector(".tally").textContent`),
+    // How loud each note has been, once they've all died away.
+    async heard() {
+      await until("tones.every(tone => tone.isOver)");
+      return ask("tones.map(tone => tone.volume)");
+    },
+    close: () => send("Target.disposeBrowserContext", { browserContextId }),
+  };
+}
+
+const bell = 0.05;
+
+try {
+  const page = await firstVisit();
+  await page.drag(24);
+  await page.drag(1);
+  assert.equal(await page.tally(), "204 crossings in 34 rows");
+  assert.deepEqual(await page.heard(), [bell], "only the second drag's bell sounds");
+  await page.close();
+} finally {
+  chromium.kill();
+  await closed;
+  server.close();
+  rmSync(profile, { recursive: true, force: true, maxRetries: 5 });
+}
