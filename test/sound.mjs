@@ -45,7 +45,7 @@ async function send(method, params, sessionId) {
   return result;
 }
 
-// This runs in the page, and notes how loud each tone gets and whether it has been played out.
+// This runs in the page, and notes what becomes of each tone.
 function listen() {
   window.tones = [];
   const { linearRampToValueAtTime } = AudioParam.prototype, { start } = OscillatorNode.prototype;
@@ -55,7 +55,7 @@ function listen() {
     return linearRampToValueAtTime.call(this, value, time);
   };
   OscillatorNode.prototype.start = function (time) {
-    const tone = { volume, isOver: false };
+    const tone = { volume, state: this.context.state, isOver: false };
     tones.push(tone);
     this.addEventListener("ended", () => tone.isOver = true);
     return start.call(this, time);
@@ -103,9 +103,17 @@ async function firstVisit() {
       await touch("touchEnd");
       await sleep(1000);
     },
+    async tap(selector) {
+      const box = await ask(`document.querySelector("${selector}").getBoundingClientRect().toJSON()`);
+      await touch("touchStart", { x: box.x + box.width / 2, y: box.y + box.height / 2 });
+      await touch("touchEnd");
+    },
     tally: () => ask(`document.querySelector(".tally").textContent`),
     // How loud each note has been, once they've all died away.
     async heard() {
+      // A tone that's started while the sound is held up is saved for whenever it goes on.
+      const held = await ask(`tones.filter(tone => tone.state !== "running").length`);
+      assert.equal(held, 0, `${held} tones were started while the browser wasn't playing`);
       await until("tones.every(tone => tone.isOver)");
       return ask("tones.map(tone => tone.volume)");
     },
@@ -116,12 +124,23 @@ async function firstVisit() {
 const bell = 0.05;
 
 try {
+  // Whatever the first drag weaves or unweaves, only the second drag's bell sounds.
+  for (const rows of [24, -8, 1]) {
+    const page = await firstVisit();
+    await page.drag(rows);
+    assert.deepEqual(await page.heard(), []);
+    await page.drag(1);
+    assert.equal(await page.tally(), `${6 * (10 + rows)} crossings in ${10 + rows} rows`);
+    assert.deepEqual(await page.heard(), [bell]);
+    await page.close();
+  }
+
+  // After a tap, even the very first note is allowed.
   const page = await firstVisit();
-  await page.drag(24);
+  await page.tap("h1");
   await page.drag(1);
-  assert.equal(await page.tally(), "204 crossings in 34 rows");
-  assert.deepEqual(await page.heard(), [bell], "only the second drag's bell sounds");
-  await page.close();
+  await page.drag(1);
+  assert.deepEqual(await page.heard(), [bell, bell]);
 } finally {
   chromium.kill();
   await closed;
