@@ -54,7 +54,11 @@ pub fn Performance.follow(edit self, cue: Cue) -> Outcome {
   mark = @trail.steps.size
   at = @part_for(cue) else @parts.size
   if at == @parts.size {
-    @parts.push(Part { first_step: mark, soloist: cue.soloist(), is_a_walk: cue.direction() is not none })
+    @parts.push(Part {
+      first_step: mark,
+      soloist: cue.soloist(),
+      is_a_walk: cue.direction() is not none,
+    })
   }
 
   if cue.direction() is some(direction) { @break_off_routes(direction) }

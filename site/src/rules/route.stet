@@ -148,7 +148,9 @@ fn Route.passings_that_count(self, latest_walk: Size) -> List<Passed> {
       _ = not_undone.pop()
       if @is_before(counted[at], latest_walk) {
         _ = counted.remove(at)
-        if @is_before(passed, latest_walk) or not passed.meeting.is_on_the_pointers_side { continue }
+        if @is_before(passed, latest_walk) or not passed.meeting.is_on_the_pointers_side {
+          continue
+        }
       }
     } else {
       not_undone.push(counted.size)

@@ -18,8 +18,8 @@ pub type RowsBefore = Int where 0 <= it < most_rows
 // They're walks by a key and by the pointer, on a route that ends when someone else is led.
 // `rejoin` is a walk that leaves a gap in her route, if she has been carried off the end of it.
 // Those two pass on the side that her feet are on, which suits a key. Old saves have drags as them.
-// `pointer` is a drag. It's like `rejoin`, but passes on the pointer's side, and after All in or All
-// out it forgets the paths that she has come back along.
+// `pointer` is a drag. It's like `rejoin`, but passes on the pointer's side, and after All in or
+// All out it forgets the paths that she has come back along.
 // `planned` is the rings going counterclockwise in a part of a plan, which has a count of its own.
 // `all` is All in or All out. So is `planned_all`, which remembers the part that it breaks in on.
 pub type Cue =
@@ -73,7 +73,9 @@ pub fn Cue.stroke(self) -> Stroke? {
 
 // All in, All out and drags that have been led back don't stand in the way of rings that turn back.
 // Keys unwind their own beats.
-fn Cue.may_unwind_with_the_rings(self) -> Bool { @direction() is not none or @stroke()?.from is not none }
+fn Cue.may_unwind_with_the_rings(self) -> Bool {
+  @direction() is not none or @stroke()?.from is not none
+}
 
 pub fn Cue.suits(self, troupe: Troupe) -> Bool { (@soloist() else 0) < troupe.size }
 
@@ -155,7 +157,9 @@ pub fn Score.cue_for_rings(self, figure: Figure, way: Way) -> Cue {
 
   beat = @beat()
   if @cues.get(beat)?.ring_dance() == (figure, way) { return @cues[beat] }
-  if way == :counterclockwise and @part() is some((its_figure, rows_before)) and its_figure == figure {
+  if way == :counterclockwise
+      and @part() is some((its_figure, rows_before))
+      and its_figure == figure {
     return :planned(figure, rows_before)
   }
 
@@ -172,7 +176,12 @@ pub fn Score.cue_for_all(self, direction: Direction) -> Cue {
 
 // If the rings would have danced a part of a plan, they dance it with the same count after a beat
 // of All in or All out has replaced the rest.
-pub proof fn a_walk_keeps_the_count(before: Score, after: Score, direction: Direction, figure: Figure) {
+pub proof fn a_walk_keeps_the_count(
+  before: Score,
+  after: Score,
+  direction: Direction,
+  figure: Figure,
+) {
   require after.cues == before.cues[..before.beat()] + [before.cue_for_all(direction)]
   require after.beat() == after.cues.size
 

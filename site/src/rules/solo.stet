@@ -60,7 +60,14 @@ pub fn walk_beat(
 
 // Moves a radius off a neighbor's toes, to the side that she came by if she's retracing her route,
 // or else to whichever side of them it already leans.
-fn clear_of_others(green: Green, route: Route, dancer: Dancer, stroke: Stroke, radius: Int, manner: Manner) -> Int {
+fn clear_of_others(
+  green: Green,
+  route: Route,
+  dancer: Dancer,
+  stroke: Stroke,
+  radius: Int,
+  manner: Manner,
+) -> Int {
   for other, spot in green.spots {
     (_, ticks) = shorter_way(green.spots[dancer], spot)
     if other == dancer or ticks > courtesy_ticks { continue }
@@ -100,6 +107,14 @@ fn advance(
     else if manner.goes_by_the_pointer { is_pointer_outside } else { here.radius > there.radius }
   before = copy trail.green.plait
   if not footwork.pass(edit trail, dancer, other, way, is_outside) { return false }
-  route.add_passing(Meeting { other, way, is_outside, is_on_the_pointers_side: is_outside == is_pointer_outside, before, after: trail.green.plait })
+  route.add_passing(Meeting {
+    other,
+    way,
+    is_outside,
+    is_on_the_pointers_side: is_outside == is_pointer_outside,
+    before,
+    after: trail.green.plait,
+  })
+
   true
 }
