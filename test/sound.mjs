@@ -19,7 +19,7 @@ const server = createServer((request, response) => {
   } catch {
     response.writeHead(404).end();
   }
-}).listen(process.env.PORT, "127.0.0.1");
+}).listen(0, "127.0.0.1");
 
 const profile = mkdtempSync(join(tmpdir(), "maypole-"));
 const chromium = spawn(process.env.CHROME_PATH ?? "chromium", [
@@ -79,7 +79,7 @@ async function firstVisit() {
   await call("Emulation.setDeviceMetricsOverride",
     { width: 390, height: 800, deviceScaleFactor: 1, mobile: true });
   await call("Page.addScriptToEvaluateOnNewDocument", { source: `(${listen})()` });
-  await call("Page.navigate", { url: `http://127.0.0.1:${process.env.PORT}/` });
+  await call("Page.navigate", { url: `http://127.0.0.1:${server.address().port}/` });
   await until(`!!document.querySelector(".dancer")`);
 
   const onScreen = (x, y) =>
@@ -142,7 +142,8 @@ try {
   await page.drag(1);
   assert.deepEqual(await page.heard(), [bell, bell]);
 } finally {
-  chromium.kill();
+  // If it were killed, its other processes would go on writing to the profile.
+  chromium.stdio[3].end();
   await closed;
   server.close();
   rmSync(profile, { recursive: true, force: true, maxRetries: 5 });
