@@ -1,7 +1,7 @@
 import test_tabs { BrowserTab, becomes_true, wait }
 import ./helpers {
-  add_parts, card, chosen, crossings, crossings_of, drag_round, green, may_plan, notices,
-  opening_plait, place, play_out, saved, tally,
+  add_parts, begin_with, card, chosen, crossings, crossings_of, drag_round, drag_through, green,
+  may_plan, notices, opening_plait, place, play_out, saved, tally,
 }
 
 with test_tabs
@@ -159,5 +159,44 @@ test "after a closing All in and a reload, the last part's count carries on" {
     "Row 7 Iris over Poppy",
     "Row 8 Brook over Poppy",
     "Row 9 Violet over Poppy",
+  ]
+}
+
+test "a drag that overshoots the bare pole takes up the plan again, though a key has moved her" {
+  set_time_limit(120s)
+  tab = may_dance_at(20)
+  drag_round(tab, "Poppy", [-30.0])
+  tab.press_in(green, "left")
+  drag_through(tab, [(60.0, 370.0), (150.0, 370.0)])
+  tab.pointer_up()
+  expect tally(tab) == "30 crossings in 5 rows" and crossings(tab).has("Row 4 Poppy over Sky")
+  expect place(tab).ends_with(" of 159") and chosen(tab) == "Hoops"
+  expect notices(tab) == ["2 dances set aside"]
+}
+
+test "a figure in pairs keeps its count through a walk and a reload, as the cards say" {
+  set_time_limit(120s)
+  tab = opening_plait()
+  tab.set_frame_rate(4)
+  begin_with(tab, 16)
+  add_parts(tab, [("Hoops", 1), ("Basket", 4)])
+  play_out(tab, "Dance the plan")
+  tab.type("Place in the dance", "30")
+  play_out(tab, "All in")
+  tab.reload()
+  expect chosen(tab) == "Basket"
+  press_right_to(tab, 5)
+  expect tally(tab) == "40 crossings in 5 rows"
+  expect crossings_of(tab, "Primrose") == [
+    "Row 1 Primrose over Brook", "Row 2 Primrose over Violet", "Row 3 Sky over Primrose",
+    "Row 4 Ivy over Primrose", "Row 5 Primrose over Sloe",
+  ]
+
+  tab.click("Calls")
+  expect card(tab, "Primrose")[2..] == [
+    "Hoops, 1 row",
+    "outside Brook",
+    "Basket, 4 rows",
+    "outside Violet, inside Sky, inside Ivy, outside Sloe",
   ]
 }

@@ -1,7 +1,7 @@
 import test_tabs { css, role, wait }
 import ./helpers {
-  bare_pole, begin_with, crossings, drag_through, green, is_at, opening_plait, place, play_out,
-  take_hold, tally,
+  bare_pole, begin_with, chosen, crossings, drag_through, feet_of, green, is_at, notices,
+  opening_plait, place, play_out, take_hold, tally,
 }
 
 with test_tabs
@@ -111,4 +111,58 @@ test "a dancer who's drawn in on her way out is brought back by the opposite key
   expect tally(tab) == "16 crossings in 15 rows"
   for _ in 0..26 { tab.press("left") }
   expect tally(tab) == "14 crossings in 14 rows"
+}
+
+test "Left unwinds a whole walk along with the rings, and Right walks it again" {
+  set_time_limit(120s)
+  tab = opening_plait()
+  play_out(tab, "All in")
+  expect place(tab) == "211 of 211"
+  tab.press_in(green, "left")
+  expect place(tab) == "176 of 211" and tally(tab) == "54 crossings in 9 rows"
+  tab.press_in(green, "right")
+  wait(1s)
+  expect place(tab) == "211 of 211" and feet_of(tab, "Poppy").1.is_near(150.0, 0.5)
+}
+
+test "a key doesn't take back a press from before Bring back" {
+  set_time_limit(120s)
+  tab = opening_plait()
+  tab.type("Place in the dance", "40")
+  tab.click("Hoops")
+  tab.press_in(green, "right")
+  expect place(tab) == "42 of 42"
+  tab.click("Bring back")
+  tab.press_in(green, "left")
+  expect place(tab) == "38 of 178" and chosen(tab) == "Grand chain"
+  expect notices(tab) == ["1 dance set aside"]
+}
+
+test "the same key unwinds the rings once a dancer of the other ring is taken" {
+  set_time_limit(120s)
+  tab = opening_plait()
+  for _ in 0..10 { tab.press_in(green, "right") }
+  expect tally(tab) == "60 crossings in 10 rows"
+  tab.press("n")
+  for _ in 0..10 { tab.press("right") }
+  expect tally(tab) == "54 crossings in 9 rows" and place(tab) == "178 of 198"
+  expect notices(tab).is_empty()
+}
+
+test "after All out, keys pass outside only someone who has been led in, and come back either way" {
+  set_time_limit(120s)
+  (is_led_in, crossing) = each((false, "Row 10 Sky over Poppy"), (true, "Row 10 Poppy over Sky"))
+  tab = opening_plait()
+  tab.click("One dancer")
+  play_out(tab, "All out")
+  if is_led_in {
+    tab.click("Sky 5.11 m")
+    tab.press("up")
+  }
+
+  tab.click("Poppy 5.11 m")
+  for _ in 0..15 { tab.press("right") }
+  expect crossings(tab).last() == crossing
+  for _ in 0..15 { tab.press_in(green, "left") }
+  expect tally(tab) == "54 crossings in 9 rows"
 }

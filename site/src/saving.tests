@@ -2,7 +2,7 @@ import json
 import test_tabs { css, open_tab, wait }
 import ./helpers {
   bare_pole, begin_with, crossings, dance_for, drag_round, drag_through, green, opening_plait,
-  place, saved, take_hold, tally,
+  parts, place, saved, take_hold, tally,
 }
 import ./rules/figure { Figure }
 import ./rules/notation { Notation, Run }
@@ -255,4 +255,19 @@ test "an unread save is announced through anything that leaves the dance alone, 
 
   wait(500ms)
   expect not tab.is_visible(unread)
+}
+
+test "a dance and a plan that both failed to save are each tried again, unless it's overtaken" {
+  set_time_limit(120s)
+  is_overtaken = each(false, true)
+  tab = opening_plait()
+  tab.set_storage_full(true)
+  tab.click("Add a part")
+  tab.type("Place in the dance", "40")
+  wait(1s)
+  tab.set_storage_full(false)
+  if is_overtaken { tab.store(:local, "plan", `{"parts":[]}`) }
+  tab.reload()
+  expect place(tab) == "40 of 178"
+  expect parts(tab) == (if is_overtaken { [] } else { ["Grand chain 6"] })
 }

@@ -17,6 +17,9 @@ const under_from_outside: [u8] = embed "under_from_outside.json"
 // The May plan had All in and All out at beat 60, and then keys led the rings on to 8 rows.
 const recounted_after_a_walk: [u8] = embed "recounted_after_a_walk.json"
 
+// The May plan had All out at beat 60, and then Poppy was dragged past three dancers at 4.50 m.
+const over_after_a_planned_walk: [u8] = embed "over_after_a_planned_walk.json"
+
 fn opened_on(save: [u8]) -> BrowserTab {
   tab = open_tab("/")
   tab.set_frame_rate(10)
@@ -65,4 +68,12 @@ test "rings that were saved counting from the top after a walk still do" {
     "Row 4 Sky over Poppy", "Row 5 Ivy over Poppy", "Row 6 Sloe over Poppy",
     "Row 7 Poppy over Iris", "Row 8 Poppy over Brook",
   ]
+}
+
+test "a drag that was saved going over everyone after a walk in a plan still does" {
+  set_time_limit(120s)
+  tab = opened_on(over_after_a_planned_walk)
+  expect tally(tab) == "21 crossings in 6 rows" and place(tab) == "152 of 152"
+  expect crossings(tab)[18..]
+    == ["Row 4 Poppy over Sky", "Row 5 Poppy over Primrose", "Row 6 Poppy over Ivy"]
 }
