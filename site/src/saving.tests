@@ -4,10 +4,10 @@ import ./helpers {
   bare_pole, begin_with, crossings, dance_for, drag_round, drag_through, green, opening_plait,
   parts, place, saved, take_hold, tally,
 }
+import ./rules/cue { Cue }
 import ./rules/figure { Figure }
 import ./rules/notation { Notation, Run }
 import ./rules/plait { Way }
-import ./rules/score { Cue }
 
 with test_tabs
 

@@ -1,6 +1,7 @@
 // A dance whose later beats are replaced is set aside, and waits in a line to be brought back.
-import ./performance { each_beat_leads_to_the_last, performed }
-import ./score { Cue, Outcome, Score }
+import ./cue { Cue }
+import ./performance { Outcome, each_beat_leads_to_the_last, performed }
+import ./score { Score }
 
 const most_kept = 10
 

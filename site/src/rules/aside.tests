@@ -1,6 +1,6 @@
+import ./cue { Stroke }
 import ./figure { Classic }
 import ./green { Spot }
-import ./route { Stroke }
 
 const chain = Cue.rings(Classic.grand_chain.figure, :counterclockwise)
 const hoops = Cue.rings(Classic.hoops.figure, :counterclockwise)

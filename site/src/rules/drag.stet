@@ -1,12 +1,14 @@
 // A drag leads a dancer by the pointer, from when she's taken hold of until she's let go.
 import ./aside { Aside }
+import ./cue { Cue, Stroke }
 import ./figure { Figure }
 import ./footwork { shorter_turn, shorter_way, stride }
 import ./green { Dancer, Spot, ticks_per_turn }
+import ./performance { Outcome }
 import ./plait { Way }
 import ./rings { way_of }
-import ./route { Stroke, distance_round, leeway }
-import ./score { Cue, Outcome, Score, most_beats_to_a_goal }
+import ./route { distance_round, leeway }
+import ./score { Score, most_beats_to_a_goal }
 
 // The pointer goes from one spot to another, which takes it `turn` ticks counterclockwise.
 data Move { from: Spot, to: Spot, turn: Int }

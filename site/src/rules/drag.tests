@@ -5,7 +5,6 @@ import ./green { Bearing, Dancer, Spot, Troupe }
 import ./notation { Notation }
 import ./nudge { Nudge }
 import ./plait { Crossing, Way }
-import ./score { Cue, Outcome, Score }
 import ./together { Direction, walk_all }
 
 // Takes hold of a dancer, drags her through some spots, and lets go.

@@ -1,9 +1,10 @@
 // A score as it's saved. Only the cues are written down, and they're danced again when it's read,
 // so even a damaged copy can't make a plait that breaks the rules.
 import json { Json }
+import ./cue { Cue }
 import ./green { Troupe }
 import ./performance { each_beat_leads_to_the_last, performed }
-import ./score { Cue, Score, the_cues_and_the_beat_settle_everything }
+import ./score { Score, the_cues_and_the_beat_settle_everything }
 
 const longest_run = 999
 

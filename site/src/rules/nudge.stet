@@ -1,11 +1,12 @@
 // A nudge leads a dancer a little way, as an arrow key does. The opposite nudge takes it back.
 import ./aside { Aside }
+import ./cue { Cue }
 import ./figure { Figure }
 import ./green { Dancer, Spot, ticks_per_turn }
+import ./performance { Outcome }
 import ./plait { Way }
 import ./rings { way_of }
-import ./route { Stroke }
-import ./score { Cue, Outcome, Score }
+import ./score { Score }
 
 pub table Nudge    | ticks: Int | centimeters: Int {
   counterclockwise | 6          | 0

@@ -1,12 +1,14 @@
 // A performance is all that the cues so far have done: the steps, and each soloist's route. What
 // the next cue does depends on nothing else.
+import ./cue { Cue, Stroke }
 import ./green { Dancer, Troupe }
 import ./rings
-import ./route { Route, Stroke }
-import ./score { Cue, Outcome }
+import ./route { Route }
 import ./solo { Manner }
 import ./together { Direction }
 import ./trail { Trail }
+
+pub type Outcome = danced | stood_still | out_of_ribbon
 
 // A part of the dance breaks off when someone else is led, and its soloist can take it up again
 // once their crossings are undone. Dancers who move together have no soloist, and leave no route.

@@ -1,12 +1,12 @@
 // A plan is a dance in parts, each of them a figure for so many rows.
 import json { Json }
+import ./cue { Cue }
 import ./figure { Figure }
 import ./footwork { stride }
 import ./green { Troupe, ticks_per_turn }
-import ./score { Cue, Score }
+import ./score { Score }
+import ./tether { most_rows }
 
-// The ribbons leave no room to pass after this many.
-pub const most_rows = 39
 const usual_rows = 6
 
 pub type Rows = Int where 1 <= it <= most_rows

@@ -1,10 +1,10 @@
 // A route is the path along which one dancer has been led, and the passings that she made on it.
 // Where two dancers stand doesn't tell how they once passed, since they step aside for each other
 // and are drawn in by their ribbons. So she finds her way back by this.
+import ./cue { Stroke }
 import ./footwork { shorter_turn }
 import ./green { Bearing, Dancer, Green, Spot, ticks_per_turn }
 import ./plait { Plait, Way }
-import ./tether { ribbon_length }
 
 // A pointer that's this many centimeters from a path is still on it. That's 20 for a hand's wobble,
 // and a little for rounding to pixels and ticks.
@@ -12,20 +12,6 @@ pub const leeway = 25
 
 // Only the part of a path that's within this many ticks of a passing counts toward it.
 const passing_ticks = 30
-
-// A dancer is asked to go to a spot. `from` is where the pointer was before, and a key has none.
-pub data Stroke { from: Spot?, to: Spot }
-
-// Where the stroke comes level with a bearing. Beyond an end, it has that end's radius.
-pub fn Stroke.at(self, bearing: Bearing) -> Spot {
-  from = @from else @to
-  (first, last) = (from.radius.clamp(0, ribbon_length), @to.radius.clamp(0, ribbon_length))
-  turn = shorter_turn(from.bearing, @to.bearing)
-  if turn == 0 { return Spot { bearing, radius: last } }
-  from_middle = shorter_turn(from.bearing + turn / 2, bearing)
-  along = (turn / 2 + from_middle).clamp(min(0, turn), max(0, turn))
-  Spot { bearing, radius: (first * (turn - along) + last * along) / turn }
-}
 
 // The pointer asked for `spot`, and her feet were `radius` from the pole. `step` is how many steps
 // the whole dance had by then. There's a gap before it if she wasn't led here from the last one.

@@ -1,85 +1,23 @@
 // A score is the dance as the teacher led it, a beat at a time, with a place in it that can be
 // moved back and forth.
 import ./aside { Aside }
+import ./cue { Cue, RowsBefore, Stroke }
 import ./figure { Classic, Figure }
 import ./green { Dancer, Green, Spot, Troupe, ticks_per_turn }
-import ./performance { Performance, each_beat_leads_to_the_last, performed }
+import ./performance { Outcome, Performance, each_beat_leads_to_the_last, performed }
 import ./plait { Way }
-import ./plan { most_rows }
-import ./route { Stroke, distance_round, leeway }
+import ./route { distance_round, leeway }
+import ./tether { most_rows }
 import ./together { Direction, have_walked, only_in_or_out }
 
 // No goal is more than half a turn away, and a dancer who can move goes at least a tick in a beat.
 pub const most_beats_to_a_goal = ticks_per_turn / 2
 
-pub type RowsBefore = Int where 0 <= it < most_rows
-
-// What happens in one beat. The way is the warm ring's. `solo` and `drag` only come from old saves.
-// They're walks by a key and by the pointer, on a route that ends when someone else is led.
-// `rejoin` is a walk that leaves a gap in her route, if she has been carried off the end of it.
-// Those two pass on the side that her feet are on, which suits a key. Old saves have drags as them.
-// `pointer` is a drag. It's like `rejoin`, but passes on the pointer's side, and after All in or
-// All out it forgets the paths that she has come back along.
-// `planned` is the rings going counterclockwise in a part of a plan, which has a count of its own.
-// `all` is All in or All out. So is `planned_all`, which remembers the part that it breaks in on.
-pub type Cue =
-  | rings(Figure, Way)
-  | solo(Dancer, Spot)
-  | drag(Dancer, Spot, Spot)
-  | walk(Dancer, Stroke)
-  | rejoin(Dancer, Stroke)
-  | planned(Figure, RowsBefore)
-  | all(Direction)
-  | pointer(Dancer, Spot, Spot)
-  | planned_all(Direction, Figure, RowsBefore)
-
-// The figure and the way, if it's the rings that dance.
-pub fn Cue.ring_dance(self) -> (Figure, Way)? {
-  match self {
-    :rings(figure, way) => (figure, way)
-    :planned(figure, _) => (figure, :counterclockwise)
-    :solo(_, _) | :drag(_, _, _) | :walk(_, _) | :rejoin(_, _) | :pointer(_, _, _) => none
-    :all(_) | :planned_all(_, _, _) => none
-  }
-}
-
-// Which way everyone walks, if it's All in or All out.
-pub fn Cue.direction(self) -> Direction? {
-  if self is :all(direction) | :planned_all(direction, _, _) { direction } else { none }
-}
-
-// The part of a plan that it's in.
-fn Cue.part(self) -> (Figure, RowsBefore)? {
-  if self is :planned(figure, rows) | :planned_all(_, figure, rows) { (figure, rows) } else { none }
-}
-
-pub fn Cue.soloist(self) -> Dancer? {
-  match self {
-    :rings(_, _) | :planned(_, _) | :all(_) | :planned_all(_, _, _) => none
-    :solo(dancer, _) | :walk(dancer, _) | :rejoin(dancer, _) => dancer
-    :drag(dancer, _, _) | :pointer(dancer, _, _) => dancer
-  }
-}
-
-// Where the soloist is asked to go.
-pub fn Cue.stroke(self) -> Stroke? {
-  match self {
-    :rings(_, _) | :planned(_, _) | :all(_) | :planned_all(_, _, _) => none
-    :solo(_, to) => Stroke { from: none, to }
-    :drag(_, from, to) | :pointer(_, from, to) => Stroke { from, to }
-    :walk(_, stroke) | :rejoin(_, stroke) => stroke
-  }
-}
-
 // All in, All out and drags that have been led back don't stand in the way of rings that turn back.
 // Keys unwind their own beats.
-fn Cue.may_unwind_with_the_rings(self) -> Bool {
-  @direction() is not none or @stroke()?.from is not none
+fn may_unwind_with_the_rings(cue: Cue) -> Bool {
+  cue.direction() is not none or cue.stroke()?.from is not none
 }
-
-pub fn Cue.suits(self, troupe: Troupe) -> Bool { (@soloist() else 0) < troupe.size }
-
-pub type Outcome = danced | stood_still | out_of_ribbon
 
 pub type Score {
   pub readonly troupe: Troupe,
@@ -289,7 +227,7 @@ pub fn Score.turn_rings(
 
 // The rings' last beat, if going this way turns them back over it.
 pub fn Score.beat_to_retrace(self, way: Way) -> Size? {
-  last = try @cues[..@beat()].find_last_where(cue => not cue.may_unwind_with_the_rings())
+  last = try @cues[..@beat()].find_last_where(cue => not may_unwind_with_the_rings(cue))
   (_, last_way) = try @cues[last].ring_dance()
   if last_way != way and @is_back_at(last + 1) { last } else { none }
 }

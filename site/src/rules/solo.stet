@@ -1,8 +1,9 @@
 // One dancer walks while the rest stand still.
+import ./cue { Stroke }
 import ./footwork { shorter_way, stride }
 import ./green { Dancer, Green, elbow_room, next_bearing }
 import ./plait { Way }
-import ./route { Meeting, Route, Stroke }
+import ./route { Meeting, Route }
 import ./tether { ribbon_length }
 import ./trail { Trail }
 

@@ -9,6 +9,9 @@ pub const row_height = 8
 // A ribbon slants round the pole, so a row uses more of it than the row is high.
 const ribbon_per_row = 11
 
+// The ribbons leave no room to pass after this many.
+pub const most_rows = 39
+
 pub fn ribbon_left(depth: Int) -> Int { ribbon_length - depth * ribbon_per_row }
 
 // How far it is down to a dancer's hand, from where the ribbon leaves the sleeve.

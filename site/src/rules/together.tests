@@ -1,12 +1,13 @@
 import json
 import ./aside { Aside }
+import ./cue { Cue }
 import ./drag { Drag, Earlier, muddled }
 import ./figure { Classic, Figure }
 import ./green { Green, Spot, Troupe }
 import ./notation { Notation }
 import ./nudge { Nudge }
 import ./plait { Way }
-import ./score { Cue, Score }
+import ./score { Score }
 
 const chain = Classic.grand_chain.figure
 

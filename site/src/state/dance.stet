@@ -4,8 +4,9 @@ import ../rules/drag { Drag }
 import ../rules/figure { Figure }
 import ../rules/green { Dancer, Spot, Troupe }
 import ../rules/nudge { Nudge, Presses }
+import ../rules/performance { Outcome }
 import ../rules/plan { Plan }
-import ../rules/score { Outcome, Score }
+import ../rules/score { Score }
 import ./saving
 
 pub table Playback | beats_per_second: F64 {

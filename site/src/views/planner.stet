@@ -2,8 +2,8 @@
 import icons { Icon }
 import extra/sortable { Sortable }
 import ../rules/figure { Classic, Figure }
-import ../rules/plan { Part, Refusal, most_rows }
-import ../rules/tether
+import ../rules/plan { Part, Refusal }
+import ../rules/tether { most_rows }
 import ../state/dance
 import ../state/hand
 import ../state/planning
