@@ -1,14 +1,16 @@
 // A drag leads a dancer by the pointer, from when she's taken hold of until she's let go.
 import ./aside { Aside }
 import ./cue { Cue, Stroke }
+import ./cueing { figure_after, is_planned }
 import ./figure { Figure }
 import ./footwork { shorter_turn, shorter_way, stride }
 import ./green { Dancer, Spot, ticks_per_turn }
+import ./lead { dance_out, most_beats_to_a_goal, turn_rings }
 import ./performance { Outcome }
 import ./plait { Way }
 import ./rings { way_of }
 import ./route { distance_round, leeway }
-import ./score { Score, most_beats_to_a_goal }
+import ./score { Score }
 
 // The pointer goes from one spot to another, which takes it `turn` ticks counterclockwise.
 data Move { from: Spot, to: Spot, turn: Int }
@@ -118,7 +120,7 @@ fn Drag.follow(edit self, edit score: Score, edit aside: Aside, goal: Spot) -> i
   var replaced = Aside()
   outcome = match @rings {
     some(figure) => @lead_rings(edit score, edit replaced, goal, figure)
-    none => score.dance_out(edit replaced, alone)
+    none => dance_out(edit score, edit replaced, alone)
   }
 
   // A drag sets aside only the first dance that it replaces, since it has made any others itself.
@@ -148,7 +150,7 @@ fn Drag.lead_rings(
     from = score.beat()
     outcome = @turn_rings(edit score, edit aside, figure, way_of(@dancer, way))
     if outcome != :danced { return outcome }
-    figure = score.figure_after(from, figure)
+    figure = figure_after(score, from, figure)
     @rings = figure
   }
 
@@ -166,7 +168,7 @@ fn Drag.turn_rings(
   if score.beat() == 0 { @leave_the_bare_pole(edit score, edit aside, way) }
   if @dance_again(edit score, edit aside, way) { return :danced }
   beat = score.beat()
-  outcome = score.turn_rings(edit aside, figure, way)
+  outcome = turn_rings(edit score, edit aside, figure, way)
   if score.beat() < beat {
     edit unwound = @unwound.get_or_insert(way.opposite(), [])
     if not unwound.starts_with(score.cues[..beat]) { unwound = copy score.cues[..beat] }
@@ -178,7 +180,7 @@ fn Drag.turn_rings(
 // Coming forward takes up the whole of a planned dance again, or its later parts would be missed.
 fn Drag.leave_the_bare_pole(edit self, edit score: Score, edit aside: Aside, way: Way) {
   match way {
-    :clockwise => if score.is_planned(0) { @overshot = score }
+    :clockwise => if is_planned(score, 0) { @overshot = score }
     :counterclockwise => if @overshot.take() is some(planned) { aside.replace(edit score, planned) }
   }
 }

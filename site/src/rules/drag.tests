@@ -1,7 +1,9 @@
 import json
 import random
+import ./cueing { next_way }
 import ./figure { Classic, Figure }
 import ./green { Bearing, Dancer, Spot, Troupe }
+import ./lead { dance_out, lead_one, turn_rings }
 import ./notation { Notation }
 import ./nudge { Nudge }
 import ./plait { Crossing, Way }
@@ -87,7 +89,7 @@ test "a dancer who was left behind can be taken up where she stands, and led bac
 test "a dancer who's moved by a key while she's held goes on following the pointer" {
   var score = Score(:twelve), drag = Drag(score, 0), aside = Aside()
   for spot in circle(0, 50, 280) { drag.move(edit score, edit aside, spot) }
-  score.lead_one(edit aside, 0, spot_at(106, 280))
+  lead_one(edit score, edit aside, 0, spot_at(106, 280))
   for spot in circle(50, 0, 280) { drag.move(edit score, edit aside, spot) }
   expect score.green().spots[0] == spot_at(0, 280) and listed(score).is_empty()
 }
@@ -204,12 +206,12 @@ test "she can be led back from any beat that the slider has gone to" {
 // Drags used to be saved as these cues too.
 test "a key's cues go by where the dancers stand, but a drag can retrace them" {
   var score = Score(:twelve), aside = Aside()
-  for spot in circle(0, 720, 300) { score.dance_out(edit aside, :solo(0, spot)) }
+  for spot in circle(0, 720, 300) { dance_out(edit score, edit aside, :solo(0, spot)) }
   var by_pointer = reloaded(score)
   drag_through(edit by_pointer, 0, circle(720, 0, 300))
   expect listed(by_pointer).is_empty()
 
-  for spot in circle(720, 0, 300) { score.lead_one(edit aside, 0, spot) }
+  for spot in circle(720, 0, 300) { lead_one(edit score, edit aside, 0, spot) }
   expect listed(reloaded(score))[10..14] == ["11/0", "0/11", "0/10", "9/0"]
 }
 
@@ -415,7 +417,7 @@ fn expect_plain_steps_away_from_her_paths(take score: Score, dancer: Dancer, pat
     outcome = drag.move(edit score, edit aside, spot)
     if is_away {
       expect has_kept_to(score, first, dancer, stroke)
-      plain_outcome = plain.lead_one(edit aside, dancer, spot)
+      plain_outcome = lead_one(edit plain, edit aside, dancer, spot)
 
       // In the last row, the key's side may be refused where the pointer's takes a crossing out.
       has_outrun_it = plain_outcome == :out_of_ribbon and score.beat() > plain.beat()
@@ -527,7 +529,7 @@ test "All in and All out are no part of her path, wherever by a neighbor she was
   // She comes back across the line that she walked with the others, and passes as a key would.
   var plain = copy score, aside = Aside()
   back = [90, 0].map(ticks => spot_at(ticks, (before + after) / 2))
-  for spot in back { plain.lead_one(edit aside, 0, spot) }
+  for spot in back { lead_one(edit plain, edit aside, 0, spot) }
   drag_through(edit score, 0, back)
   expect listed(score) == listed(plain)
 }
@@ -649,12 +651,12 @@ test "rings that are dragged back along any path are within a beat of where they
   var drag = Drag(score, dancer), places = List<Int>()
   for spot in path {
     drag.move(edit score, edit aside, spot, rings: figure)
-    places.push(score.beat() * score.way().sign())
+    places.push(score.beat() * next_way(score).sign())
   }
 
   for at, spot in reverse path {
     drag.move(edit score, edit aside, spot, rings: figure)
-    expect (score.beat() * score.way().sign() - places[at]).abs() <= 1
+    expect (score.beat() * next_way(score).sign() - places[at]).abs() <= 1
   }
 
   expect score.green() == Score(troupe).green()
@@ -758,7 +760,7 @@ test "rings go back through the plaits that they wove, once a later solo is undo
   expect listed(score) == woven
 
   for before in reverse plaits {
-    score.turn_rings(edit aside, figure, way.opposite())
+    turn_rings(edit score, edit aside, figure, way.opposite())
     expect listed(score) == before
   }
 }
@@ -766,13 +768,13 @@ test "rings go back through the plaits that they wove, once a later solo is undo
 test "rings that turn back keep a solo that hasn't been undone" {
   var score = Score(:twelve), aside = Aside()
   for _ in 0..4 {
-    score.turn_rings(edit aside, Classic.grand_chain.figure, :counterclockwise)
+    turn_rings(edit score, edit aside, Classic.grand_chain.figure, :counterclockwise)
   }
 
   // She ends up somewhere else with no crossing, or at home with a twist.
   drag_through(edit score, 0, each(circle(6, -4, 370), circle(6, 36, 200) + circle(36, 6, 450)))
   beat = score.beat()
-  score.turn_rings(edit aside, Classic.grand_chain.figure, :clockwise)
+  turn_rings(edit score, edit aside, Classic.grand_chain.figure, :clockwise)
   expect score.beat() == beat + 1
 }
 

@@ -1,8 +1,10 @@
 // A nudge leads a dancer a little way, as an arrow key does. The opposite nudge takes it back.
 import ./aside { Aside }
 import ./cue { Cue }
+import ./cueing { figure_after }
 import ./figure { Figure }
 import ./green { Dancer, Spot, ticks_per_turn }
+import ./lead { beat_to_retrace, lead_one, turn_rings }
 import ./performance { Outcome }
 import ./plait { Way }
 import ./rings { way_of }
@@ -82,7 +84,7 @@ pub fn Nudge.lead(
   }
 
   if @opposite().take_back(edit score, dancer) { return :danced }
-  score.lead_one(edit aside, dancer, @goal_from(score.green().spots[dancer]))
+  lead_one(edit score, edit aside, dancer, @goal_from(score.green().spots[dancer]))
 }
 
 // The rings go two beats, so that the opposite key comes back even from a press that's forgotten.
@@ -91,12 +93,12 @@ fn nudge_rings(edit score: Score, edit aside: Aside, figure: Figure, way: Way) -
   from = score.beat()
   was_cut_short =
     score.latest_beats(cue => cue.ring_dance() is not none) % 2 == 1 and score.has_run_out()
-  outcome = score.turn_rings(edit aside, figure, way)
-  if score.beat() < from and (was_cut_short or score.beat_to_retrace(way) is none) {
+  outcome = turn_rings(edit score, edit aside, figure, way)
+  if score.beat() < from and (was_cut_short or beat_to_retrace(score, way) is none) {
     return outcome
   }
 
-  score.turn_rings(edit aside, score.figure_after(from, figure), way)
+  turn_rings(edit score, edit aside, figure_after(score, from, figure), way)
 }
 
 // Unwinds the latest beats, if they were this nudge of hers. Walking her back wouldn't do, since

@@ -1,4 +1,5 @@
 import random
+import ./cueing { figure_after }
 import ./drag { Earlier, muddled }
 import ./figure { Classic }
 import ./green { Green, Troupe }
@@ -46,7 +47,7 @@ fn Keyboard.press(edit self, nudge: Nudge, dancer: Dancer, is_alone: Bool) {
     dancer,
     rings: if is_alone { none } else { @figure },
   )
-  @figure = @score.figure_after(from, @figure)
+  @figure = figure_after(@score, from, @figure)
 }
 
 fn expect_the_opposite_keys_to_undo(take keys: Keyboard, holds: [Hold]) {

@@ -1,8 +1,10 @@
 import random
 import ./aside { Aside }
+import ./cueing { cue_for_all, cue_for_rings, figure_after, next_figure }
 import ./drag { Drag }
 import ./figure { Classic }
 import ./green { Green, Spot }
+import ./lead { turn_rings }
 import ./notation { Notation }
 import ./nudge { Nudge }
 import ./plait { Crossing }
@@ -176,14 +178,14 @@ test "any keys and drags keep to the plan, with the next passing's figure, and o
   var score = plan.score(troupe), rng = random.new(seed), aside = Aside()
   (planned, pattern) = (copy score.cues, on_paper(carried_on(plan), troupe.size))
   score.seek(rng.below(planned.size + 1))
-  var figure = score.figure(), drag = Drag(score, 0)
+  var figure = next_figure(score), drag = Drag(score, 0)
   for _ in 0..30 {
     // None of these goes back past the bare pole.
     from = score.beat()
     if rng.chance(0.5) {
       nudge: Nudge = if from > 0 and rng.chance(0.3) { :clockwise } else { :counterclockwise }
       nudge.lead(edit score, edit aside, 0, rings: figure)
-      figure = score.figure_after(from, figure)
+      figure = figure_after(score, from, figure)
     } else {
       if rng.chance(0.5) { drag = Drag(score, 0) }
       drag.move(
@@ -233,15 +235,15 @@ test "whatever walks break in on a part, the rings go on to weave it, and on pas
   pattern = on_paper(carried_on(as_far_as(plan, row)), troupe.size)
   for direction in walks {
     from = score.beat()
-    for _ in 0..=rng.below(70) { score.perform(score.cue_for_all(direction)) }
+    for _ in 0..=rng.below(70) { score.perform(cue_for_all(score, direction)) }
     if score.beat() == from { continue }
     score = json.decode<Notation>(json.encode(Notation.of_score(score))).score()
 
     // The rings may set off from anywhere in the walk, or follow it at once with another.
     score.seek(rng.between(from, score.beat()))
-    expect score.figure() == figure_of_row(plan, row)
+    expect next_figure(score) == figure_of_row(plan, row)
     for _ in 0..rng.below(2) * rng.below(200) {
-      score.turn_rings(edit aside, score.figure(), :counterclockwise)
+      turn_rings(edit score, edit aside, next_figure(score), :counterclockwise)
     }
 
     expect score.green().plait.crossings == pattern[..score.green().plait.rows() * troupe.size / 2]
@@ -259,7 +261,7 @@ test "a drag that overshoots the bare pole and comes forward has all the parts s
   var score = may.score(:twelve), aside = Aside()
   planned = copy score.cues
   score.seek(each(0, 20, 70))
-  var figure = score.figure(), drag = Drag(score, 0)
+  var figure = next_figure(score), drag = Drag(score, 0)
   for bearing in [10, each(715, 600), 30] {
     drag.move(edit score, edit aside, Spot { bearing, radius: 300 }, rings: figure)
     figure = drag.rings else panic("she was led alone")
@@ -276,7 +278,10 @@ test "another figure replaces the rest of a plan, and counts from the top of the
   var score = may.score(:twelve), aside = Aside()
   score.seek(beat)
   before = copy score
-  for _ in 0..3 { score.turn_rings(edit aside, figure, :counterclockwise) }
+  for _ in 0..3 {
+    turn_rings(edit score, edit aside, figure, :counterclockwise)
+  }
+
   expect score.cues == before.cues[..beat] + List.filled(3, Cue.rings(figure, :counterclockwise))
   expect aside.line == (if beat < 159 { [before] } else { [] })
 }
@@ -290,7 +295,7 @@ test "keys come forward out of the planned beats into what replaced the rest, an
   for _ in 0..10 {
     from = score.beat()
     Nudge.counterclockwise.lead(edit score, edit aside, 0, rings: figure)
-    figure = score.figure_after(from, figure)
+    figure = figure_after(score, from, figure)
   }
 
   expect score.cues == cues and score.beat() == 30 and figure == hoops
@@ -300,26 +305,26 @@ test "after a walk, another figure or a solo still counts from the top of the po
   var score = may.score(:twelve), aside = Aside()
   score.seek(each(50, 60, 159))
   walk_all(edit score, :inward)
-  expect score.cue_for_rings(hoops, :counterclockwise) == :planned(hoops, 3)
-  expect score.cue_for_rings(chain, :counterclockwise) == :rings(chain, :counterclockwise)
+  expect cue_for_rings(score, hoops, :counterclockwise) == :planned(hoops, 3)
+  expect cue_for_rings(score, chain, :counterclockwise) == :rings(chain, :counterclockwise)
 
   Nudge.outward.lead(edit score, edit aside, 0)
   if each(false, true) { walk_all(edit score, :outward) }
-  expect score.cue_for_rings(hoops, :counterclockwise) == :rings(hoops, :counterclockwise)
+  expect cue_for_rings(score, hoops, :counterclockwise) == :rings(hoops, :counterclockwise)
 }
 
 test "an old save that ends with a walk goes on with the count of the part before it" {
   var score = may.score(:twelve)
   for _ in 0..10 { score.perform(:all(:inward)) }
   if each(false, true) { walk_all(edit score, :outward) }
-  expect score.cue_for_rings(hoops, :counterclockwise) == :planned(hoops, 3)
+  expect cue_for_rings(score, hoops, :counterclockwise) == :planned(hoops, 3)
 }
 
 test "rings turn back through a walk in a plan, and the same drag comes forward through it" {
   var score = may.score(:twelve), aside = Aside(), figure = hoops
   score.seek(50)
   walk_all(edit score, :inward)
-  for _ in 0..each(0, 20) { score.turn_rings(edit aside, hoops, :counterclockwise) }
+  for _ in 0..each(0, 20) { turn_rings(edit score, edit aside, hoops, :counterclockwise) }
   before = copy score
   var drag = Drag(score, 0)
   for (ticks, expected) in [(30, chain), (before.green().spots[0].bearing, hoops)] {

@@ -1,13 +1,16 @@
 import json
-import ./figure { Classic }
-import ./green { Bearing }
+import ./aside { Aside }
+import ./figure { Classic, Figure }
+import ./green { Bearing, Dancer, Spot }
+import ./lead { lead_one, turn_rings }
 import ./notation { Notation }
+import ./plait { Way }
 
 const chain = Classic.grand_chain.figure
 
 fn Score.walk(edit self, dancer: Dancer, bearing: Bearing, radius: Int) -> ignorable Outcome {
   var aside = Aside()
-  outcome = @lead_one(edit aside, dancer, Spot { bearing, radius })
+  outcome = lead_one(edit self, edit aside, dancer, Spot { bearing, radius })
 
   // She has to come to rest, and not dither until the beats run out.
   expect outcome != :danced
@@ -16,7 +19,7 @@ fn Score.walk(edit self, dancer: Dancer, bearing: Bearing, radius: Int) -> ignor
 
 fn Score.turn(edit self, beats: Int, way: Way, figure: Figure = chain) {
   var aside = Aside()
-  for _ in 0..beats { @turn_rings(edit aside, figure, way) }
+  for _ in 0..beats { turn_rings(edit self, edit aside, figure, way) }
 }
 
 fn Score.listed(self) -> Text {

@@ -1,9 +1,11 @@
 import json
 import ./aside { Aside }
 import ./cue { Cue }
+import ./cueing { cue_for_all, next_figure, next_way }
 import ./drag { Drag, Earlier, muddled }
 import ./figure { Classic, Figure }
 import ./green { Green, Spot, Troupe }
+import ./lead { dance_out, lead_one, turn_rings }
 import ./notation { Notation }
 import ./nudge { Nudge }
 import ./plait { Way }
@@ -21,7 +23,7 @@ fn chain_of(beats: Int) -> Score {
 pub fn walk_all(edit score: Score, direction: Direction) -> ignorable Int {
   var aside = Aside()
   from = score.beat()
-  expect score.dance_out(edit aside, score.cue_for_all(direction)) == :stood_still
+  expect dance_out(edit score, edit aside, cue_for_all(score, direction)) == :stood_still
   score.beat() - from
 }
 
@@ -30,7 +32,7 @@ fn radii(score: Score) -> List<Int> { score.green().spots.map(spot => spot.radiu
 test "everyone stops at the circle, and whoever is past it stays where she is" {
   var score = Score(:eight), aside = Aside()
   for dancer, radius in [100, 149, 150, 151, 419, 420, 421, 456] {
-    score.lead_one(edit aside, dancer, Spot { ..score.green().spots[dancer], radius })
+    lead_one(edit score, edit aside, dancer, Spot { ..score.green().spots[dancer], radius })
   }
 
   (direction, expected) = each(
@@ -54,7 +56,10 @@ test "a short ribbon holds back only its own dancer" {
   var score = Score(:eight), aside = Aside()
 
   // She passes the next five, and each is tied a row lower than the last.
-  for bearing in [0, 250, 480] { score.lead_one(edit aside, 0, Spot { bearing, radius: 200 }) }
+  for bearing in [0, 250, 480] {
+    lead_one(edit score, edit aside, 0, Spot { bearing, radius: 200 })
+  }
+
   walk_all(edit score, :outward)
   expect radii(score) == [418, 420, 420, 420, 420, 418, 420, 420]
 }
@@ -91,12 +96,12 @@ test "a walk replaces the rest, unless nobody would move or it was next anyway" 
   cues = copy score.cues
   for beat in [0, beats] {
     score.seek(beat)
-    score.dance_out(edit aside, :all(:inward))
+    dance_out(edit score, edit aside, :all(:inward))
     expect score.cues == cues and score.beat() == beats and aside.line.is_empty()
   }
 
   before = copy score
-  score.dance_out(edit aside, :all(:outward))
+  dance_out(edit score, edit aside, :all(:outward))
   expect score.cues == cues[..beats] + List.filled(54, Cue.all(:outward))
   expect aside.line == [before]
 }
@@ -128,7 +133,7 @@ test "rings that turn back go through a walk to the plaits that they wove, and r
 
   cues = copy score.cues
   for before in reverse greens {
-    score.turn_rings(edit aside, figure, way.opposite())
+    turn_rings(edit score, edit aside, figure, way.opposite())
     expect score.green() == before and score.cues == cues
   }
 }
@@ -163,5 +168,5 @@ test "a dance that opens with a walk has the figure that comes after it" {
   walk_all(edit score, :outward)
   score.perform(:rings(Classic.hoops.figure, :clockwise))
   score.seek(each(0, 50, 98, 99))
-  expect (score.figure(), score.way()) == (Classic.hoops.figure, Way.clockwise)
+  expect (next_figure(score), next_way(score)) == (Classic.hoops.figure, Way.clockwise)
 }

@@ -1,5 +1,6 @@
 // The dance that's on the page, and playing it in either direction.
 import ../rules/aside { Aside }
+import ../rules/cueing { cue_for_all, cue_for_rings, figure_after, next_figure, next_way }
 import ../rules/drag { Drag }
 import ../rules/figure { Figure }
 import ../rules/green { Dancer, Spot, Troupe }
@@ -23,7 +24,7 @@ pub table Leading | title: Str {
 }
 
 pub var score: Score = saving.saved_score()
-pub var figure: Figure = @score.figure()
+pub var figure: Figure = next_figure(@score)
 pub var playback: Playback? = none
 
 // These belong to this tab, and aren't saved.
@@ -72,7 +73,7 @@ pub fn follow_pointer(edit drag: Drag, goal: Spot) {
   if drag.rings is some(next) { choose(next) }
 }
 
-fn keep_to_the_plan(from: Size) { choose(@score.figure_after(from, @figure)) }
+fn keep_to_the_plan(from: Size) { choose(figure_after(@score, from, @figure)) }
 
 pub fn take_by_the_hand(dancer: Dancer) {
   pause()
@@ -95,7 +96,7 @@ pub fn open(take score: Score) {
   pause()
   @score = score
   @presses = Presses()
-  if not @score.cues.is_empty() { @figure = @score.figure() }
+  if not @score.cues.is_empty() { @figure = next_figure(@score) }
   @picked = none
   @is_out_of_ribbon = false
 }
@@ -119,7 +120,7 @@ pub fn bring_back() {
   open(@aside.swap(@score))
 
   // Unlike a new dance, even a bare pole has the figure that it would after a reload.
-  choose(@score.figure())
+  choose(next_figure(@score))
   note(:danced)
 }
 
@@ -158,7 +159,7 @@ task play {
 fn play_beat(playing: Playback) -> Bool {
   match playing {
     :dancing => {
-      (from, cue) = (@score.beat(), @score.cue_for_rings(@figure, @score.way()))
+      (from, cue) = (@score.beat(), cue_for_rings(@score, @figure, next_way(@score)))
       outcome = @aside.perform(edit @score, cue)
       keep_to_the_plan(from)
       note(outcome)
@@ -171,7 +172,7 @@ fn play_beat(playing: Playback) -> Bool {
       seek(@score.beat() - 1)
       @can_unwind
     }
-    :all_in => note(@aside.perform(edit @score, @score.cue_for_all(:inward)))
-    :all_out => note(@aside.perform(edit @score, @score.cue_for_all(:outward)))
+    :all_in => note(@aside.perform(edit @score, cue_for_all(@score, :inward)))
+    :all_out => note(@aside.perform(edit @score, cue_for_all(@score, :outward)))
   }
 }
