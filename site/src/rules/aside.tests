@@ -11,7 +11,7 @@ fn chain_of(beats: Int) -> Score {
   score
 }
 
-fn walk_to(to: Spot) -> Cue { :walk(0, Stroke { from: none, to }) }
+fn nudge_to(to: Spot) -> Cue { :solo_nudge(0, Stroke { from: none, to }) }
 
 test "a dance is set aside up to the beat of its last passing, and not after" {
   // The rings first pass in their tenth beat.
@@ -28,14 +28,14 @@ test "a cue that's next anyway, or that moves nobody, sets nothing aside" {
   var score = chain_of(15), aside = Aside()
   score.seek(5)
   expect aside.perform(edit score, chain) == :danced
-  expect aside.perform(edit score, walk_to(score.green().spots[0])) == :stood_still
+  expect aside.perform(edit score, nudge_to(score.green().spots[0])) == :stood_still
   expect aside.line.is_empty()
 }
 
 test "later beats count even if they take their own crossing out again" {
   var score = Score(:twelve), aside = Aside()
   for bearing in [90, 0] {
-    while score.perform(walk_to(Spot { bearing, radius: 250 })) == :danced {}
+    while score.perform(nudge_to(Spot { bearing, radius: 250 })) == :danced {}
   }
 
   expect score.green().plait.crossings.is_empty()

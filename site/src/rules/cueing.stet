@@ -36,7 +36,7 @@ pub fn figure_after(score: Score, from: Size, chosen: Figure) -> Figure {
 // a walk doesn't remember its part, so that's the one before it.
 fn present_part(score: Score) -> (Figure, RowsBefore)? {
   if score.cues.get(score.beat())?.part() is some(part) { return part }
-  score.cues[..score.beat()].last_where(cue => cue is not :all(_))?.part()
+  score.cues[..score.beat()].last_where(cue => cue is not :plain_walk(_))?.part()
 }
 
 // What the rings dance from here. With a part's own figure they keep its count, even past its end.
@@ -59,11 +59,11 @@ pub fn cue_for_rings(score: Score, figure: Figure, way: Way) -> Cue {
 }
 
 // A beat of All in or All out from here.
-pub fn cue_for_all(score: Score, direction: Direction) -> Cue {
+pub fn cue_for_walk(score: Score, direction: Direction) -> Cue {
   claim result.direction() == direction
 
-  (figure, rows_before) = present_part(score) else return :all(direction)
-  :planned_all(direction, figure, rows_before)
+  (figure, rows_before) = present_part(score) else return :plain_walk(direction)
+  :planned_walk(direction, figure, rows_before)
 }
 
 // If the rings would have danced a part of a plan, they dance it with the same count after a beat
@@ -74,7 +74,7 @@ pub proof fn a_walk_keeps_the_count(
   direction: Direction,
   figure: Figure,
 ) {
-  require after.cues == before.cues[..before.beat()] + [cue_for_all(before, direction)]
+  require after.cues == before.cues[..before.beat()] + [cue_for_walk(before, direction)]
   require after.beat() == after.cues.size
 
   spec next = cue_for_rings(before, figure, :counterclockwise)

@@ -1,6 +1,6 @@
 // A drag leads a dancer by the pointer, from when she's taken hold of until she's let go.
 import ./aside { Aside }
-import ./cue { Cue, Stroke }
+import ./cue { Cue }
 import ./cueing { figure_after, is_planned }
 import ./figure { Figure }
 import ./footwork { shorter_turn, shorter_way, stride }
@@ -64,9 +64,9 @@ pub type Drag {
 pub fn Drag.new(score: Score, dancer: Dancer) -> Drag {
   var leaps = List<Move>()
   for cue in reverse score.cues[..score.beat()] {
-    if cue.soloist() != dancer { continue }
-    some(Stroke { from: some(from), to }) = cue.stroke() else continue
-    move = Move(from, to)
+    solo = cue.solo() else continue
+    if solo.dancer != dancer { continue }
+    move = Move(solo.stroke.from else continue, solo.stroke.to)
     if move.is_leap() and leaps.last() != move { leaps.push(move) }
   }
 
@@ -98,7 +98,7 @@ pub fn Drag.move(
   leap = shortest.like(@leaps)
   @leaps.push(leap)
 
-  // She only walks by the shorter way, so the longer one takes two moves. So does any leap of the
+  // She only goes by the shorter way, so the longer one takes two moves. So does any leap of the
   // rings, which can stop a tick or two from the pointer, where the other way may be the shorter.
   if leap != shortest or rings is not none { @follow(edit score, edit aside, leap.halfway()) }
 
@@ -106,7 +106,7 @@ pub fn Drag.move(
 }
 
 fn Drag.follow(edit self, edit score: Score, edit aside: Aside, goal: Spot) -> ignorable Outcome {
-  alone = Cue.pointer(@dancer, @pointer, goal)
+  alone = Cue.solo_drag(@dancer, @pointer, goal)
   ahead = @ahead + shorter_turn(@pointer.bearing, goal.bearing)
   @pointer = goal
 

@@ -1,6 +1,7 @@
 import json
 import random
 import ./cueing { next_way }
+import ./cue { Stroke }
 import ./figure { Classic, Figure }
 import ./green { Bearing, Dancer, Spot, Troupe }
 import ./lead { dance_out, lead_one, turn_rings }
@@ -206,7 +207,7 @@ test "she can be led back from any beat that the slider has gone to" {
 // Drags used to be saved as these cues too.
 test "a key's cues go by where the dancers stand, but a drag can retrace them" {
   var score = Score(:twelve), aside = Aside()
-  for spot in circle(0, 720, 300) { dance_out(edit score, edit aside, :solo(0, spot)) }
+  for spot in circle(0, 720, 300) { dance_out(edit score, edit aside, :old_nudge(0, spot)) }
   var by_pointer = reloaded(score)
   drag_through(edit by_pointer, 0, circle(720, 0, 300))
   expect listed(by_pointer).is_empty()
@@ -230,14 +231,14 @@ fn changes_since(take score: Score, first: Int) -> List<Crossing> {
   changes
 }
 
-pub type Earlier = rings(u8, Way, Figure) | solo(u8, Bearing, u8) | all(Direction)
+pub type Earlier = rings(u8, Way, Figure) | solo(u8, Bearing, u8) | walk(Direction)
 
 fn lead_on(edit score: Score, lead: Earlier) {
   match lead {
     :rings(beats, way, figure) => for _ in 0..beats { score.perform(:rings(figure, way)) }
     :solo(who, bearing, radius) =>
       drag_through(edit score, who % score.troupe.size, [spot_at(bearing, 50 + Int(radius) * 2)])
-    :all(direction) => walk_all(edit score, direction)
+    :walk(direction) => walk_all(edit score, direction)
   }
 }
 
@@ -246,7 +247,7 @@ fn lead_on(edit score: Score, lead: Earlier) {
 pub fn muddled(troupe: Troupe, earlier: [Earlier]) -> Score {
   var score = Score(troupe)
   for at, lead in earlier {
-    if lead is :all(_) and earlier[..at].any(it => it is :solo(_, _, _)) { continue }
+    if lead is :walk(_) and earlier[..at].any(it => it is :solo(_, _, _)) { continue }
     lead_on(edit score, lead)
   }
 
@@ -356,8 +357,9 @@ fn paths_of(take score: Score, dancer: Dancer) -> Map<Int, (Int, Int)> {
   for beat in reverse 0..score.beat() {
     (cue, after) = (copy score.cues[beat], copy score.green().spots[dancer])
     score.seek(beat)
-    if cue.soloist() != dancer { continue }
-    (stroke, before) = (cue.stroke() else continue, score.green().spots[dancer])
+    solo = cue.solo() else continue
+    if solo.dancer != dancer { continue }
+    (stroke, before) = (solo.stroke, score.green().spots[dancer])
     for ticks in -3..=3 {
       bearing = (before.bearing + ticks).floor_mod(720)
       edit span = paths.get_or_insert(bearing, (before.radius, before.radius))
@@ -609,7 +611,7 @@ test "a path from before a walk stops counting as soon as she has come back alon
 }
 
 test "a drag that undoes a crossing from before a walk by the pointer's side can be reversed" {
-  earlier: [Earlier; 3] = [:solo(0, 0, 0), :solo(1, 0, 0), :all(:outward)]
+  earlier: [Earlier; 3] = [:solo(0, 0, 0), :solo(1, 0, 0), :walk(:outward)]
   turns: List<(u8, Way, u32)> = [
     (22, :counterclockwise, 0), (0, :counterclockwise, 0), (0, :clockwise, 0), (0, :clockwise, 0),
   ]

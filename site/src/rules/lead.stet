@@ -21,7 +21,7 @@ pub fn lead_one(
 ) -> ignorable Outcome {
   stroke = Stroke { from: none, to: goal }
   is_off = score.performance.is_off_her_route(dancer)
-  cue: Cue = if is_off { :rejoin(dancer, stroke) } else { :walk(dancer, stroke) }
+  cue: Cue = if is_off { :nudge_after_a_gap(dancer, stroke) } else { :solo_nudge(dancer, stroke) }
   dance_out(edit score, edit aside, cue)
 }
 
@@ -69,7 +69,7 @@ pub fn beat_to_retrace(score: Score, way: Way) -> Size? {
 // All in, All out and drags that have been led back don't stand in the way of rings that turn back.
 // Keys unwind their own beats.
 fn may_unwind_with_the_rings(cue: Cue) -> Bool {
-  cue.direction() is not none or cue.stroke()?.from is not none
+  cue.direction() is not none or cue.solo()?.stroke.from is not none
 }
 
 // The plait is as it was at an earlier beat, and everyone is about as far round as she was then.

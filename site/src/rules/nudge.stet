@@ -101,7 +101,7 @@ fn nudge_rings(edit score: Score, edit aside: Aside, figure: Figure, way: Way) -
   turn_rings(edit score, edit aside, figure_after(score, from, figure), way)
 }
 
-// Unwinds the latest beats, if they were this nudge of hers. Walking her back wouldn't do, since
+// Unwinds the latest beats, if they were this nudge of hers. Leading her back wouldn't do, since
 // she may have been drawn in to the other side of someone.
 fn Nudge.take_back(self, edit score: Score, dancer: Dancer) -> Bool {
   claim score.cues == old score.cues
@@ -109,11 +109,11 @@ fn Nudge.take_back(self, edit score: Score, dancer: Dancer) -> Bool {
 
   beat = score.beat()
   cue = copy score.cues[..beat].last() else return false
-  stroke = cue.stroke() else return false
-  if cue.soloist() != dancer or stroke.from is not none { return false }
+  solo = cue.solo() else return false
+  if solo.dancer != dancer or solo.stroke.from is not none { return false }
 
   score.seek(beat - score.latest_beats(other => other == cue))
-  if @goal_from(score.green().spots[dancer]) == stroke.to { return true }
+  if @goal_from(score.green().spots[dancer]) == solo.stroke.to { return true }
   score.seek(beat)
   false
 }

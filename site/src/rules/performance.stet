@@ -1,10 +1,10 @@
 // A performance is all that the cues so far have done: the steps, and each soloist's route. What
 // the next cue does depends on nothing else.
-import ./cue { Cue, Stroke }
+import ./cue { Cue }
 import ./green { Dancer, Troupe }
 import ./rings
 import ./route { Route }
-import ./solo { Manner }
+import ./solo
 import ./together { Direction }
 import ./trail { Trail }
 
@@ -58,7 +58,7 @@ pub fn Performance.follow(edit self, cue: Cue) -> Outcome {
   if at == @parts.size {
     @parts.push(Part {
       first_step: mark,
-      soloist: cue.soloist(),
+      soloist: cue.solo()?.dancer,
       is_a_walk: cue.direction() is not none,
     })
   }
@@ -82,12 +82,10 @@ fn Performance.break_off_routes(edit self, direction: Direction) {
 
 // The part that a cue carries on, if it doesn't begin a new one.
 fn Performance.part_for(self, cue: Cue) -> Size? {
-  if cue is :walk(dancer, _) | :rejoin(dancer, _) | :pointer(dancer, _, _) {
-    return @part_to_take_up(dancer)
-  }
+  if cue.solo() is some(solo) and solo.manner.resumes { return @part_to_take_up(solo.dancer) }
 
   last = try @parts.last()
-  is_alike = last.soloist == cue.soloist() and last.is_a_walk == (cue.direction() is not none)
+  is_alike = last.soloist == cue.solo()?.dancer and last.is_a_walk == (cue.direction() is not none)
   if is_alike { @parts.size - 1 } else { none }
 }
 
@@ -138,25 +136,18 @@ pub proof fn each_beat_leads_to_the_last(troupe: Troupe, cues: [Cue], beat: Int)
   }
 }
 
+// Returns false if a ribbon is too short.
 fn dance_beat(edit trail: Trail, edit route: Route, cue: Cue, latest_walk: Size) -> Bool {
-  match cue {
-    :rings(figure, way) => rings.dance_beat(edit trail, figure, way)
-    :planned(figure, rows_before) =>
-      rings.dance_beat(edit trail, figure, :counterclockwise, rows_before: rows_before)
-    :solo(dancer, to) => solo.walk_beat(edit trail, edit route, dancer, Stroke { from: none, to })
-    :drag(dancer, from, to) => solo.walk_beat(edit trail, edit route, dancer, Stroke { from, to })
-    :walk(dancer, stroke) => solo.walk_beat(edit trail, edit route, dancer, stroke)
-    :rejoin(dancer, stroke) =>
-      solo.walk_beat(edit trail, edit route, dancer, stroke, manner: Manner { leaves_a_gap: true })
-    :pointer(dancer, from, to) => {
-      manner = Manner { leaves_a_gap: true, goes_by_the_pointer: true, latest_walk }
-      solo.walk_beat(edit trail, edit route, dancer, Stroke { from, to }, manner: manner)
-    }
-    :all(direction) | :planned_all(direction, _, _) => {
-      together.walk_beat(edit trail, direction)
-      true
-    }
+  if cue.solo() is some(hers) {
+    return solo.dance_beat(edit trail, edit route, hers, latest_walk)
   }
+
+  if cue.ring_dance() is some((figure, way)) {
+    return rings.dance_beat(edit trail, figure, way, rows_before: cue.part()?.1 else 0)
+  }
+
+  if cue.direction() is some(direction) { together.walk_beat(edit trail, direction) }
+  true
 }
 
 // Dances backward until only the first `count` steps are left, and forgets the routes since.

@@ -1,6 +1,6 @@
 import random
 import ./aside { Aside }
-import ./cueing { cue_for_all, cue_for_rings, figure_after, next_figure }
+import ./cueing { cue_for_walk, cue_for_rings, figure_after, next_figure }
 import ./drag { Drag }
 import ./figure { Classic }
 import ./green { Green, Spot }
@@ -235,7 +235,7 @@ test "whatever walks break in on a part, the rings go on to weave it, and on pas
   pattern = on_paper(carried_on(as_far_as(plan, row)), troupe.size)
   for direction in walks {
     from = score.beat()
-    for _ in 0..=rng.below(70) { score.perform(cue_for_all(score, direction)) }
+    for _ in 0..=rng.below(70) { score.perform(cue_for_walk(score, direction)) }
     if score.beat() == from { continue }
     score = json.decode<Notation>(json.encode(Notation.of_score(score))).score()
 
@@ -315,7 +315,7 @@ test "after a walk, another figure or a solo still counts from the top of the po
 
 test "an old save that ends with a walk goes on with the count of the part before it" {
   var score = may.score(:twelve)
-  for _ in 0..10 { score.perform(:all(:inward)) }
+  for _ in 0..10 { score.perform(:plain_walk(:inward)) }
   if each(false, true) { walk_all(edit score, :outward) }
   expect cue_for_rings(score, hoops, :counterclockwise) == :planned(hoops, 3)
 }

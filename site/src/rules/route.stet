@@ -1,7 +1,7 @@
 // A route is the path along which one dancer has been led, and the passings that she made on it.
 // Where two dancers stand doesn't tell how they once passed, since they step aside for each other
 // and are drawn in by their ribbons. So she finds her way back by this.
-import ./cue { Stroke }
+import ./cue { Solo, Stroke }
 import ./footwork { shorter_turn }
 import ./green { Bearing, Dancer, Green, Spot, ticks_per_turn }
 import ./plait { Plait, Way }
@@ -43,13 +43,13 @@ pub type Route { waypoints: List<Waypoint> = [], passings: List<Passed> = [] }
 
 pub fn Route.new() -> Route { Route {} }
 
-// All of it was walked within the dance's first `count` steps.
+// All of it was danced within the dance's first `count` steps.
 pub spec fn Route.is_within(self, count: Int) -> Bool {
   (every waypoint in @waypoints { waypoint.step < count })
     and every passed in @passings { passed.at < @waypoints.size }
 }
 
-// This route is the earlier one, with whatever was walked after the first `count` steps.
+// This route is the earlier one, with whatever was danced after the first `count` steps.
 pub spec fn Route.continues(self, earlier: Route, count: Int) -> Bool {
   earlier.waypoints.is_prefix_of(@waypoints)
     and earlier.passings.is_prefix_of(@passings)
@@ -110,13 +110,13 @@ pub fn Route.retrace_to(edit self, count: Size) {
 pub fn Route.went_outside(
   self,
   green: Green,
-  dancer: Dancer,
+  solo: Solo,
   other: Dancer,
-  stroke: Stroke,
   latest_walk: Size,
 ) -> Bool? {
+  Solo { dancer, stroke, manner } = solo
   if stroke.from is none { return none }
-  if @passings.first() is some(first) and @is_before(first, latest_walk) {
+  if manner.forgets and @passings.first() is some(first) and @is_before(first, latest_walk) {
     return @side_among(@passings_that_count(latest_walk), green, dancer, other, stroke)
   }
 

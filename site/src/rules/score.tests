@@ -8,7 +8,7 @@ import ./plait { Way }
 
 const chain = Classic.grand_chain.figure
 
-fn Score.walk(edit self, dancer: Dancer, bearing: Bearing, radius: Int) -> ignorable Outcome {
+fn Score.lead_to(edit self, dancer: Dancer, bearing: Bearing, radius: Int) -> ignorable Outcome {
   var aside = Aside()
   outcome = lead_one(edit self, edit aside, dancer, Spot { bearing, radius })
 
@@ -28,27 +28,27 @@ fn Score.listed(self) -> Text {
 
 test "a soloist weaves in and out by the path that she's given" {
   var score = Score(:twelve)
-  score.walk(0, 90, 250)
-  score.walk(0, 90, 430)
-  expect score.walk(0, 150, 430) == :stood_still
+  score.lead_to(0, 90, 250)
+  score.lead_to(0, 90, 430)
+  expect score.lead_to(0, 150, 430) == :stood_still
   expect score.listed() == "1/0 0/2"
   expect score.green().spots[0] == Spot { bearing: 150, radius: 430 }
 }
 
 test "a soloist takes the shorter way, and steps inside someone who's right in her path" {
   var score = Score(:twelve)
-  score.walk(0, 630, 370)
+  score.lead_to(0, 630, 370)
   expect score.listed() == "11/0"
 }
 
 test "a soloist stops at the end of her ribbon, and when she has none left to weave" {
   var score = Score(:twelve)
-  score.walk(0, 0, 2000)
+  score.lead_to(0, 0, 2000)
   expect score.green().spots[0].radius == 456
 
   // A lap passes eleven dancers, so she runs out in the fourth.
   var outcome = Outcome.danced
-  for leg in 1..=14 { outcome = score.walk(0, leg * 200 % 720, 100) }
+  for leg in 1..=14 { outcome = score.lead_to(0, leg * 200 % 720, 100) }
   expect outcome == :out_of_ribbon and score.green().plait.crossings.size == 39
 }
 
@@ -64,13 +64,13 @@ test "turning the rings back retraces them, and the dance can be replayed until 
   expect score.cues.size == 10
 }
 
-type Lead = turn(u8, Way, Figure) | walk(u8, Bearing, u8)
+type Lead = turn(u8, Way, Figure) | solo(u8, Bearing, u8)
 
 fn Score.lead(edit self, leads: [Lead]) {
   for lead in leads {
     match lead {
       :turn(beats, way, figure) => @turn(beats, way, figure: figure)
-      :walk(dancer, bearing, radius) => @walk(dancer % @troupe.size, bearing, Int(radius) * 2)
+      :solo(dancer, bearing, radius) => @lead_to(dancer % @troupe.size, bearing, Int(radius) * 2)
     }
   }
 }
@@ -100,7 +100,7 @@ test "the slider stops at either end, and a refused cue doesn't drop the rest of
     expect score.beat() == reached
   }
 
-  expect score.perform(:solo(0, one_row.spots[0])) == :stood_still
+  expect score.perform(:old_nudge(0, one_row.spots[0])) == :stood_still
   expect score.green() == one_row and score.cues.size == 60
 }
 

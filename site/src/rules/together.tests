@@ -1,7 +1,7 @@
 import json
 import ./aside { Aside }
 import ./cue { Cue }
-import ./cueing { cue_for_all, next_figure, next_way }
+import ./cueing { cue_for_walk, next_figure, next_way }
 import ./drag { Drag, Earlier, muddled }
 import ./figure { Classic, Figure }
 import ./green { Green, Spot, Troupe }
@@ -23,7 +23,7 @@ fn chain_of(beats: Int) -> Score {
 pub fn walk_all(edit score: Score, direction: Direction) -> ignorable Int {
   var aside = Aside()
   from = score.beat()
-  expect dance_out(edit score, edit aside, cue_for_all(score, direction)) == :stood_still
+  expect dance_out(edit score, edit aside, cue_for_walk(score, direction)) == :stood_still
   score.beat() - from
 }
 
@@ -96,13 +96,13 @@ test "a walk replaces the rest, unless nobody would move or it was next anyway" 
   cues = copy score.cues
   for beat in [0, beats] {
     score.seek(beat)
-    dance_out(edit score, edit aside, :all(:inward))
+    dance_out(edit score, edit aside, :plain_walk(:inward))
     expect score.cues == cues and score.beat() == beats and aside.line.is_empty()
   }
 
   before = copy score
-  dance_out(edit score, edit aside, :all(:outward))
-  expect score.cues == cues[..beats] + List.filled(54, Cue.all(:outward))
+  dance_out(edit score, edit aside, :plain_walk(:outward))
+  expect score.cues == cues[..beats] + List.filled(54, Cue.plain_walk(:outward))
   expect aside.line == [before]
 }
 
@@ -153,7 +153,7 @@ test "a drag that has unwound a walk comes forward through it again" {
 
 test "after a walk of any length, the opposite key takes the rings back to where it ended" {
   var score = chain_of(each(20, 21)), aside = Aside()
-  for _ in 0..each(1, 2) { score.perform(:all(:inward)) }
+  for _ in 0..each(1, 2) { score.perform(:plain_walk(:inward)) }
   before = copy score.green()
   for nudge in [Nudge.counterclockwise, Nudge.clockwise] {
     nudge.lead(edit score, edit aside, 0, rings: chain)

@@ -1,6 +1,6 @@
 // The dance that's on the page, and playing it in either direction.
 import ../rules/aside { Aside }
-import ../rules/cueing { cue_for_all, cue_for_rings, figure_after, next_figure, next_way }
+import ../rules/cueing { cue_for_walk, cue_for_rings, figure_after, next_figure, next_way }
 import ../rules/drag { Drag }
 import ../rules/figure { Figure }
 import ../rules/green { Dancer, Spot, Troupe }
@@ -172,7 +172,7 @@ fn play_beat(playing: Playback) -> Bool {
       seek(@score.beat() - 1)
       @can_unwind
     }
-    :all_in => note(@aside.perform(edit @score, cue_for_all(@score, :inward)))
-    :all_out => note(@aside.perform(edit @score, cue_for_all(@score, :outward)))
+    :all_in => note(@aside.perform(edit @score, cue_for_walk(@score, :inward)))
+    :all_out => note(@aside.perform(edit @score, cue_for_walk(@score, :outward)))
   }
 }
