@@ -61,7 +61,7 @@ test "a key doesn't take back a press from before the slider, a walk or another 
   expect place(tab) == "2 of 2"
 }
 
-test "a dancer who's picked by name can be walked outside her neighbor, and then unwound" {
+test "a dancer who's picked by name can be led outside her neighbor, and then unwound" {
   tab = bare_pole()
   tab.click("One dancer")
   tab.click("Sloe 6.10 m")

@@ -1,21 +1,20 @@
 // A save only holds cues, so what a cue does is part of the saved format. These tests pin that, on
 // dances that are drawn from fixed seeds. If one fails, the change would alter dances that people
-// have saved. So don't record a new fingerprint. Give the new behavior a new kind of cue, as `drag`
-// was added beside `solo`, and pin that too.
+// have saved. So don't record a new fingerprint. Give the new behavior a new kind of cue, and pin
+// that too.
 import crc
 import json
 import random { Rng }
 import ../rules/notation { Notation }
 import ../rules/score { Score }
 
-// The saves are written here as text, with none of the page's code.
-type Save {
-  rng: Rng,
-  dancers: Int,
-  runs: List<Text> = [],
-  has_walks: Bool = false,
-  has_pointers: Bool = false,
-}
+// How builds have saved a solo: first as old drags and old nudges, then all as nudges, and today as
+// drags and nudges.
+type Era = oldest | all_nudges | today
+
+// The saves are written here as text, with none of the page's code. So the cues go by their saved
+// names, which rules/cue.stet lists.
+type Save { rng: Rng, dancers: Int, runs: List<Text> = [], era: Era = :oldest }
 
 fn Save.new(seed: Int) -> Save { Save { rng: random.new(seed), dancers: 8 + 4 * (seed % 3) } }
 
@@ -25,9 +24,9 @@ fn Save.add(edit self, kind: Str, values: Str, beats: Int) {
 
 // A key has no `from`.
 fn Save.add_stroke(edit self, dancer: Int, from: Text?, to: Str, beats: Int) {
-  if @has_pointers and from is some(spot) {
+  if @era == :today and from is some(spot) {
     @add("pointer", "{dancer},{spot},{to}", beats)
-  } else if @has_walks {
+  } else if @era != :oldest {
     @add("walk", "{dancer},\{\"from\":{from else "null"},\"to\":{to}\}", beats)
   } else if from is some(spot) {
     @add("drag", "{dancer},{spot},{to}", beats)
@@ -75,7 +74,7 @@ fn Save.lead_one(edit self, is_dragged: Bool) {
 }
 
 // The first dancer is dragged about among a few spots near the second, so that her paths tie. Now
-// and then someone else is led, which makes her forget them unless the cues are walks.
+// and then someone else is led, which makes her forget them in the oldest saves.
 fn Save.scribble(edit self) {
   (longest, swerve) = ([4, 12, 60][@rng.below(3)], [20, 80, 330][@rng.below(3)])
   var bearings = List<Int>(), radii = List<Int>()
@@ -89,8 +88,8 @@ fn Save.scribble(edit self) {
     if @rng.below(30) == 0 { @add_stroke(4, none, spot(360, 200 + @rng.below(100)), 1) }
     to = spot(bearings[@rng.below(4)], radii[@rng.below(4)])
 
-    // The second's crossings with her decide which route a walk takes up.
-    dancer = if @has_walks and @rng.below(4) == 0 { 1 } else { 0 }
+    // The second's crossings with her decide which route she takes up.
+    dancer = if @era != :oldest and @rng.below(4) == 0 { 1 } else { 0 }
     @add_stroke(dancer, from, to, 50)
     from = to
   }
@@ -204,10 +203,10 @@ test "saved scribbles round a neighbor twist and untwist as they always did" {
   expect fingerprint(300, (edit save) => save.scribble()) == 3_971_961_790
 }
 
-test "saved walks keep their routes while others dance, as they always did" {
+test "saved nudges keep their routes while others dance, as they always did" {
   set_time_limit(120s)
   sum = fingerprint(92, (edit save) => {
-    save.has_walks = true
+    save.era = :all_nudges
     save.scribble()
     save.lead_one(is_dragged: true)
     save.turn_rings(200)
@@ -217,11 +216,11 @@ test "saved walks keep their routes while others dance, as they always did" {
   expect sum == 1_888_768_956
 }
 
-test "a saved walk joins her route across a gap as it always did, and a saved rejoin doesn't" {
+test "a saved nudge joins her route across a gap as it always did, and one after a gap doesn't" {
   set_time_limit(120s)
   (kind, expected) = each(("walk", 2_193_047_139), ("rejoin", 1_063_970_010))
   sum = fingerprint(150, (edit save) => {
-    save.has_walks = true
+    save.era = :all_nudges
     save.carry_on(kind)
   })
 
@@ -257,7 +256,7 @@ test "All in and All out walk as they always did, and so do the solos and figure
 test "saved drags that go by the pointer pass and find their way back as they always did" {
   set_time_limit(120s)
   sum = fingerprint(60, (edit save) => {
-    (save.has_walks, save.has_pointers) = (true, true)
+    save.era = :today
     save.scribble()
     save.turn_rings(400)
     save.lead_one(is_dragged: true)
@@ -279,11 +278,11 @@ test "saved walks in a part of a plan go as they always did, and so do the rings
   expect sum == 1_437_338_024
 }
 
-test "a saved drag by the pointer forgets paths after a walk as it always did, and a walk doesn't" {
+test "a saved drag forgets paths after a walk as it always did, unless it was saved as a nudge" {
   set_time_limit(120s)
-  (has_pointers, expected) = each((false, 1_202_155_531), (true, 2_800_411_949))
+  (era, expected) = each((Era.all_nudges, 1_202_155_531), (Era.today, 2_800_411_949))
   sum = fingerprint(60, (edit save) => {
-    (save.has_walks, save.has_pointers) = (true, has_pointers)
+    save.era = era
     for direction in ["outward", "inward", "outward"] {
       save.scribble()
       save.runs.push(json.fill(`{"cue":{"all":?},"beats":?}`, direction, 1 + save.rng.below(80)))

@@ -1,6 +1,6 @@
 import ./plait { Crossing }
 
-// Eight dancers stand 90 ticks apart. This walks dancer 0 up to dancer 1, at these radii.
+// Eight dancers stand 90 ticks apart. This takes dancer 0 up to dancer 1, at these radii.
 fn about_to_pass(first: Int, second: Int) -> Green {
   var green = Green(:eight)
   green = green.after(:out(0, first - starting_radius)) else panic("too far")

@@ -33,10 +33,10 @@ fn Nudge.goal_from(self, spot: Spot) -> Spot {
   }
 }
 
-data Key { nudge: Nudge, dancer: Dancer, is_alone: Bool }
+data Request { nudge: Nudge, dancer: Dancer, is_alone: Bool }
 
 // Before it, the dance was what it still is up to `beat`, and then any cues that it has unwound.
-data Press { key: Key, beat: Size, unwound: List<Cue> }
+data Press { request: Request, beat: Size, unwound: List<Cue> }
 
 // The presses since anything else changed the score. The score alone doesn't tell how to take one
 // back, since it may have been cut short, or have unwound another figure than the chosen one.
@@ -53,8 +53,9 @@ pub fn Presses.lead(
   dancer: Dancer,
   rings: Figure? = none,
 ) -> Outcome {
-  key = Key { nudge, dancer, is_alone: rings is none or nudge.ticks == 0 }
-  if @made.last()?.key == Key { ..key, nudge: nudge.opposite() } and @made.pop() is some(last) {
+  request = Request { nudge, dancer, is_alone: rings is none or nudge.ticks == 0 }
+  if @made.last()?.request == Request { ..request, nudge: nudge.opposite() }
+      and @made.pop() is some(last) {
     score.seek(last.beat)
     for cue in last.unwound { aside.perform(edit score, cue) }
     return :danced
@@ -64,7 +65,7 @@ pub fn Presses.lead(
   outcome = nudge.lead(edit score, edit aside, dancer, rings: rings)
   beat = min(from, score.beat())
   if score.beat() != from {
-    @made.push(Press { key, beat, unwound: score.cues[beat..from] })
+    @made.push(Press { request, beat, unwound: score.cues[beat..from] })
   }
 
   outcome

@@ -10,28 +10,28 @@ import ./trail { Trail }
 
 pub type Outcome = danced | stood_still | out_of_ribbon
 
-// A part of the dance breaks off when someone else is led, and its soloist can take it up again
-// once their crossings are undone. Dancers who move together have no soloist, and leave no route.
-// All in and All out are walks, and have parts of their own.
-data Part { first_step: Size, soloist: Dancer?, is_a_walk: Bool, route: Route = Route() }
+// A stint is what's danced by one soloist, by the rings or in a walk. It breaks off when someone
+// else is led, and its soloist can take it up again once their crossings are undone. Dancers who
+// move together have no soloist, and leave no route.
+data Stint { first_step: Size, soloist: Dancer?, is_a_walk: Bool, route: Route = Route() }
 
-pub type Performance { pub readonly trail: Trail, parts: List<Part> = [] }
+pub type Performance { pub readonly trail: Trail, stints: List<Stint> = [] }
 
 pub fn Performance.new(troupe: Troupe) -> Performance { Performance { trail: Trail(troupe) } }
 
 // This performance is the earlier one, with more danced since.
 pub spec fn Performance.continues(self, earlier: Performance) -> Bool {
   @trail.continues(earlier.trail)
-    and parts_continue(@parts, earlier.parts, earlier.trail.steps.size)
+    and stints_continue(@stints, earlier.stints, earlier.trail.steps.size)
 }
 
-spec fn parts_continue(parts: [Part], earlier: [Part], count: Int) -> Bool {
-  earlier.size <= parts.size
-    and (every i in earlier.size..parts.size { parts[i].first_step >= count })
-    and every i in 0..earlier.size { parts[i].continues(earlier[i], count) }
+spec fn stints_continue(stints: [Stint], earlier: [Stint], count: Int) -> Bool {
+  earlier.size <= stints.size
+    and (every i in earlier.size..stints.size { stints[i].first_step >= count })
+    and every i in 0..earlier.size { stints[i].continues(earlier[i], count) }
 }
 
-spec fn Part.continues(self, earlier: Part, count: Int) -> Bool {
+spec fn Stint.continues(self, earlier: Stint, count: Int) -> Bool {
   @first_step == earlier.first_step
     and @soloist == earlier.soloist
     and @is_a_walk == earlier.is_a_walk
@@ -40,8 +40,8 @@ spec fn Part.continues(self, earlier: Part, count: Int) -> Bool {
 
 // Between beats, nothing has been noted for a step that's still to come.
 pub spec fn Performance.is_between_beats(self) -> Bool {
-  every part in @parts {
-    part.first_step < @trail.steps.size and part.route.is_within(@trail.steps.size)
+  every stint in @stints {
+    stint.first_step < @trail.steps.size and stint.route.is_within(@trail.steps.size)
   }
 }
 
@@ -54,9 +54,9 @@ pub fn Performance.follow(edit self, cue: Cue) -> Outcome {
   }
 
   mark = @trail.steps.size
-  at = @part_for(cue) else @parts.size
-  if at == @parts.size {
-    @parts.push(Part {
+  at = @stint_for(cue) else @stints.size
+  if at == @stints.size {
+    @stints.push(Stint {
       first_step: mark,
       soloist: cue.solo()?.dancer,
       is_a_walk: cue.direction() is not none,
@@ -64,8 +64,8 @@ pub fn Performance.follow(edit self, cue: Cue) -> Outcome {
   }
 
   if cue.direction() is some(direction) { @break_off_routes(direction) }
-  latest_walk = @parts.last_where(part => part.is_a_walk)?.first_step else 0
-  has_ribbon = dance_beat(edit @trail, edit @parts[at].route, cue, latest_walk)
+  latest_walk = @stints.last_where(stint => stint.is_a_walk)?.first_step else 0
+  has_ribbon = dance_beat(edit @trail, edit @stints[at].route, cue, latest_walk)
   if has_ribbon and @trail.steps.size > mark { return :danced }
   @retrace_to(mark)
   if has_ribbon { :stood_still } else { :out_of_ribbon }
@@ -73,30 +73,30 @@ pub fn Performance.follow(edit self, cue: Cue) -> Outcome {
 
 // All in and All out are no part of the route of anyone who walks.
 fn Performance.break_off_routes(edit self, direction: Direction) {
-  for edit part in @parts {
-    if part.soloist is some(dancer) and together.would_move(@trail.green, dancer, direction) {
-      part.route.break_off(@trail.steps.size)
+  for edit stint in @stints {
+    if stint.soloist is some(dancer) and together.would_move(@trail.green, dancer, direction) {
+      stint.route.break_off(@trail.steps.size)
     }
   }
 }
 
-// The part that a cue carries on, if it doesn't begin a new one.
-fn Performance.part_for(self, cue: Cue) -> Size? {
-  if cue.solo() is some(solo) and solo.manner.resumes { return @part_to_take_up(solo.dancer) }
+// The stint that a cue carries on, if it doesn't begin a new one.
+fn Performance.stint_for(self, cue: Cue) -> Size? {
+  if cue.solo() is some(solo) and solo.manner.resumes { return @stint_to_take_up(solo.dancer) }
 
-  last = try @parts.last()
+  last = try @stints.last()
   is_alike = last.soloist == cue.solo()?.dancer and last.is_a_walk == (cue.direction() is not none)
-  if is_alike { @parts.size - 1 } else { none }
+  if is_alike { @stints.size - 1 } else { none }
 }
 
-// The part in which she last left the plait as it is now, or else one in which she has passed
+// The stint in which she last left the plait as it is now, or else one in which she has passed
 // nobody.
-fn Performance.part_to_take_up(self, dancer: Dancer) -> Size? {
+fn Performance.stint_to_take_up(self, dancer: Dancer) -> Size? {
   var found: Size? = none, latest = -1
-  for at, part in @parts {
-    if part.soloist != dancer { continue }
-    if part.route.last_plait() is some(plait) and plait != @trail.green.plait { continue }
-    step: Int = part.route.last_step() else -1
+  for at, stint in @stints {
+    if stint.soloist != dancer { continue }
+    if stint.route.last_plait() is some(plait) and plait != @trail.green.plait { continue }
+    step: Int = stint.route.last_step() else -1
     if step >= latest { (found, latest) = (at, step) }
   }
 
@@ -105,8 +105,8 @@ fn Performance.part_to_take_up(self, dancer: Dancer) -> Size? {
 
 // Whether others have carried her off the end of the route that she'd take up.
 pub fn Performance.is_off_her_route(self, dancer: Dancer) -> Bool {
-  at = @part_to_take_up(dancer) else return false
-  @parts[at].route.has_a_gap_to(@trail.green.spots[dancer].bearing)
+  at = @stint_to_take_up(dancer) else return false
+  @stints[at].route.has_a_gap_to(@trail.green.spots[dancer].bearing)
 }
 
 // What these cues do from a bare pole, or none if any of them isn't danced.
@@ -165,6 +165,6 @@ pub fn Performance.retrace_to(edit self, count: Size) {
   }
 
   @trail.retrace_to(count)
-  @parts.truncate(@parts.partition_point(part => part.first_step < count))
-  for edit part in @parts { part.route.retrace_to(count) }
+  @stints.truncate(@stints.partition_point(stint => stint.first_step < count))
+  for edit stint in @stints { stint.route.retrace_to(count) }
 }

@@ -1,6 +1,6 @@
 import ./plait { Way }
 
-// A dancer moves in or out, and then walks round the pole until she's stopped or has gone far
+// A dancer moves in or out, and then goes round the pole until she's stopped or has gone far
 // enough.
 data Wander { dancer: u8, distance: i8, way: Way, ticks: u8 }
 

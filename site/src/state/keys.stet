@@ -33,7 +33,7 @@ pub fn press(event: KeyEvent) {
       motion.pluck(dancer)
       music.pluck(dancer)
     }
-    :turn => motion.turn_by(motion.nudge)
+    :turn => motion.turn_by(motion.notch)
     :dance => dance.toggle(:dancing)
     :unwind => dance.toggle(:unwinding)
   }

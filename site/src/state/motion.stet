@@ -9,10 +9,10 @@ import ./dance
 import ../picture/point { Point }
 
 // How far a button or a key turns the pole.
-pub const nudge = tau / 24.0
+pub const notch = tau / 24.0
 
 // How far the pole has been turned for inspection, in radians.
-pub var turn: F64 = nudge
+pub var turn: F64 = notch
 
 // The green changes with each beat, but these only change with the plait.
 pub live ribbons = dance.green.spots.size

@@ -29,7 +29,7 @@ pub view CloseUp() {
     <button
       class="ghost icon small"
       aria-label="Turn the pole left"
-      on.click={motion.turn_by(-motion.nudge)}
+      on.click={motion.turn_by(-motion.notch)}
     >
       <Icon name={icons.chevron_left}/>
     </button>
@@ -37,7 +37,7 @@ pub view CloseUp() {
     <button
       class="ghost icon small"
       aria-label="Turn the pole right"
-      on.click={motion.turn_by(motion.nudge)}
+      on.click={motion.turn_by(motion.notch)}
     >
       <Icon name={icons.chevron_right}/>
     </button>
