@@ -1,121 +1,33 @@
-import random
-import ./cueing { figure_after }
-import ./drag { Earlier, muddled }
 import ./figure { Classic }
 import ./green { Green, Troupe }
-import ./plan { FewRows, plan_from }
-import ./together { Direction, walk_all }
+import ./plan { plan_from }
 
 // A key is held down, for one dancer or for the rings.
-data Hold { who: u8, nudge: Nudge, presses: u8, is_alone: Bool }
+pub data Burst { who: u8, nudge: Nudge, presses: u8, is_alone: Bool }
 
 test "the opposite keys, in the opposite order, undo any dance a press at a time" (
   troupe: Troupe,
   figure: Figure,
-  holds: [Hold; 8],
+  bursts: [Burst; 8],
 ) {
   set_time_limit(120s)
   var score = Score(troupe), presses = List<(Dancer, Nudge, Figure?, Green)>(), aside = Aside()
-  for hold in holds {
-    dancer = hold.who % 3
-    rings: Figure? = if hold.is_alone { none } else { figure }
-    for _ in 0..hold.presses {
+  for burst in bursts {
+    dancer = burst.who % 3
+    rings: Figure? = if burst.is_alone { none } else { figure }
+    for _ in 0..burst.presses {
       before = copy score.green()
-      hold.nudge.lead(edit score, edit aside, dancer, rings: rings)
+      burst.nudge.lead(edit score, edit aside, dancer, rings: rings)
 
       // A press that moves nobody is no part of the dance.
       if score.green() == before { break }
-      presses.push((dancer, hold.nudge, rings, before))
+      presses.push((dancer, burst.nudge, rings, before))
     }
   }
 
   for (dancer, nudge, rings, before) in reverse presses {
     nudge.opposite().lead(edit score, edit aside, dancer, rings: rings)
     expect score.green() == before
-  }
-}
-
-// The keys of a page, which also keeps the figure that's chosen.
-data Keyboard { score: Score, figure: Figure, aside: Aside = Aside(), presses: Presses = Presses() }
-
-fn Keyboard.press(edit self, nudge: Nudge, dancer: Dancer, is_alone: Bool) {
-  from = @score.beat()
-  _ = @presses.lead(
-    edit @score,
-    edit @aside,
-    nudge,
-    dancer,
-    rings: if is_alone { none } else { @figure },
-  )
-  @figure = figure_after(@score, from, @figure)
-}
-
-fn expect_the_opposite_keys_to_undo(take keys: Keyboard, holds: [Hold]) {
-  var presses = List<(Nudge, Dancer, Bool, Green)>()
-  for hold in holds {
-    (nudge, dancer) = (hold.nudge, Dancer(hold.who % 3))
-    is_alone = hold.is_alone or nudge is :inward | :outward
-    for _ in 0..=hold.presses % 12 {
-      before = copy keys.score.green()
-      keys.press(nudge, dancer, is_alone)
-      after = copy keys.score.green()
-      if after == before { break }
-
-      // Each press is undone and made again at once.
-      for (key, expected) in [(nudge.opposite(), before), (nudge, after)] {
-        keys.press(key, dancer, is_alone)
-        expect keys.score.green() == expected
-      }
-
-      // One that has been taken back is over, since something new may replace its beats.
-      if presses.last() == (nudge.opposite(), dancer, is_alone, after) {
-        _ = presses.pop()
-      } else {
-        presses.push((nudge, dancer, is_alone, before))
-      }
-    }
-  }
-
-  for (nudge, dancer, is_alone, before) in reverse presses {
-    keys.press(nudge.opposite(), dancer, is_alone)
-    expect keys.score.green() == before
-  }
-}
-
-test "the opposite keys put everything back, from any beat of any dance, whatever is chosen" (
-  troupe: Troupe,
-  earlier: [Earlier; 3],
-  parts: [(Figure, FewRows); 2]?,
-  walk: Direction?,
-  chosen: Figure,
-  holds: [Hold; 3],
-  seed: u32,
-) {
-  set_time_limit(120s)
-  var score = if parts is some(both) {
-    plan_from(both).score(troupe)
-  } else {
-    muddled(troupe, earlier)
-  }
-
-  var rng = random.new(seed), aside = Aside()
-  for _ in 0..rng.below(3) { Nudge.all[rng.below(4)].lead(edit score, edit aside, 0) }
-  if walk is some(direction) { walk_all(edit score, direction) }
-
-  // It's often near the bare pole or the end, where a press may be cut short.
-  last = score.cues.size
-  score.seek([rng.below(5), rng.below(last + 1), last - rng.below(5)][rng.below(3)])
-  expect_the_opposite_keys_to_undo(Keyboard { score, figure: chosen }, holds)
-}
-
-test "the opposite keys put the rings back from any beat, down to the end of the ribbons" {
-  set_time_limit(120s)
-  (figure, nudge) = (Classic.grand_chain.figure, each(Nudge.counterclockwise, Nudge.clockwise))
-  var score = Score(:twelve)
-  loop {
-    holds = [Hold { who: 0, nudge, presses: 1, is_alone: false }]
-    expect_the_opposite_keys_to_undo(Keyboard { score, figure }, holds)
-    if score.perform(:rings(figure, :counterclockwise)) != :danced { break }
   }
 }
 

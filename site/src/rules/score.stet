@@ -3,7 +3,6 @@
 import ./cue { Cue }
 import ./green { Green, Troupe }
 import ./performance { Outcome, Performance, each_beat_leads_to_the_last, performed }
-import ./tether { most_rows }
 import ./together { have_walked, only_in_or_out }
 
 pub type Score {
@@ -36,16 +35,6 @@ pub fn Score.green_at(self, beat: Size) -> Green {
   var earlier = copy @performance.trail
   earlier.retrace_to(@marks[beat])
   earlier.green
-}
-
-// How many beats in a row, up to this one, have such a cue.
-pub fn Score.latest_beats(self, is_such: fn(Cue) -> Bool) -> Int {
-  @beat() - 1 - (@cues[..@beat()].find_last_where(cue => not is_such(cue)) else -1)
-}
-
-// Whether the last row has been woven, and the latest cue can't be danced again.
-pub fn Score.has_run_out(self) -> Bool {
-  @green().plait.rows() == most_rows and @performance.after(@cues[@beat() - 1]) is none
 }
 
 pub proof fn the_plait_is_empty_at_the_beginning(score: Score) {

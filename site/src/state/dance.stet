@@ -1,12 +1,13 @@
 // The dance that's on the page, and playing it in either direction.
 import ../rules/aside { Aside }
-import ../rules/cueing { cue_for_walk, cue_for_rings, figure_after, next_figure, next_way }
+import ../rules/cueing { cue_for_rings, cue_for_walk, figure_after, next_figure, next_way }
 import ../rules/drag { Drag }
 import ../rules/figure { Figure }
 import ../rules/green { Dancer, Spot, Troupe }
-import ../rules/nudge { Nudge, Presses }
+import ../rules/nudge { Nudge }
 import ../rules/performance { Outcome }
 import ../rules/plan { Plan }
+import ../rules/presses { Presses }
 import ../rules/score { Score }
 import ./saving
 
@@ -31,7 +32,8 @@ pub var playback: Playback? = none
 var aside = Aside()
 pub live dances_aside = @aside.line.size
 
-// Choosing a figure, or changing the score by anything but an arrow key, forgets these.
+// These are forgotten when the teacher chooses a figure, or anything but an arrow key changes the
+// score. So a key's own work mustn't go through `choose` or `note`.
 var presses = Presses()
 
 pub var leading = Leading.rings
@@ -61,10 +63,8 @@ pub fn pick(dancer: Dancer) { @picked = dancer }
 pub fn lead(dancer: Dancer, nudge: Nudge) {
   take_by_the_hand(dancer)
   from = @score.beat()
-  var kept = replace(edit @presses, Presses())
-  note(kept.lead(edit @score, edit @aside, nudge, dancer, rings: @figure_to_lead))
+  count_change(@presses.lead(edit @score, edit @aside, nudge, dancer, rings: @figure_to_lead))
   keep_to_the_plan(from)
-  @presses = kept
 }
 
 pub fn follow_pointer(edit drag: Drag, goal: Spot) {
@@ -73,7 +73,7 @@ pub fn follow_pointer(edit drag: Drag, goal: Spot) {
   if drag.rings is some(next) { choose(next) }
 }
 
-fn keep_to_the_plan(from: Size) { choose(figure_after(@score, from, @figure)) }
+fn keep_to_the_plan(from: Size) { @figure = figure_after(@score, from, @figure) }
 
 pub fn take_by_the_hand(dancer: Dancer) {
   pause()
@@ -131,12 +131,17 @@ pub fn seek(beat: Int) {
   keep_to_the_plan(from)
 }
 
-// Every change to the score ends here. Returns whether anyone moved.
+// Notes a change that no arrow key made. Returns whether anyone moved.
 fn note(outcome: Outcome) -> ignorable Bool {
-  @changes += 1
   @presses = Presses()
-  @is_out_of_ribbon = outcome == :out_of_ribbon
+  count_change(outcome)
   outcome == :danced
+}
+
+// Every change to the score ends here.
+fn count_change(outcome: Outcome) {
+  @changes += 1
+  @is_out_of_ribbon = outcome == :out_of_ribbon
 }
 
 task play {
