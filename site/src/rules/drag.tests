@@ -1,8 +1,9 @@
 import json
 import random
+import ./cue { Cue, Stroke }
 import ./cueing { next_way }
-import ./cue { Stroke }
 import ./figure { Classic, Figure }
+import ./footwork { shorter_turn }
 import ./green { Bearing, Dancer, Spot, Troupe }
 import ./lead { dance_out, lead_one, turn_rings }
 import ./notation { Notation }
@@ -413,8 +414,8 @@ fn expect_plain_steps_away_from_her_paths(take score: Score, dancer: Dancer, pat
   paths = paths_of(score, dancer)
   var drag = Drag(score, dancer), aside = Aside()
   for spot in path {
-    is_away = is_away_from(paths, drag.pointer, spot)
-    (first, stroke) = (score.beat(), Stroke { from: drag.pointer, to: spot })
+    is_away = is_away_from(paths, drag.pointer.spot, spot)
+    (first, stroke) = (score.beat(), Stroke { from: drag.pointer.spot, to: spot })
     var plain = copy score
     outcome = drag.move(edit score, edit aside, spot)
     if is_away {
@@ -582,7 +583,7 @@ test "after a walk, only the part of a path that she hasn't come back along stil
 
   drag = Drag(score, dancer)
   for spot in path[turn..] {
-    (first, stroke) = (score.beat(), Stroke { from: drag.pointer, to: spot })
+    (first, stroke) = (score.beat(), Stroke { from: drag.pointer.spot, to: spot })
     drag.move(edit score, edit aside, spot)
 
     // What she did of her return after the walk is a new path, which she may be retracing.
@@ -688,7 +689,7 @@ fn expect_turns_to_undo(
     for spot in trip.path(score) {
       if drag.move(edit score, edit aside, spot) == :out_of_ribbon {
         // Her way back begins where the pointer left her.
-        path.push(Stroke { from: path.last(), to: spot }.at(drag.feet.bearing))
+        path.push(Stroke { from: path.last(), to: spot }.at(drag.pointer.feet.bearing))
         break
       }
 
