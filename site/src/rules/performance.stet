@@ -39,10 +39,10 @@ spec fn Stint.continues(self, earlier: Stint, count: Int) -> Bool {
 }
 
 // Between beats, nothing has been noted for a step that's still to come.
-pub spec fn Performance.is_between_beats(self) -> Bool {
-  every stint in @stints {
-    stint.first_step < @trail.steps.size and stint.route.is_within(@trail.steps.size)
-  }
+pub spec fn Performance.is_between_beats(self) -> Bool { @is_within(@trail.steps.size) }
+
+spec fn Performance.is_within(self, count: Int) -> Bool {
+  every stint in @stints { stint.first_step < count and stint.route.is_within(count) }
 }
 
 // Dances one beat. A cue that's refused, or that moves nobody, leaves no trace.
@@ -54,25 +54,34 @@ pub fn Performance.follow(edit self, cue: Cue) -> Outcome {
   }
 
   mark = @trail.steps.size
-  at = @stint_for(cue) else @stints.size
-  if at == @stints.size {
-    @stints.push(Stint {
-      first_step: mark,
-      soloist: cue.solo()?.dancer,
-      is_a_walk: cue.direction() is not none,
-    })
-  }
-
+  at = @stint_for(cue) else @begin_a_stint(cue)
   if cue.direction() is some(direction) { @break_off_routes(direction) }
-  latest_walk = @stints.last_where(stint => stint.is_a_walk)?.first_step else 0
-  has_ribbon = dance_beat(edit @trail, edit @stints[at].route, cue, latest_walk)
+  has_ribbon = dance_beat(edit @trail, edit @stints[at].route, cue)
   if has_ribbon and @trail.steps.size > mark { return :danced }
   @retrace_to(mark)
   if has_ribbon { :stood_still } else { :out_of_ribbon }
 }
 
+// Returns its position. The routes only hear of a walk that begins a stint, and so not of a second
+// one with nothing between them but solos that were taken up again. Saved dances depend on that.
+fn Performance.begin_a_stint(edit self, cue: Cue) -> Size {
+  claim @continues(old self)
+  claim if (old self).is_between_beats() { @is_within(@trail.steps.size + 1) }
+
+  (first_step, is_a_walk) = (@trail.steps.size, cue.direction() is not none)
+  if is_a_walk {
+    for edit stint in @stints { stint.route.add_walk(first_step) }
+  }
+
+  @stints.push(Stint { first_step, soloist: cue.solo()?.dancer, is_a_walk })
+  @stints.size - 1
+}
+
 // All in and All out are no part of the route of anyone who walks.
 fn Performance.break_off_routes(edit self, direction: Direction) {
+  claim @continues(old self)
+  claim if (old self).is_within(@trail.steps.size + 1) { @is_within(@trail.steps.size + 1) }
+
   for edit stint in @stints {
     if stint.soloist is some(dancer) and together.would_move(@trail.green, dancer, direction) {
       stint.route.break_off(@trail.steps.size)
@@ -137,10 +146,8 @@ pub proof fn each_beat_leads_to_the_last(troupe: Troupe, cues: [Cue], beat: Int)
 }
 
 // Returns false if a ribbon is too short.
-fn dance_beat(edit trail: Trail, edit route: Route, cue: Cue, latest_walk: Size) -> Bool {
-  if cue.solo() is some(hers) {
-    return solo.dance_beat(edit trail, edit route, hers, latest_walk)
-  }
+fn dance_beat(edit trail: Trail, edit route: Route, cue: Cue) -> Bool {
+  if cue.solo() is some(hers) { return solo.dance_beat(edit trail, edit route, hers) }
 
   if cue.ring_dance() is some((figure, way)) {
     return rings.dance_beat(edit trail, figure, way, rows_before: cue.part()?.1 else 0)

@@ -1,7 +1,7 @@
 // A route is the path along which one dancer has been led, and the passings that she made on it.
 // Where two dancers stand doesn't tell how they once passed, since they step aside for each other
 // and are drawn in by their ribbons. So she finds her way back by this.
-import ./cue { Solo, Stroke }
+import ./cue { Solo }
 import ./footwork { shorter_turn }
 import ./green { Bearing, Dancer, Green, Spot, ticks_per_turn }
 import ./plait { Plait, Way }
@@ -39,13 +39,21 @@ fn Meeting.reverses(self, earlier: Meeting) -> Bool {
 // The meeting happened as she came to the waypoint `at`, with the pointer `radius` from the pole.
 data Passed { at: Size, radius: Int, meeting: Meeting }
 
-pub type Route { waypoints: List<Waypoint> = [], passings: List<Passed> = [] }
+// All in or All out began when the whole dance had `step` steps, and she had made so many passings.
+data Walk { step: Size, passings_before: Size }
+
+pub type Route {
+  waypoints: List<Waypoint> = [],
+  passings: List<Passed> = [],
+  walks: List<Walk> = [],
+}
 
 pub fn Route.new() -> Route { Route {} }
 
 // All of it was danced within the dance's first `count` steps.
 pub spec fn Route.is_within(self, count: Int) -> Bool {
   (every waypoint in @waypoints { waypoint.step < count })
+    and (every walk in @walks { walk.step < count })
     and every passed in @passings { passed.at < @waypoints.size }
 }
 
@@ -53,6 +61,8 @@ pub spec fn Route.is_within(self, count: Int) -> Bool {
 pub spec fn Route.continues(self, earlier: Route, count: Int) -> Bool {
   earlier.waypoints.is_prefix_of(@waypoints)
     and earlier.passings.is_prefix_of(@passings)
+    and earlier.walks.is_prefix_of(@walks)
+    and (every i in earlier.walks.size..@walks.size { @walks[i].step >= count })
     and (every i in earlier.waypoints.size..@waypoints.size { @waypoints[i].step >= count })
     and every i in earlier.passings.size..@passings.size {
       @passings[i].at >= earlier.waypoints.size
@@ -67,6 +77,11 @@ pub fn Route.add_waypoint(
   is_after_a_gap: Bool = false,
 ) {
   @waypoints.push(Waypoint { step, spot, radius, is_after_a_gap })
+}
+
+// Notes that All in or All out begins, which only matters to the passings that she has made.
+pub fn Route.add_walk(edit self, step: Size) {
+  if not @passings.is_empty() { @walks.push(Walk { step, passings_before: @passings.size }) }
 }
 
 // Leaves a gap after the latest waypoint, since she has been carried straight in or out from it.
@@ -102,100 +117,78 @@ pub fn Route.retrace_to(edit self, count: Size) {
   kept = @waypoints.partition_point(waypoint => waypoint.step < count)
   @waypoints.truncate(kept)
   @passings.truncate(@passings.partition_point(passed => passed.at < kept))
+  @walks.truncate(@walks.partition_point(walk => walk.step < count))
 }
 
 // Whether she went outside a neighbor when they met at this place in the plait before. It's none
-// unless the pointer is on the path that it took then. `latest_walk` is how many steps came before
-// the latest All in or All out.
-pub fn Route.went_outside(
-  self,
-  green: Green,
-  solo: Solo,
-  other: Dancer,
-  latest_walk: Size,
-) -> Bool? {
-  Solo { dancer, stroke, manner } = solo
-  if stroke.from is none { return none }
-  if manner.forgets and @passings.first() is some(first) and @is_before(first, latest_walk) {
-    return @side_among(@passings_that_count(latest_walk), green, dancer, other, stroke)
+// unless the pointer is on the path that it took then.
+pub fn Route.went_outside(self, green: Green, solo: Solo, other: Dancer) -> Bool? {
+  if solo.stroke.from is none { return none }
+  if solo.manner.forgets and @walks.last() is some(walk) {
+    return @side_among(passings_that_count(@passings, walk), green, solo, other)
   }
 
-  @side_among(@passings, green, dancer, other, stroke)
+  @side_among(@passings, green, solo, other)
 }
 
-fn Route.is_before(self, passed: Passed, step: Size) -> Bool { @waypoints[passed.at].step < step }
+// Pairs passings with their reversals as brackets are paired, and gives the position of each one's
+// partner. One that has none still stands.
+fn partners_of(passings: [Passed]) -> List<Size?> {
+  var partners: List<Size?> = List.filled(passings.size, none), standing = List<Size>()
+  for at, passed in passings {
+    if standing.last() is some(last) and passed.meeting.reverses(passings[last].meeting) {
+      (partners[last], partners[at]) = (at, last)
+      _ = standing.pop()
+    } else {
+      standing.push(at)
+    }
+  }
+
+  partners
+}
 
 // A walk moves everyone from where she met them, so a passing from before it only counts until she
 // has undone it. The one that undid it goes too, unless it suited where they stand now.
-fn Route.passings_that_count(self, latest_walk: Size) -> List<Passed> {
-  var counted = List<Passed>(), not_undone = List<Size>()
-  for passed in @passings {
-    if not_undone.last() is some(at) and passed.meeting.reverses(counted[at].meeting) {
-      _ = not_undone.pop()
-      if @is_before(counted[at], latest_walk) {
-        _ = counted.remove(at)
-        if @is_before(passed, latest_walk) or not passed.meeting.is_on_the_pointers_side {
-          continue
-        }
-      }
-    } else {
-      not_undone.push(counted.size)
+fn passings_that_count(passings: [Passed], walk: Walk) -> List<Passed> {
+  var counted = List<Passed>()
+  for at, partner in partners_of(passings) {
+    counts = match partner {
+      none => true
+      some(_) if at < walk.passings_before => false
+      some(undone) if undone < walk.passings_before => passings[at].meeting.is_on_the_pointers_side
+      some(_) => true  // The pair were both made since the walk.
     }
 
-    counted.push(passed)
+    if counts { counted.push(passings[at]) }
   }
 
   counted
 }
 
-fn Route.side_among(
-  self,
-  passings: [Passed],
-  green: Green,
-  dancer: Dancer,
-  other: Dancer,
-  stroke: Stroke,
-) -> Bool? {
+// The pointer may be on several paths, if she has been to and fro, and then the nearest counts.
+fn Route.side_among(self, passings: [Passed], green: Green, solo: Solo, other: Dancer) -> Bool? {
+  Solo { dancer, stroke, .. } = solo
   (here, there) = (stroke.at(green.spots[dancer].bearing), stroke.at(green.spots[other].bearing))
   (way, _) = footwork.shorter_way(here, there)
-  earlier = before_turning(passings, shorter_turn(here.bearing, stroke.to.bearing))
 
-  // It may be on several paths, if she has been to and fro. The cheaper tests come first.
-  var nearest: Passed? = none, least = Int.max_value()
-  for passed in earlier {
+  // The cheaper tests come first.
+  var recurring = List<Passed>(), nearest: Int? = none, least = Int.max_value()
+  for passed in before_turning(passings, shorter_turn(here.bearing, stroke.to.bearing)) {
     if passed.meeting.other != other { continue }
     gap = (passed.radius - (here.radius + there.radius) / 2).abs()
-    if gap < least and passed.meeting.recurs(way, green.plait) and @is_on_path(passed, there) {
-      (nearest, least) = (passed, gap)
-    }
+    if gap > least or not passed.meeting.recurs(way, green.plait) { continue }
+    recurring.push(passed)
+    if gap < least and @is_on_path(passed, there) { (nearest, least) = (passed.radius, gap) }
   }
 
-  radius = (try nearest).radius
-  var alike = List<Meeting>()
-  for passed in earlier {
-    if passed.radius == radius
-        and passed.meeting.other == other
-        and passed.meeting.recurs(way, green.plait) {
-      alike.push(passed.meeting)
-    }
-  }
-
-  next_to_retrace(alike)?.is_outside
+  radius = try nearest
+  next_to_retrace(recurring.filter(passed => passed.radius == radius)).meeting.is_outside
 }
 
 // She may have gone by on both sides with the pointer in one place. What counts then is the latest
-// meeting that hasn't been retraced already.
-fn next_to_retrace(meetings: [Meeting]) -> Meeting? {
-  var unretraced = List<Meeting>()
-  for meeting in meetings {
-    if unretraced.last() is some(last) and meeting.reverses(last) {
-      _ = unretraced.pop()
-    } else {
-      unretraced.push(meeting)
-    }
-  }
-
-  unretraced.last() else meetings.last()
+// passing that still stands, or else the latest of all.
+fn next_to_retrace(passings: [Passed]) -> read Passed {
+  passings[partners_of(passings).find_last_where(it => it is none) else passings.size - 1]
 }
 
 // The passings that she made before she last turned round, if she now has `turn` ticks to go.

@@ -12,7 +12,7 @@ const courtesy_ticks = 8
 
 // Dances one beat toward the end of her stroke, by the shorter way round. Returns false if a ribbon
 // is too short to let her past someone.
-pub fn dance_beat(edit trail: Trail, edit route: Route, solo: Solo, latest_walk: Size) -> Bool {
+pub fn dance_beat(edit trail: Trail, edit route: Route, solo: Solo) -> Bool {
   claim trail.continues(old trail)
   claim route.continues(old route, old trail.steps.size)
   claim if result
@@ -34,11 +34,11 @@ pub fn dance_beat(edit trail: Trail, edit route: Route, solo: Solo, latest_walk:
   beats_left = max(1, ticks.ceil_div(stride))
   wanted = stroke.to.radius.clamp(0, ribbon_length)
   radius = here.radius + (wanted - here.radius) / beats_left
-  clear = clear_of_others(trail.green, route, solo, radius, latest_walk)
+  clear = clear_of_others(trail.green, route, solo, radius)
   footwork.move_to_radius(edit trail, dancer, clear)
 
   for _ in 0..min(ticks, stride) {
-    if not advance(edit trail, edit route, solo, way, latest_walk) { return false }
+    if not advance(edit trail, edit route, solo, way) { return false }
   }
 
   true
@@ -46,11 +46,11 @@ pub fn dance_beat(edit trail: Trail, edit route: Route, solo: Solo, latest_walk:
 
 // Moves a radius off a neighbor's toes, to the side that she came by if she's retracing her route,
 // or else to whichever side of them it already leans.
-fn clear_of_others(green: Green, route: Route, solo: Solo, radius: Int, latest_walk: Size) -> Int {
+fn clear_of_others(green: Green, route: Route, solo: Solo, radius: Int) -> Int {
   for other, spot in green.spots {
     (_, ticks) = shorter_way(green.spots[solo.dancer], spot)
     if other == solo.dancer or ticks > courtesy_ticks { continue }
-    went_outside = route.went_outside(green, solo, other, latest_walk)
+    went_outside = route.went_outside(green, solo, other)
     is_outside = went_outside else (radius > spot.radius)
     side = if is_outside { 1 } else { -1 }
     if (radius - spot.radius) * side < elbow_room { return spot.radius + side * elbow_room }
@@ -59,7 +59,7 @@ fn clear_of_others(green: Green, route: Route, solo: Solo, radius: Int, latest_w
   radius
 }
 
-fn advance(edit trail: Trail, edit route: Route, solo: Solo, way: Way, latest_walk: Size) -> Bool {
+fn advance(edit trail: Trail, edit route: Route, solo: Solo, way: Way) -> Bool {
   claim result or footwork.is_at_the_last_row(trail.green, solo.dancer, way)
   claim trail.continues(old trail)
   claim route.continues(old route, old trail.steps.size)
@@ -73,7 +73,7 @@ fn advance(edit trail: Trail, edit route: Route, solo: Solo, way: Way, latest_wa
   route.add_waypoint(trail.steps.size, stroke.at(next_bearing(here.bearing, way)), here.radius)
   other = trail.green.just_ahead(dancer, way) else return trail.attempt(:round(dancer, way))
 
-  went_outside = route.went_outside(trail.green, solo, other, latest_walk)
+  went_outside = route.went_outside(trail.green, solo, other)
   there = copy trail.green.spots[other]
   is_pointer_outside = stroke.at(there.bearing).radius > there.radius
   is_outside = went_outside
