@@ -1,8 +1,8 @@
 import json
 import test_tabs { BrowserTab, css, open_blank_tab, role, wait }
-import ./rules/figure { Figure }
-import ./rules/plan { plan_of }
 import ./helpers { add_parts, begin_with, card, may_plan, opening_plait, place, tally }
+import ./rules/figure { Figure }
+import ./rules/samples { plan_of }
 
 with test_tabs
 

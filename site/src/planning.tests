@@ -4,7 +4,7 @@ import ./helpers {
   add_parts, begin_with, dance_for, give_rows, may_plan, opening_plait, parts, place, tally,
 }
 import ./rules/figure { Classic }
-import ./rules/plan { plan_of }
+import ./rules/samples { plan_of }
 
 with test_tabs
 

@@ -1,15 +1,9 @@
 import ./cue { Stroke }
-import ./figure { Classic }
 import ./green { Spot }
+import ./samples { chain, chain_of, hoops }
 
-const chain = Cue.rings(Classic.grand_chain.figure, :counterclockwise)
-const hoops = Cue.rings(Classic.hoops.figure, :counterclockwise)
-
-fn chain_of(beats: Int) -> Score {
-  var score = Score(:twelve)
-  for _ in 0..beats { score.perform(chain) }
-  score
-}
+const chain_beat = Cue.rings(chain, :counterclockwise)
+const hoops_beat = Cue.rings(hoops, :counterclockwise)
 
 fn nudge_to(to: Spot) -> Cue { :solo_nudge(0, Stroke { from: none, to }) }
 
@@ -19,15 +13,15 @@ test "a dance is set aside up to the beat of its last passing, and not after" {
   var score = chain_of(15), aside = Aside()
   score.seek(beat)
   before = copy score
-  aside.perform(edit score, hoops)
-  expect score.cues == before.cues[..beat] + [hoops]
+  aside.perform(edit score, hoops_beat)
+  expect score.cues == before.cues[..beat] + [hoops_beat]
   expect aside.line == (if is_kept { [before] } else { [] })
 }
 
 test "a cue that's next anyway, or that moves nobody, sets nothing aside" {
   var score = chain_of(15), aside = Aside()
   score.seek(5)
-  expect aside.perform(edit score, chain) == :danced
+  expect aside.perform(edit score, chain_beat) == :danced
   expect aside.perform(edit score, nudge_to(score.green().spots[0])) == :stood_still
   expect aside.line.is_empty()
 }
@@ -41,7 +35,7 @@ test "later beats count even if they take their own crossing out again" {
   expect score.green().plait.crossings.is_empty()
   score.seek(0)
   before = copy score
-  aside.perform(edit score, hoops)
+  aside.perform(edit score, hoops_beat)
   expect aside.line == [before]
 }
 
@@ -49,7 +43,7 @@ test "the line has the ten newest, and swapping goes round them all" {
   var score = chain_of(300), aside = Aside()
   for turn in 0..11 {
     score.seek(220 - 20 * turn)
-    aside.perform(edit score, hoops)
+    aside.perform(edit score, hoops_beat)
   }
 
   var sizes = List<Int>()
@@ -76,7 +70,7 @@ test "the very same dance isn't set aside, whatever its place, but another troup
   aside.replace(edit score, chain_of(30))
   expect aside.line.is_empty() and score.beat() == 30
 
-  for _ in 0..30 { eight.perform(chain) }
+  for _ in 0..30 { eight.perform(chain_beat) }
   aside.replace(edit score, eight)
   expect aside.line == [chain_of(30)]
 }

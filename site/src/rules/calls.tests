@@ -1,5 +1,5 @@
-import ./figure { Classic, Figure }
-import ./plan { FewRows, plan_from, plan_of }
+import ./figure { Figure }
+import ./samples { FewRows, hoops, plan_from, plan_of }
 
 // A dancer's sides in each part, with "o" for outside and "i" for inside.
 fn sides(sheet: Sheet, dancer: Dancer) -> List<Text> {
@@ -9,7 +9,6 @@ fn sides(sheet: Sheet, dancer: Dancer) -> List<Text> {
 }
 
 test "a part starts its count afresh, even after the same figure" {
-  hoops = Classic.hoops.figure
   twice = Sheet(plan_of([(hoops, 2), (hoops, 4)]), :eight)
   expect sides(twice, 0) == ["oo", "oooi"] and twice.cards[0][1].calls[3] == :inside(3)
   expect sides(Sheet(plan_of([(hoops, 6)]), :eight), 0) == ["oooiii"]

@@ -1,53 +1,18 @@
-import json
 import random
 import ./cue { Cue, Stroke }
 import ./cueing { next_way }
-import ./figure { Classic, Figure }
+import ./figure { Classic }
 import ./footwork { shorter_turn }
-import ./green { Bearing, Dancer, Spot, Troupe }
-import ./lead { dance_out, lead_one, turn_rings }
-import ./notation { Notation }
+import ./green { Troupe }
+import ./lead { lead_one, turn_rings }
+import ./muddles { Earlier, Leg, Trip, dance_legs, lead_on, muddled }
 import ./nudge { Nudge }
-import ./plait { Crossing, Way }
-import ./together { Direction, walk_all }
-
-// Takes hold of a dancer, drags her through some spots, and lets go.
-fn drag_through(
-  edit score: Score,
-  dancer: Dancer,
-  path: [Spot],
-  rings: Figure? = none,
-) -> ignorable Outcome {
-  var outcome = Outcome.stood_still, drag = Drag(score, dancer), aside = Aside()
-  for spot in path {
-    outcome = drag.move(edit score, edit aside, spot, rings: rings)
-  }
-
-  outcome
+import ./plait { Way }
+import ./samples {
+  chain, chain_of, changes_since, circle, drag_through, dragged, has_kept_to, hoops, listed,
+  reloaded, spot_at, walk_all,
 }
-
-fn spot_at(ticks: Int, radius: Int) -> Spot { Spot { bearing: ticks.floor_mod(720), radius } }
-
-// Goes from so many degrees to so many, ten at a time.
-fn circle(from: Int, to: Int, radius: Int) -> List<Spot> {
-  step = if from < to { 10 } else { -10 }
-  List.filled_by((to - from) / step + 1, move => spot_at(2 * (from + move * step), radius))
-}
-
-// Twelve dancers at a bare pole, after the first has been dragged along a path.
-fn dragged(path: [Spot]) -> Score {
-  var score = Score(:twelve)
-  drag_through(edit score, 0, path)
-  score
-}
-
-fn reloaded(score: Score) -> Score {
-  json.decode<Notation>(json.encode(Notation.of_score(score))).score()
-}
-
-fn listed(score: Score) -> List<Text> {
-  score.green().plait.crossings.map(it => "{it.over}/{it.under}")
-}
+import ./together { Direction }
 
 test "two laps are undone by two laps back, with a wobble or after a reload" {
   (out, back) = (circle(0, 720, 300), circle(720, 0, each(300, 285, 315)))
@@ -97,15 +62,11 @@ test "a dancer who's moved by a key while she's held goes on following the point
 }
 
 test "a lap and a half and back leaves a grand chain as it was" {
-  var score = Score(:twelve)
-  for _ in 0..178 {
-    score.perform(:rings(Classic.grand_chain.figure, :counterclockwise))
-  }
-
-  chain = listed(score)
-  expect chain.size == 54 and score.green().spots[0].bearing == 2 * 270
+  var score = chain_of(178)
+  woven = listed(score)
+  expect woven.size == 54 and score.green().spots[0].bearing == 2 * 270
   drag_through(edit score, 0, circle(270, 810, 290) + circle(810, 270, 290))
-  expect listed(score) == chain
+  expect listed(score) == woven
 }
 
 test "a slant past someone is undone through the same points" {
@@ -215,65 +176,6 @@ test "a key's cues go by where the dancers stand, but a drag can retrace them" {
 
   for spot in circle(720, 0, 300) { lead_one(edit score, edit aside, 0, spot) }
   expect listed(reloaded(score))[10..14] == ["11/0", "0/11", "0/10", "9/0"]
-}
-
-// The crossings that have been laid or taken out since a beat, latest first.
-fn changes_since(take score: Score, first: Int) -> List<Crossing> {
-  var changes = List<Crossing>()
-  for beat in reverse first..score.beat() {
-    after = copy score.green().plait.crossings
-    score.seek(beat)
-    before = score.green().plait.crossings
-    if before == after { continue }
-    changes.extend(after.filter(it => not before.has(it)).reversed())
-    changes.extend(before.filter(it => not after.has(it)))
-  }
-
-  changes
-}
-
-pub type Earlier = rings(u8, Way, Figure) | solo(u8, Bearing, u8) | walk(Direction)
-
-fn lead_on(edit score: Score, lead: Earlier) {
-  match lead {
-    :rings(beats, way, figure) => for _ in 0..beats { score.perform(:rings(figure, way)) }
-    :solo(who, bearing, radius) =>
-      drag_through(edit score, who % score.troupe.size, [spot_at(bearing, 50 + Int(radius) * 2)])
-    :walk(direction) => walk_all(edit score, direction)
-  }
-}
-
-// This leaves out any walk that follows a solo. A drag could happen to come back along that solo's
-// path, which then no longer counts, so that reversing the drag would pass on the pointer's side.
-pub fn muddled(troupe: Troupe, earlier: [Earlier]) -> Score {
-  var score = Score(troupe)
-  for at, lead in earlier {
-    if lead is :walk(_) and earlier[..at].any(it => it is :solo(_, _, _)) { continue }
-    lead_on(edit score, lead)
-  }
-
-  score
-}
-
-// A trip is a path that's drawn at random, for any dancer on top of any plait.
-data Trip { troupe: Troupe, earlier: [Earlier; 3], who: u8, way: Way, seed: u32 }
-
-fn Trip.dancer(self) -> Dancer { @who % @troupe.size }
-
-// The path goes one way round, in short or long moves, on anything from a circle to a zigzag. It
-// may go on long after her ribbon has run out.
-fn Trip.path(self, score: Score) -> List<Spot> {
-  var rng = random.new(@seed)
-  (longest, swerve) = ([4, 25, 200][rng.below(3)], [0, 15, 300][rng.below(3)])
-  var path: List<Spot> = [score.green().spots[@dancer()]]
-  var ticks: Int = path[0].bearing, radius = 70 + rng.below(450)
-  for _ in 0..rng.below(150) {
-    ticks += @way.sign() * rng.below(longest)
-    radius = (radius + rng.below(2 * swerve + 1) - swerve).clamp(70, 600)
-    path.push(spot_at(ticks, radius))
-  }
-
-  path
 }
 
 test "a return within 20 cm of any path undoes its crossings, last first" (
@@ -391,24 +293,6 @@ fn is_away_from(paths: Map<Int, (Int, Int)>, from: Spot, to: Spot) -> Bool {
   true
 }
 
-// Whether she has gone outside just those who stood inside a stroke, of all that she has passed
-// since a beat.
-fn has_kept_to(take score: Score, first: Int, dancer: Dancer, stroke: Stroke) -> Bool {
-  for beat in reverse first..score.beat() {
-    after = copy score.green().plait.crossings
-    score.seek(beat)
-    before = score.green().plait.crossings
-    for crossing in after.filter(it => not before.has(it))
-        + before.filter(it => not after.has(it)) {
-      is_outside = crossing.over == dancer
-      other = score.green().spots[if is_outside { crossing.under } else { crossing.over }]
-      if is_outside != (stroke.at(other.bearing).radius > other.radius) { return false }
-    }
-  }
-
-  true
-}
-
 // She passes on the pointer's side, and by just the steps of a key's cue if that has the same side.
 fn expect_plain_steps_away_from_her_paths(take score: Score, dancer: Dancer, path: [Spot]) {
   paths = paths_of(score, dancer)
@@ -449,7 +333,7 @@ test "away from her paths she passes on the pointer's side, however short her ri
 
 fn expect_plain_steps_on_the_way_out(trip: Trip) {
   var score = muddled(trip.troupe, trip.earlier)
-  for way in Way.all { score.perform(:rings(Classic.grand_chain.figure, way)) }
+  for way in Way.all { score.perform(:rings(chain, way)) }
   expect_plain_steps_away_from_her_paths(score, trip.dancer(), trip.path(score))
 }
 
@@ -495,7 +379,7 @@ test "her own earlier solo, on the other side of someone, doesn't draw her to th
 
 test "she comes back on the side that she's on, though the rings have carried her on a beat" {
   var score = dragged([spot_at(0, 280), spot_at(62, 280)])
-  score.perform(:rings(Classic.grand_chain.figure, :counterclockwise))
+  score.perform(:rings(chain, :counterclockwise))
   drag_through(edit score, 0, [spot_at(score.green().spots[0].bearing, 430), spot_at(20, 430)])
   expect listed(score) == ["1/0", "0/1"]
 }
@@ -717,7 +601,7 @@ test "dancers who are led in turn can be led back in the opposite order" (
 }
 
 test "a twist from before someone else's turn is undone by the nearer of its two paths" {
-  still = Earlier.rings(0, :clockwise, Classic.grand_chain.figure)
+  still = Earlier.rings(0, :clockwise, chain)
   turns: List<(u8, Way, u32)> = [
     (0, :clockwise, 0), (0, :counterclockwise, 2), (1, :clockwise, 0), (0, :clockwise, 0),
   ]
@@ -727,10 +611,10 @@ test "a twist from before someone else's turn is undone by the nearer of its two
 test "uneven rings are undone after a solo has been danced and undone" {
   var score = dragged(circle(0, 100, 280))
   (before, path) = (listed(score), circle(120, 170, 300))
-  drag_through(edit score, 4, path, rings: Classic.grand_chain.figure)
+  drag_through(edit score, 4, path, rings: chain)
   her_spot = copy score.green().spots[5]
   drag_through(edit score, 5, [spot_at(her_spot.bearing + 100, her_spot.radius - 50), her_spot])
-  drag_through(edit score, 4, path.reversed(), rings: Classic.grand_chain.figure)
+  drag_through(edit score, 4, path.reversed(), rings: chain)
   expect listed(score) == before
 
   drag_through(edit score, 0, circle(100, 0, 280))
@@ -770,14 +654,12 @@ test "rings go back through the plaits that they wove, once a later solo is undo
 
 test "rings that turn back keep a solo that hasn't been undone" {
   var score = Score(:twelve), aside = Aside()
-  for _ in 0..4 {
-    turn_rings(edit score, edit aside, Classic.grand_chain.figure, :counterclockwise)
-  }
+  for _ in 0..4 { turn_rings(edit score, edit aside, chain, :counterclockwise) }
 
   // She ends up somewhere else with no crossing, or at home with a twist.
   drag_through(edit score, 0, each(circle(6, -4, 370), circle(6, 36, 200) + circle(36, 6, 450)))
   beat = score.beat()
-  turn_rings(edit score, edit aside, Classic.grand_chain.figure, :clockwise)
+  turn_rings(edit score, edit aside, chain, :clockwise)
   expect score.beat() == beat + 1
 }
 
@@ -813,27 +695,6 @@ test "any path from the last rows is undone through the same points" (
 ) {
   set_time_limit(120s)
   expect_undone_near_the_end(trip, figure, way, spare % 40)
-}
-
-// The rings dance a figure, and then someone may be dragged out and back.
-data Leg { figure: Figure, beats: u8, soloist: u8? }
-
-// The legs all go one way, so a drag can unwind them. Returns how many ticks a dancer has gone.
-fn dance_legs(edit score: Score, legs: [Leg], way: Way, dancer: Dancer) -> Int {
-  var ticks = 0
-  for leg in legs {
-    for _ in 0..=leg.beats % 60 {
-      before = score.green().spots[dancer].bearing
-      score.perform(:rings(leg.figure, way))
-      ticks += shorter_turn(before, score.green().spots[dancer].bearing)
-    }
-
-    soloist = (leg.soloist else continue) % score.troupe.size
-    home = copy score.green().spots[soloist]
-    drag_through(edit score, soloist, [spot_at(home.bearing + 70, 200), home])
-  }
-
-  ticks
 }
 
 test "rings that go to and fro over what they've unwound replace nothing, whatever is chosen" (
@@ -889,7 +750,6 @@ test "rings come forward by the beats that they unwound, and go on with the chos
 }
 
 test "a key in the middle of a drag doesn't bring in the chosen figure, but a fresh drag does" {
-  (chain, hoops) = (Classic.grand_chain.figure, Classic.hoops.figure)
   var score = Score(:twelve), aside = Aside()
   drag_through(edit score, 0, circle(0, 90, 300), rings: chain)
   cues = copy score.cues

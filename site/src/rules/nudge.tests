@@ -1,9 +1,6 @@
-import ./figure { Classic }
 import ./green { Green, Troupe }
-import ./plan { plan_from }
-
-// A key is held down, for one dancer or for the rings.
-pub data Burst { who: u8, nudge: Nudge, presses: u8, is_alone: Bool }
+import ./muddles { Burst }
+import ./samples { chain, hoops, plan_from }
 
 test "the opposite keys, in the opposite order, undo any dance a press at a time" (
   troupe: Troupe,
@@ -32,7 +29,7 @@ test "the opposite keys, in the opposite order, undo any dance a press at a time
 }
 
 test "a press that's forgotten is still undone by the opposite key, from odd beats as from even" {
-  (figure, beat) = (Classic.grand_chain.figure, each(2..60))
+  (figure, beat) = (chain, each(2..60))
   var score = Score(:twelve), aside = Aside()
   for _ in 0..beat { score.perform(:rings(figure, :counterclockwise)) }
   (before, first) = (copy score.green(), each(Nudge.counterclockwise, Nudge.clockwise))
@@ -42,7 +39,7 @@ test "a press that's forgotten is still undone by the opposite key, from odd bea
 
 test "a forgotten press that ran the ribbons out after one beat is undone by one beat" {
   var score = Score(:twelve), aside = Aside()
-  figure = Classic.grand_chain.figure
+  figure = chain
   while Nudge.counterclockwise.lead(edit score, edit aside, 0, rings: figure) == :danced {}
   expect score.beat() == 783
   Nudge.clockwise.lead(edit score, edit aside, 0, rings: figure)
@@ -50,10 +47,10 @@ test "a forgotten press that ran the ribbons out after one beat is undone by one
 }
 
 test "a press from the first beat stops at the bare pole, and replaces nothing" {
-  var score = plan_from([(Classic.hoops.figure, 2)]).score(:twelve), aside = Aside()
+  var score = plan_from([(hoops, 2)]).score(:twelve), aside = Aside()
   cues = copy score.cues
   score.seek(1)
-  Nudge.clockwise.lead(edit score, edit aside, 0, rings: Classic.hoops.figure)
+  Nudge.clockwise.lead(edit score, edit aside, 0, rings: hoops)
   expect score.beat() == 0 and score.cues == cues
 }
 

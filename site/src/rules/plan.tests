@@ -1,30 +1,13 @@
 import random
 import ./aside { Aside }
-import ./cueing { cue_for_walk, cue_for_rings, figure_after, next_figure }
+import ./cueing { cue_for_rings, cue_for_walk, figure_after, next_figure }
 import ./drag { Drag }
-import ./figure { Classic }
 import ./green { Green, Spot }
 import ./lead { turn_rings }
-import ./notation { Notation }
 import ./nudge { Nudge }
 import ./plait { Crossing }
-import ./together { Direction, walk_all }
-
-const chain = Classic.grand_chain.figure
-const hoops = Classic.hoops.figure
-
-// The parts, cut short where they'd pass the last row.
-pub fn plan_of(parts: [(Figure, Int)]) -> Plan {
-  var plan = Plan()
-  for (figure, rows) in parts {
-    room = 39 - plan.rows()
-    if room == 0 { break }
-    plan.add(figure)
-    plan.set_rows(plan.parts.size - 1, min(rows, room))
-  }
-
-  plan
-}
+import ./samples { FewRows, chain, hoops, plan_from, plan_of, reloaded, walk_all }
+import ./together { Direction }
 
 fn Plan.counts(self) -> List<Int> { @parts.map(part => Int(part.rows)) }
 
@@ -111,12 +94,6 @@ fn on_paper(plan: Plan, dancers: Size) -> List<Crossing> {
   crossings.sorted_by(crossing => (crossing.row, crossing.over))
 }
 
-pub type FewRows = Int where 1 <= it <= 12
-
-pub fn plan_from(parts: [(Figure, FewRows)]) -> Plan {
-  plan_of(parts.map(((figure, rows)) => (figure, Int(rows))))
-}
-
 test "a planned dance weaves the plan's rows, each part counted afresh, and unwinds to nothing" (
   troupe: Troupe,
   parts: List<(Figure, FewRows)>,
@@ -125,7 +102,7 @@ test "a planned dance weaves the plan's rows, each part counted afresh, and unwi
   plan = plan_from(parts)
   var score = plan.score(troupe)
   expect score.green().plait.crossings == on_paper(plan, troupe.size)
-  expect json.decode<Notation>(json.encode(Notation.of_score(score))).score() == score
+  expect reloaded(score) == score
 
   score.seek(0)
   expect score.green() == Green(troupe)
@@ -237,7 +214,7 @@ test "whatever walks break in on a part, the rings go on to weave it, and on pas
     from = score.beat()
     for _ in 0..=rng.below(70) { score.perform(cue_for_walk(score, direction)) }
     if score.beat() == from { continue }
-    score = json.decode<Notation>(json.encode(Notation.of_score(score))).score()
+    score = reloaded(score)
 
     // The rings may set off from anywhere in the walk, or follow it at once with another.
     score.seek(rng.between(from, score.beat()))

@@ -1,11 +1,9 @@
 import random
 import ./cueing { figure_after }
-import ./drag { Earlier, muddled }
-import ./figure { Classic }
 import ./green { Green, Troupe }
-import ./nudge { Burst }
-import ./plan { FewRows, plan_from }
-import ./together { Direction, walk_all }
+import ./muddles { Burst, Earlier, muddled }
+import ./samples { FewRows, chain, plan_from, walk_all }
+import ./together { Direction }
 
 // The keys of a page, which also keeps the figure that's chosen.
 data Keyboard { score: Score, figure: Figure, aside: Aside = Aside(), presses: Presses = Presses() }
@@ -82,7 +80,7 @@ test "the opposite keys put everything back, from any beat of any dance, whateve
 
 test "the opposite keys put the rings back from any beat, down to the end of the ribbons" {
   set_time_limit(120s)
-  (figure, nudge) = (Classic.grand_chain.figure, each(Nudge.counterclockwise, Nudge.clockwise))
+  (figure, nudge) = (chain, each(Nudge.counterclockwise, Nudge.clockwise))
   var score = Score(:twelve)
   loop {
     bursts = [Burst { who: 0, nudge, presses: 1, is_alone: false }]

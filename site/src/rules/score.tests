@@ -1,12 +1,9 @@
-import json
 import ./aside { Aside }
-import ./figure { Classic, Figure }
+import ./figure { Figure }
 import ./green { Bearing, Dancer, Spot }
 import ./lead { lead_one, turn_rings }
-import ./notation { Notation }
 import ./plait { Way }
-
-const chain = Classic.grand_chain.figure
+import ./samples { chain, hoops, listed, reloaded }
 
 fn Score.lead_to(edit self, dancer: Dancer, bearing: Bearing, radius: Int) -> ignorable Outcome {
   var aside = Aside()
@@ -22,23 +19,19 @@ fn Score.turn(edit self, beats: Int, way: Way, figure: Figure = chain) {
   for _ in 0..beats { turn_rings(edit self, edit aside, figure, way) }
 }
 
-fn Score.listed(self) -> Text {
-  @green().plait.crossings.map(it => "{it.over}/{it.under}").join(" ")
-}
-
 test "a soloist weaves in and out by the path that she's given" {
   var score = Score(:twelve)
   score.lead_to(0, 90, 250)
   score.lead_to(0, 90, 430)
   expect score.lead_to(0, 150, 430) == :stood_still
-  expect score.listed() == "1/0 0/2"
+  expect listed(score) == ["1/0", "0/2"]
   expect score.green().spots[0] == Spot { bearing: 150, radius: 430 }
 }
 
 test "a soloist takes the shorter way, and steps inside someone who's right in her path" {
   var score = Score(:twelve)
   score.lead_to(0, 630, 370)
-  expect score.listed() == "11/0"
+  expect listed(score) == ["11/0"]
 }
 
 test "a soloist stops at the end of her ribbon, and when she has none left to weave" {
@@ -60,7 +53,7 @@ test "turning the rings back retraces them, and the dance can be replayed until 
 
   score.turn(5, :counterclockwise)
   expect score.cues.size == 60
-  score.turn(5, :counterclockwise, figure: Classic.hoops.figure)
+  score.turn(5, :counterclockwise, figure: hoops)
   expect score.cues.size == 10
 }
 
@@ -87,7 +80,7 @@ test "any dance unwinds to nothing, and replays and reloads the same" (
   expect score.green() == Green(troupe)
   score.seek(danced.beat())
   expect score == danced
-  expect json.decode<Notation>(json.encode(Notation.of_score(score))).score() == danced
+  expect reloaded(score) == danced
 }
 
 test "the slider stops at either end, and a refused cue doesn't drop the rest of the dance" {

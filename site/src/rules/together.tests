@@ -1,31 +1,15 @@
-import json
 import ./aside { Aside }
 import ./cue { Cue }
-import ./cueing { cue_for_walk, next_figure, next_way }
-import ./drag { Drag, Earlier, muddled }
-import ./figure { Classic, Figure }
-import ./green { Green, Spot, Troupe }
+import ./cueing { next_figure, next_way }
+import ./drag { Drag }
+import ./figure { Figure }
+import ./green { Spot, Troupe }
 import ./lead { dance_out, lead_one, turn_rings }
-import ./notation { Notation }
+import ./muddles { Earlier, muddled }
 import ./nudge { Nudge }
 import ./plait { Way }
+import ./samples { chain, chain_of, hoops, reloaded, walk_all }
 import ./score { Score }
-
-const chain = Classic.grand_chain.figure
-
-fn chain_of(beats: Int) -> Score {
-  var score = Score(:twelve)
-  for _ in 0..beats { score.perform(:rings(chain, :counterclockwise)) }
-  score
-}
-
-// Returns how many beats it took them to come to rest.
-pub fn walk_all(edit score: Score, direction: Direction) -> ignorable Int {
-  var aside = Aside()
-  from = score.beat()
-  expect dance_out(edit score, edit aside, cue_for_walk(score, direction)) == :stood_still
-  score.beat() - from
-}
 
 fn radii(score: Score) -> List<Int> { score.green().spots.map(spot => spot.radius) }
 
@@ -84,7 +68,7 @@ test "after any dance, walks move dancers only in and out, and unwind and reload
     }
   }
 
-  expect json.decode<Notation>(json.encode(Notation.of_score(score))).score() == score
+  expect reloaded(score) == score
   score.seek(0)
   expect score.green() == Green(troupe)
 }
@@ -143,7 +127,7 @@ test "a drag that has unwound a walk comes forward through it again" {
   walk_all(edit score, :inward)
   for _ in 0..each(0, 20) { score.perform(:rings(chain, :counterclockwise)) }
   before = copy score
-  (start, hoops) = (before.green().spots[0], Classic.hoops.figure)
+  start = before.green().spots[0]
   var drag = Drag(score, 0)
   drag.move(edit score, edit aside, Spot { ..start, bearing: 9 }, rings: hoops)
   expect score.beat() == 3
@@ -166,7 +150,7 @@ test "a dance that opens with a walk has the figure that comes after it" {
   var score = Score(:twelve)
   walk_all(edit score, :inward)
   walk_all(edit score, :outward)
-  score.perform(:rings(Classic.hoops.figure, :clockwise))
+  score.perform(:rings(hoops, :clockwise))
   score.seek(each(0, 50, 98, 99))
-  expect (next_figure(score), next_way(score)) == (Classic.hoops.figure, Way.clockwise)
+  expect (next_figure(score), next_way(score)) == (hoops, Way.clockwise)
 }
