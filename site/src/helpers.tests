@@ -9,10 +9,17 @@ pub const green = css("#green")
 // The page opens with the green turned this many degrees.
 const first_turn = 15.0
 
-// A page with twelve dancers and a bare pole. Ten frames a second are enough for a test.
-pub fn bare_pole() -> BrowserTab {
+// A first visit, which opens on a grand chain with Poppy at 270 degrees. Ten frames a second are
+// enough for a test.
+pub fn opening_plait() -> BrowserTab {
   tab = open_tab("/")
   tab.set_frame_rate(10)
+  tab
+}
+
+// A page with twelve dancers and a bare pole.
+pub fn bare_pole() -> BrowserTab {
+  tab = opening_plait()
   begin_with(tab, 12)
   tab
 }
@@ -83,24 +90,22 @@ pub fn ribbon_middle(tab: BrowserTab) -> Point {
   parse_point(path.split('L').list()[12])
 }
 
-// A first visit, which opens on a grand chain with Poppy at 270 degrees.
-pub fn opening_plait() -> BrowserTab {
-  tab = open_tab("/")
-  tab.set_frame_rate(10)
-  tab
-}
-
 // Where the slider is, and where it ends.
 pub fn place(tab: BrowserTab) -> Text {
   "{tab.value("Place in the dance")} of {tab.attribute("Place in the dance", "max") else ""}"
 }
 
-// Presses on a dancer wherever she stands, and drags her round to each of these bearings.
-pub fn drag_round(tab: BrowserTab, name: Str, bearings: [F64]) {
-  feet = feet_of(tab, name)
-  drag_through(tab, [feet])
+// Presses on a dancer wherever she stands.
+pub fn take_hold_of(tab: BrowserTab, name: Str) {
+  drag_through(tab, [feet_of(tab, name)])
   tab.pointer_down()
-  drag_through(tab, bearings.map(degrees => (degrees, feet.1)))
+}
+
+// Takes hold of a dancer, and drags her round to each of these bearings.
+pub fn drag_round(tab: BrowserTab, name: Str, bearings: [F64]) {
+  (_, radius) = feet_of(tab, name)
+  take_hold_of(tab, name)
+  drag_through(tab, bearings.map(degrees => (degrees, radius)))
 }
 
 pub fn saved(tab: BrowserTab) -> Notation {

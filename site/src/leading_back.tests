@@ -1,6 +1,7 @@
-import test_tabs { BrowserTab, css, open_tab, wait }
+import test_tabs { BrowserTab, css, wait }
 import ./helpers {
-  bare_pole, crossings, drag_through, feet_of, opening_plait, play_out, take_hold, tally,
+  bare_pole, crossings, drag_through, feet_of, opening_plait, play_out, take_hold, take_hold_of,
+  tally,
 }
 
 with test_tabs
@@ -22,8 +23,7 @@ fn circle(tab: BrowserTab, from: Int, to: Int, radius: F64) {
 // Takes Poppy wherever she has come to rest, drags her round a circle, and lets go.
 fn lead_poppy(tab: BrowserTab, from: Int, to: Int, radius: F64) {
   wait(1s)
-  drag_through(tab, [feet_of(tab, "Poppy")])
-  tab.pointer_down()
+  take_hold_of(tab, "Poppy")
   circle(tab, from, to, radius)
   drag_through(tab, [(F64(to), radius)])
   tab.pointer_up()
@@ -46,8 +46,7 @@ test "two laps are undone after she's let go and the page is reloaded" {
   tab.click("One dancer")
   expect tally(tab) == "22 crossings in 22 rows"
 
-  drag_through(tab, [feet_of(tab, "Poppy")])
-  tab.pointer_down()
+  take_hold_of(tab, "Poppy")
   circle(tab, 720, 0, 300.0)
   expect is_bare(tab)
 }
@@ -64,14 +63,12 @@ test "a dancer whose ribbon has run out can dance back the way she came" {
 
 test "a lap and a half and back leaves the opening plait as it was" {
   set_time_limit(120s)
-  tab = open_tab("/")
-  tab.set_frame_rate(10)
+  tab = opening_plait()
   tab.click("One dancer")
   opening = crossings(tab)
   expect opening.size == 54
 
-  drag_through(tab, [feet_of(tab, "Poppy")])
-  tab.pointer_down()
+  take_hold_of(tab, "Poppy")
   circle(tab, 270, 810, 290.0)
   expect listed(tab).size > 54
   circle(tab, 810, 270, 290.0)
@@ -104,8 +101,7 @@ test "away from her earlier path, she passes on whichever side she's on" {
   tab.pointer_up()
   wait(1s)
 
-  drag_through(tab, [feet_of(tab, "Poppy")])
-  tab.pointer_down()
+  take_hold_of(tab, "Poppy")
   drag_through(tab, [(0.0, 430.0), (50.0, 430.0)])
   expect listed(tab) == ["Row 1 Poppy over Iris", "Row 1 Sky over Amber"]
 }

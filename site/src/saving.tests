@@ -1,8 +1,8 @@
 import json
 import test_tabs { css, open_tab, wait }
 import ./helpers {
-  bare_pole, begin_with, crossings, dance_for, drag_round, drag_through, green, opening_plait,
-  parts, place, saved, take_hold, tally,
+  bare_pole, begin_with, crossings, dance_for, drag_through, green, opening_plait, parts, place,
+  saved, take_hold, take_hold_of, tally,
 }
 import ./rules/cue { Cue }
 import ./rules/figure { Figure }
@@ -12,8 +12,7 @@ import ./rules/plait { Way }
 with test_tabs
 
 test "a first visit opens on a plait, which unwinds to nothing" {
-  tab = open_tab("/")
-  tab.set_frame_rate(10)
+  tab = opening_plait()
   expect tally(tab) == "54 crossings in 9 rows"
   tab.click("Unwind")
   wait(4s)
@@ -165,8 +164,7 @@ test "after a reload, Dance carries a figure on from any beat, and drops none of
   set_time_limit(120s)
   (way, beat) = (each(Way.all), each(0, 30, 60))
   cue = Cue.rings(Figure { outs: 2, ins: 3, is_in_pairs: true }, way)
-  tab = open_tab("/")
-  tab.set_frame_rate(10)
+  tab = opening_plait()
   tab.store(:local, "dance", json.encode(Notation {
     troupe: :eight,
     runs: [Run { cue, beats: 60 }],
@@ -239,7 +237,7 @@ test "an unread save is announced through anything that leaves the dance alone, 
 
   // Taking hold of a dancer moves nobody, and nor does a drag of the rings straight outward.
   tab.click("Two rings")
-  drag_round(tab, "Poppy", [])
+  take_hold_of(tab, "Poppy")
   drag_through(tab, [(270.0, 450.0)])
   tab.pointer_up()
   wait(1s)

@@ -1,8 +1,8 @@
 // Each save here was taken from the browser's storage, under a build that did as its name says.
 // What's expected is what that build showed. Someone may have such a save, so never write one
 // afresh.
-import test_tabs { BrowserTab, open_tab }
-import ../helpers { crossings, crossings_of, place, tally }
+import test_tabs { BrowserTab }
+import ../helpers { crossings, crossings_of, opening_plait, place, tally }
 
 with test_tabs
 
@@ -21,8 +21,7 @@ const recounted_after_a_walk: [u8] = embed "recounted_after_a_walk.json"
 const over_after_a_planned_walk: [u8] = embed "over_after_a_planned_walk.json"
 
 fn opened_on(save: [u8]) -> BrowserTab {
-  tab = open_tab("/")
-  tab.set_frame_rate(10)
+  tab = opening_plait()
   tab.store(:local, "dance", save.utf8_lossy())
   tab.reload()
   tab
