@@ -21,9 +21,13 @@ const server = createServer((request, response) => {
   }
 }).listen(0, "127.0.0.1");
 
+// Chromium won't start as root with its sandbox, and some containers can't give it one. There it
+// goes without, as it does for Stet's own tests. It only loads this page, from the server above.
+const hasNoSandbox = process.getuid() === 0 || process.env.STET_NO_BROWSER_SANDBOX === "1";
+
 const profile = mkdtempSync(join(tmpdir(), "maypole-"));
 const chromium = spawn(process.env.CHROME_PATH ?? "chromium", [
-  "--headless", "--no-sandbox", "--mute-audio", "--remote-debugging-pipe",
+  "--headless", "--mute-audio", "--remote-debugging-pipe", ...hasNoSandbox ? ["--no-sandbox"] : [],
   "--autoplay-policy=document-user-activation-required", `--user-data-dir=${profile}`,
 ], { stdio: ["ignore", "ignore", "ignore", "pipe", "pipe"], timeout: 120_000 });
 const closed = once(chromium, "close");
