@@ -2,17 +2,16 @@
 import storage
 import ../rules/figure { Figure }
 import ../rules/plan { Plan, Refusal, read_rows }
+import ./keeping
 
 live slot = storage.slot("plan", Plan(), on.outside_change: catch_up())
+live keeper = keeping.keeper(@slot, "plan")
 
 pub var plan: Plan = @slot.value
 pub live could_not_read = @slot.is_unreadable
 
 // Why the latest change was refused, if it was.
 pub var refusal: Refusal? = none
-
-// What the browser still held when a save last failed.
-var text_at_failure: Text? = none
 
 pub fn add(figure: Figure) { change((edit plan) => plan.add(figure)) }
 
@@ -30,28 +29,20 @@ fn change(make_change: fn(edit Plan) fails Refusal) {
     return
   }
 
-  save()
+  @keeper.save(@plan)
 }
 
-fn stored_text() -> Text? { Storage.get(:local, "plan") }
-
-fn save() {
-  @slot.set(@plan)
-  if @slot.has_failed { @text_at_failure = stored_text() }
-}
-
-// As with the dance, the plan stays if the save is cleared or can't be read, or if its own failed.
 fn catch_up() {
   if @slot.has_failed { return }
   @plan = @slot.found else return
   @refusal = none
 }
 
-// A tab that's frozen doesn't hear of saves. One that failed is tried again, but not over a newer.
-task look_again_on_leaving_or_return {
+// The dance's save doesn't wait for "pageshow". That hardly matters, since a page that comes back
+// into view gets "visibilitychange" too.
+task try_again_on_leaving_or_return {
   loop {
     await Window.wait_for(["pagehide", "pageshow", "visibilitychange"])
-    if @slot.has_failed and stored_text() == @text_at_failure { save() }
-    if Window.is_visible() { @slot.read_again() }
+    if @keeper.should_try_again() { @keeper.save(@plan) }
   }
 }

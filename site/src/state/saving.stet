@@ -4,6 +4,7 @@ import ../rules/figure { Classic }
 import ../rules/notation { Notation, Run }
 import ../rules/score { Score }
 import ./dance
+import ./keeping
 
 // A first visit opens partway through a grand chain, so that there's a plait to see and to unwind.
 const opening = Notation {
@@ -13,6 +14,7 @@ const opening = Notation {
 }
 
 live slot = storage.slot("dance", opening, on.outside_change: @is_behind = true)
+live keeper = keeping.keeper(@slot, "dance")
 
 // The count of changes when a save was last tried.
 var changes_tried = 0
@@ -22,23 +24,17 @@ live is_unsaved = @has_changed or @slot.has_failed
 // Whether another tab has saved since this one last read or saved the dance.
 var is_behind = false
 
-// What the browser still held when a save last failed.
-var text_at_failure: Text? = none
-
 // The dance that's shown in place of a save that couldn't be read, until it changes. The count of
 // changes won't tell when that is, since it counts a touch that moves nobody.
 var stand_in: Notation? = none
 pub live could_not_read = @stand_in is not none
-
-fn stored_text() -> Text? { Storage.get(:local, "dance") }
 
 pub fn saved_score() -> Score { @slot.value.score() }
 
 fn save() {
   @changes_tried = dance.changes
   @is_behind = false
-  @slot.set(Notation.of_score(dance.score))
-  if @slot.has_failed { @text_at_failure = stored_text() }
+  @keeper.save(Notation.of_score(dance.score))
 }
 
 task stand_in_for_an_unreadable_save {
@@ -64,14 +60,6 @@ task catch_up_with_other_tabs {
   @is_behind = false
 }
 
-// A tab that's frozen, or waiting behind the Back button, doesn't hear of saves.
-task look_again_on_return {
-  loop {
-    await Window.wait_for(["pageshow", "visibilitychange"])
-    if Window.is_visible() { @slot.read_again() }
-  }
-}
-
 task save_at_rest {
   run while @has_changed
   restart on dance.changes
@@ -92,8 +80,6 @@ task save_on_the_move {
 task save_on_leaving {
   loop {
     await Window.wait_for(["pagehide", "visibilitychange"])
-
-    // A save that failed is tried again, but not over a newer dance.
-    if @has_changed or (@slot.has_failed and stored_text() == @text_at_failure) { save() }
+    if @has_changed or @keeper.should_try_again() { save() }
   }
 }
