@@ -1,5 +1,8 @@
-import test_tabs { becomes_true, css, open_blank_tab, open_tab, wait }
-import ./helpers { bare_pole, begin_with, crossings, dance_for, tally }
+import test_tabs { becomes_true, css, open_blank_tab, open_tab, role, wait }
+import ./helpers {
+  bare_pole, begin_with, card, crossings, dance_for, give_rows, notices, opening_plait, play_out,
+  tally,
+}
 
 with test_tabs
 
@@ -153,4 +156,35 @@ test "laid flat, the loose ends hang where the dance has carried them" {
   // After nine rows, Poppy has gone from place 0 to 9, and Iris from 1 round the back to 4.
   expect (tab.attribute(css("#flat > path:nth-child(1)"), "d") else "").starts_with("M108.0 108.0")
   expect (tab.attribute(css("#flat > path:nth-child(2)"), "d") else "").starts_with("M48.0 108.0")
+}
+
+test "README.md's first dance goes as it says" {
+  set_time_limit(120s)
+  tab = opening_plait()
+  tab.click("Add a part")
+  give_rows(tab, 1, "3")
+  tab.click(role(:button, "Hoops"))
+  tab.click("Add a part")
+  give_rows(tab, 2, "5")
+  expect tab.is_visible("8 rows, 5.22 m of ribbon left")
+
+  play_out(tab, "Dance the plan")
+  expect tally(tab) == "48 crossings in 8 rows" and notices(tab) == ["1 dance set aside"]
+
+  tab.click("Calls")
+  expect tab.texts(css("article h3"))[0] == "Poppy"
+  expect card(tab, "Poppy")[1..] == [
+    "Red ribbon, counterclockwise",
+    "Grand chain, 3 rows",
+    "outside Iris, inside Brook, outside Violet",
+    "Hoops, 5 rows",
+    "outside Sky, outside Ivy, outside Sloe, inside Iris, inside Brook",
+  ]
+
+  tab.click("Close")
+  play_out(tab, "Unwind")
+  expect tally(tab) == "0 crossings in 0 rows"
+  expect tab.texts(css(".roster .muted")) == List.filled(12, "6.10 m")
+  play_out(tab, "Replay")
+  expect tally(tab) == "48 crossings in 8 rows"
 }
